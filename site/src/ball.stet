@@ -1,0 +1,48 @@
+// The grid of keys against beats, and how a ball crosses it.
+
+pub const min_bounces = 3
+
+// Beats count from the top of the grid and keys from its left, both from 0.
+pub data Spot { beat: Int, key: Int }
+
+pub data Grid { beats: Size, keys: Size }
+
+pub fn Grid.has(self, spot: Spot) -> Bool { 0 <= spot.beat < @beats and 0 <= spot.key < @keys }
+
+pub type Wait = Int where it >= 1
+
+// A ball first lands on `start`, and then moves `stride` keys to the right every `wait` beats.
+pub data Ball { start: Spot, stride: Int, wait: Wait }
+
+// The ball whose first two bounces these are.
+pub fn Ball.through(first: Spot, second: Spot) -> Ball? {
+  claim (result is none) == (second.beat <= first.beat)
+  claim if result is some(ball) { ball.start == first and ball.after(first) == second }
+
+  Ball { start: first, stride: second.key - first.key, wait: try Wait.of(second.beat - first.beat) }
+}
+
+pub fn Ball.after(self, spot: Spot) -> Spot {
+  Spot { beat: spot.beat + @wait, key: spot.key + @stride }
+}
+
+pub fn Ball.bounces(self, grid: Grid) -> List<Spot> {
+  claim if grid.has(@start) { result.first() == @start } else { result.is_empty() }
+
+  // The spacing is exactly even, in keys and in beats.
+  claim every i in 1..result.size {
+    result[i].key - result[i - 1].key == @stride and result[i].beat - result[i - 1].beat == @wait
+  }
+
+  // The ball goes on until it leaves the grid, and no further.
+  claim every spot in result { grid.has(spot) }
+  claim if result.last() is some(last) { not grid.has(@after(last)) }
+
+  var spots = List<Spot>(), next = @start
+  while grid.has(next) {
+    spots.push(next)
+    next = @after(next)
+  }
+
+  spots
+}

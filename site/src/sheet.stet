@@ -1,0 +1,51 @@
+// What the player is shown, and what counts as solving it.
+import ./ball { Ball, Grid, Spot, min_bounces }
+
+// A dot shows where a note was played. A smudge hides exactly one note, on one of its spots.
+pub data Note { spots: List<Spot> }
+
+pub fn Note.dot(spot: Spot) -> Note { Note { spots: [spot] } }
+
+pub fn Note.is_smudge(self) -> Bool { @spots.size > 1 }
+
+// Other modules name a note by its position in `notes`.
+pub data Sheet { grid: Grid, notes: List<Note> }
+
+// This is none on clean paper.
+pub fn Sheet.note_at(self, spot: Spot) -> Int? {
+  claim if result is some(note) { 0 <= note < @notes.size and @notes[note].spots.has(spot) }
+  claim (result is none) == (every note in @notes { not note.spots.has(spot) })
+
+  @notes.find_where(note => note.spots.has(spot))
+}
+
+pub fn Sheet.played_by(self, ball: Ball) -> List<Int> {
+  ball.bounces(@grid).filter_map(spot => @note_at(spot))
+}
+
+// Whether this ball could be one of the juggler's, going by it alone. It has to bounce at least
+// three times, never on clean paper, and never twice in one smudge.
+pub fn Sheet.allows(self, ball: Ball) -> Bool {
+  bounces = ball.bounces(@grid)
+  bounces.size >= min_bounces
+    and bounces.all(spot => @note_at(spot) is not none)
+    and bounces.all(a => bounces.all(b => a == b or @note_at(a) != @note_at(b)))
+}
+
+pub fn Sheet.is_solved_by(self, balls: [Ball]) -> Bool {
+  claim result == is_solution(self, balls)
+
+  if not balls.all(ball => @allows(ball)) { return false }
+  for note in 0..@notes.size {
+    if balls.count(ball => @played_by(ball).has(note)) != 1 { return false }
+  }
+
+  true
+}
+
+// Every ball is allowed, and every note belongs to exactly one ball.
+pub spec fn is_solution(sheet: Sheet, balls: [Ball]) -> Bool {
+  (every ball in balls { sheet.allows(ball) }) and every note in 0..sheet.notes.size {
+    balls.count(ball => sheet.played_by(ball).has(note)) == 1
+  }
+}
