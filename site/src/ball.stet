@@ -36,11 +36,16 @@ pub fn Ball.bounces(self, grid: Grid) -> List<Spot> {
 
   // The ball goes on until it leaves the grid, and no further.
   claim every spot in result { grid.has(spot) }
-  claim if result.last() is some(last) { not grid.has(@after(last)) }
+  claim if result.last() is some(last) {
+    last.beat + @wait >= grid.beats or not (0 <= last.key + @stride < grid.keys)
+  }
 
   var spots = List<Spot>(), next = @start
   while grid.has(next) {
     spots.push(next)
+
+    // A step this long is sure to leave the grid, and adding it could overflow.
+    if @wait > grid.beats or @stride > grid.keys { break }
     next = @after(next)
   }
 

@@ -20,12 +20,21 @@ pub fn Sheet.note_at(self, spot: Spot) -> Int? {
 }
 
 pub fn Sheet.played_by(self, ball: Ball) -> List<Int> {
+  claim every note in result { 0 <= note < @notes.size }
+
   ball.bounces(@grid).filter_map(spot => @note_at(spot))
 }
 
 // Whether this ball could be one of the juggler's, going by it alone. It has to bounce at least
 // three times, never on clean paper, and never twice in one smudge.
 pub fn Sheet.allows(self, ball: Ball) -> Bool {
+  claim if result { ball.bounces(@grid).size >= 3 }
+  claim if result {
+    every spot in ball.bounces(@grid) {
+      any note in @notes { note.spots.has(spot) }
+    }
+  }
+
   bounces = ball.bounces(@grid)
   bounces.size >= min_bounces
     and bounces.all(spot => @note_at(spot) is not none)
@@ -48,4 +57,38 @@ pub spec fn is_solution(sheet: Sheet, balls: [Ball]) -> Bool {
   (every ball in balls { sheet.allows(ball) }) and every note in 0..sheet.notes.size {
     balls.count(ball => sheet.played_by(ball).has(note)) == 1
   }
+}
+
+pub proof fn no_note_is_shared_or_left_out(sheet: Sheet, balls: [Ball]) {
+  require is_solution(sheet, balls)
+  claim every note in 0..sheet.notes.size {
+    any ball in balls { sheet.played_by(ball).has(note) }
+  }
+
+  claim every a in balls {
+    every b in balls {
+      every note in sheet.played_by(a) { a == b or not sheet.played_by(b).has(note) }
+    }
+  }
+
+  prove every note in 0..sheet.notes.size {
+    every a in balls {
+      every b in balls {
+        a == b or not sheet.played_by(a).has(note) or not sheet.played_by(b).has(note)
+      }
+    }
+  } by {
+    has_one_owner(sheet, balls, note)
+  }
+}
+
+proof fn has_one_owner(sheet: Sheet, balls: [Ball], note: Int) {
+  require balls.count(ball => sheet.played_by(ball).has(note)) == 1
+  claim any owner in balls {
+    every ball in balls { sheet.played_by(ball).has(note) == (ball == owner) }
+  }
+
+  owners = balls.filter(ball => sheet.played_by(ball).has(note))
+  prove owners.size == 1 and balls.has(owners[0])
+  prove every ball in balls { sheet.played_by(ball).has(note) == owners.has(ball) }
 }
