@@ -1,9 +1,11 @@
 // The grid of keys against beats, and how a ball crosses it.
+import json { Json }
 
 pub const min_bounces = 3
 
 // Beats count from the top of the grid and keys from its left, both from 0.
 pub data Spot { beat: Int, key: Int }
+Spot is Json
 
 pub data Grid { beats: Size, keys: Size }
 

@@ -1,0 +1,82 @@
+// The player's work on a sheet.
+import json { Json }
+import ./ball { Ball, Spot }
+import ./sheet { Sheet, is_solution }
+import ./trail { Trail }
+
+// The player tells the balls apart by color, and each color has a sound of its own.
+pub table Color | title: Str {
+  red           | "Red"
+  blue          | "Blue"
+  gold          | "Gold"
+  green         | "Green"
+  violet        | "Violet"
+  orange        | "Orange"
+  teal          | "Teal"
+  pink          | "Pink"
+}
+
+pub fn Color.number(self) -> Int { Int(self) + 1 }
+
+// A mark in a smudge restores the note that's hidden there.
+pub data Mark { spot: Spot, color: Color }
+
+Color is Json
+Mark is Json
+
+pub type Coloring { pub readonly sheet: Sheet, pub readonly marks: List<Mark> }
+  // Clean paper is never colored, and no note has two marks, even if it's a smudge.
+  claim every mark in @marks { @sheet.note_at(mark.spot) is not none }
+  claim every a in @marks {
+    every b in @marks { a == b or @sheet.note_at(a.spot) != @sheet.note_at(b.spot) }
+  }
+
+// Saved marks may have been tampered with, so they're painted again one by one.
+pub fn Coloring.new(take sheet: Sheet, marks: [Mark] = []) -> Coloring {
+  var coloring = Coloring { sheet, marks: [] }
+  for mark in marks { coloring.paint(mark) }
+
+  coloring
+}
+
+// Painting takes the note from any other ball, and moves a smudge's note to this spot.
+pub fn Coloring.paint(edit self, mark: Mark) {
+  claim identical(@sheet, old @sheet)
+  claim @marks.has(mark) == (@sheet.note_at(mark.spot) is not none)
+  claim every other in old @marks {
+    @marks.has(other) or @sheet.note_at(other.spot) == @sheet.note_at(mark.spot)
+  }
+
+  note = @sheet.note_at(mark.spot) else return
+  @marks = @marks.filter(other => @sheet.note_at(other.spot) != note) + [mark]
+}
+
+pub fn Coloring.toggle(edit self, mark: Mark) {
+  if @marks.has(mark) { @marks.retain(other => other != mark) } else { @paint(mark) }
+}
+
+// Gives the color all of this ball's bounces, in place of whatever it had.
+pub fn Coloring.throw(edit self, ball: Ball, color: Color) {
+  @marks.retain(mark => mark.color != color)
+  for spot in ball.bounces(@sheet.grid) { @paint(Mark { spot, color }) }
+}
+
+pub fn Coloring.mark_on(self, note: Int) -> Mark? {
+  @marks.first_where(mark => @sheet.notes[note].spots.has(mark.spot))
+}
+
+pub fn Coloring.spots_of(self, color: Color) -> List<Spot> {
+  @marks.filter(mark => mark.color == color).map(mark => mark.spot).sorted_by(spot => spot.beat)
+}
+
+pub fn Coloring.trail(self, color: Color) -> Trail { trail.judge(@sheet, @spots_of(color)) }
+
+pub fn Coloring.steady_balls(self) -> List<Ball> {
+  Color.all.filter_map(color => if @trail(color) is :steady(ball) { some(ball) } else { none })
+}
+
+pub fn Coloring.is_solved(self) -> Bool {
+  claim result == is_solution(@sheet, @steady_balls())
+
+  @sheet.is_solved_by(@steady_balls())
+}
