@@ -1,0 +1,24 @@
+main {
+  display: grid;
+  grid-template: "instrument masthead" auto "instrument desk" 1fr / minmax(0, 1fr) 370px;
+  gap: 10px 36px;
+  max-width: 1240px;
+  min-height: min(100dvh, 1040px);
+  margin: 0 auto;
+  padding: 16px 24px;
+}
+
+.instrument {
+  grid-area: instrument;
+  display: grid;
+  grid-template-rows: minmax(calc(var(--beats) * 25px + 34px), 1fr);
+}
+
+@media (max-width: 860px) {
+  main {
+    grid-template: "masthead" "instrument" "desk" / minmax(0, 1fr);
+    max-width: 640px;
+    min-height: 0;
+    padding: 10px 8px 24px;
+  }
+}

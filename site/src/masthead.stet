@@ -1,0 +1,30 @@
+// The title, and the links to other puzzles.
+import icons { Icon }
+import ./game
+import ./level { Level }
+import ./puzzle_id { PuzzleId }
+
+pub view Masthead() {
+  <header>
+    <h1>"Balls " <em>"Down the"</em> " Keyboard"</h1>
+    <nav class="levels" aria-label="Levels">
+      for level in Level.all {
+        id = PuzzleId { level }
+        <a href="?puzzle={id.name()}" aria-current={if level == game.id.level { "true" }}>
+          {level.title}
+        </a>
+      }
+    </nav>
+    <nav class="numbers" aria-label="Puzzles">
+      <h2>{game.id.title()}</h2>
+      <Neighbor steps={-1} label="Earlier puzzle"><Icon name={icons.chevron_left}/></Neighbor>
+      <Neighbor steps={1} label="Later puzzle"><Icon name={icons.chevron_right}/></Neighbor>
+    </nav>
+  </header>
+}
+
+view Neighbor(steps: Int, label: Str, children: view()) {
+  id = game.id.plus(steps) else return
+
+  <a class="button ghost icon" href="?puzzle={id.name()}" aria-label={label}>children()</a>
+}

@@ -1,0 +1,63 @@
+.paper {
+  display: grid;
+  padding: 12px var(--margin) 22px;
+  overflow: hidden;
+  background: linear-gradient(#0005, #0000 14px), var(--paper);
+  /* This tears the foot of the roll into a zigzag. */
+  mask: conic-gradient(from -45deg at bottom, #0000, #000 1deg 89deg, #0000 90deg) 50% / 16px 100%;
+}
+
+.grid {
+  --cell-width: calc(100cqw / var(--keys));
+  --cell-height: calc(100cqh / var(--beats));
+  --dot: min(var(--cell-width) * 0.9, var(--cell-height) * 0.84, 36px);
+  position: relative;
+  container-type: size;
+  user-select: none;
+}
+
+.rulings { position: absolute; width: 100%; height: 100%; overflow: visible; }
+.rulings line { stroke: #e3d5b8; }
+.rulings line.strong { stroke: #cbb68e; }
+.rulings text { fill: #75634a; font-size: 11px; text-anchor: end; dominant-baseline: central; }
+
+.smudge {
+  position: absolute;
+  border-radius: 26px 16px 30px 18px / 18px 28px 16px 26px;
+  background: repeating-linear-gradient(118deg, #2c223526 0 3px, #0000 3px 5px, #2c223514 5px 11px),
+    radial-gradient(at 45% 55%, #4a3d5880, #4a3d5838);
+  box-shadow: 0 0 6px 1px #4a3d5847;
+  filter: blur(1.2px);
+  scale: 0.94;
+}
+
+.note {
+  position: absolute;
+  display: grid;
+  place-items: center;
+  width: var(--cell-width);
+  height: var(--cell-height);
+  min-width: 0;
+  min-height: 0;
+  padding: 0;
+  border: 0;
+  background: none;
+  outline: none;
+  translate: -50% -50%;
+  cursor: pointer;
+}
+
+.note span {
+  display: grid;
+  place-items: center;
+  width: var(--dot);
+  height: var(--dot);
+  border-radius: 50%;
+  background: var(--ink);
+  scale: 0.66;
+  transition: scale 0.25s cubic-bezier(0.3, 2, 0.5, 1);
+}
+
+.note.smudged span { background: #fffaf0b0; scale: 0.26; }
+.note:is(:hover, :focus-visible) span { scale: 0.8; }
+.note:focus-visible span { outline: 3px solid var(--ink); outline-offset: 3px; }

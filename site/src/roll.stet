@@ -1,0 +1,59 @@
+// The paper roll that hangs from the keyboard, with the notes on it.
+import ./ball { Spot }
+import ./game
+import ./layout
+import ./sheet { Note }
+import ./words
+
+pub view Roll() {
+  <div class="paper">
+    <div class="grid" role="group" aria-label="Notes">
+      <Rulings/>
+      for index, note in game.puzzle.sheet.notes key (game.id, index) {
+        if note.is_smudge() { <Smudge note={note}/> }
+        for spot in note.spots key spot {
+          <NoteButton spot={spot} is_smudged={note.is_smudge()}/>
+        }
+      }
+    </div>
+  </div>
+}
+
+view Rulings() {
+  <svg class="rulings" aria-hidden="true">
+    for key in 0..game.grid.keys {
+      x = layout.x(game.grid, key)
+      <line class.strong={key % 7 == 0} x1="{x}%" x2="{x}%" y1="-3%" y2="100%"/>
+    }
+    for beat in 0..game.grid.beats {
+      y = layout.y(game.grid, beat)
+      <line class.strong={beat % 4 == 0} x1="0" x2="100%" y1="{y}%" y2="{y}%"/>
+      <text x="-4" y="{y}%">"{beat + 1}"</text>
+    }
+  </svg>
+}
+
+view Smudge(note: Note) {
+  first = note.spots.first() else return
+  last = note.spots.last() else return
+
+  <div
+    class="smudge"
+    style.left="{layout.width(game.grid, first.key)}%"
+    style.top="{layout.height(game.grid, first.beat)}%"
+    style.width="{layout.width(game.grid, last.key - first.key + 1)}%"
+    style.height="{layout.height(game.grid, last.beat - first.beat + 1)}%"
+  ></div>
+}
+
+view NoteButton(spot: Spot, is_smudged: Bool) {
+  <button
+    class="plain note"
+    class.smudged={is_smudged}
+    style.left="{layout.x(game.grid, spot.key)}%"
+    style.top="{layout.y(game.grid, spot.beat)}%"
+    aria-label={words.place(spot)}
+  >
+    <span></span>
+  </button>
+}
