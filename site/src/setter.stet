@@ -46,7 +46,9 @@ fn attempt(level: Level, edit rng: Rng) -> Puzzle? {
 }
 
 fn most_tempting(drafts: [Draft], level: Level) -> Draft? {
-  ranked = drafts.map(draft => (temptation(draft), draft)).sorted_by(((score, _)) => -score)
+  ranked = drafts
+    .map(draft => (temptation(draft) + breadth(draft), draft))
+    .sorted_by(((score, _)) => -score)
   for (_, draft) in ranked {
     if walkthrough.effort(draft.sheet()) is some(effort) and effort <= level.max_effort {
       return draft
@@ -65,6 +67,9 @@ fn temptation(draft: Draft) -> Int {
   disguised = draft.balls.count(ball => sheet.played_by(ball).all(note => doubtful.has(note)))
   decoys.size + 2 * doubtful.size + 4 * disguised
 }
+
+// Left to itself, temptation would huddle the notes on a few keys.
+fn breadth(draft: Draft) -> Int { 4 * Set.of(draft.bounces().map(spot => spot.key)).size }
 
 // These are the candidates that mix the notes of several balls.
 fn false_alignments(sheet: Sheet, balls: [Ball]) -> List<candidates.Candidate> {
@@ -89,11 +94,12 @@ fn possible_throws(grid: Grid) -> List<Ball> {
   throws
 }
 
-// No two balls move alike or land together.
+// Balls go left and right by turns, so that their paths cross. No two move alike or land together.
 fn Draft.with_another_ball(self, throws: [Ball], edit rng: Rng) -> List<Draft> {
   taken = @bounces()
   free = throws.filter(ball => {
     @frames_the_tune(ball)
+      and ball.stride * (@balls.last()?.stride else 0) <= 0
       and @balls.all(other => other.stride != ball.stride or other.wait != ball.wait)
       and ball.bounces(@grid).all(spot => not taken.has(spot))
   })
