@@ -27,3 +27,17 @@ body {
 .color-orange { --ball: #fb923c; }
 .color-teal { --ball: #2ccfc4; }
 .color-pink { --ball: #f78fcb; }
+
+/* A ball looks the same on the roll, in the tray and on the stage. */
+.ball {
+  display: grid;
+  flex: none;
+  place-items: center;
+  width: var(--dot);
+  height: var(--dot);
+  border-radius: 50%;
+  background: radial-gradient(circle at 32% 26%, #fff9, #fff0 46%), var(--ball);
+  box-shadow: inset -2px -3px 5px #0004, 0 1px 3px #0005;
+  color: var(--night);
+  font: 700 calc(var(--dot) * 0.52) / 1 var(--font-sans);
+}

@@ -6,6 +6,7 @@ main {
   min-height: min(100dvh, 1040px);
   margin: 0 auto;
   padding: 16px 24px;
+  background: none;
 }
 
 .instrument {

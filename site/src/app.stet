@@ -1,3 +1,4 @@
+import ./desk { Desk }
 import ./game
 import ./masthead { Masthead }
 import ./roll { Roll }
@@ -8,5 +9,6 @@ view Page() {
     <div class="instrument">
       <Roll/>
     </div>
+    <Desk/>
   </main>
 }

@@ -10,7 +10,25 @@
 //          7   a  .  .  .  .  c  .  .  .  .     The false alignment is E5, A4 and D4,
 //          8   .  .  .  .  .  .  .  .  .  .     on beats 1, 5 and 9.
 //          9   .  b  .  .  .  .  .  .  c  .
-import test_tabs { css }
+import test_tabs { BrowserTab, css }
 
 // The target for a note's button, as in note("E5", 1).
 pub fn note(key: Str, beat: Int) -> Text { css(".note[aria-label='{key} on beat {beat}']") }
+
+// Taps notes that are written as in "E5@1 B4@3".
+pub fn tap_notes(tab: BrowserTab, notes: Str) {
+  for word in notes.split(' ') { tab.click(word.replace("@", " on beat ")) }
+}
+
+pub fn status(tab: BrowserTab) -> Text { tab.texts(css(".prompter p")).join("") }
+
+pub fn summaries(tab: BrowserTab) -> List<Text> { tab.texts(css(".summary")) }
+
+// The number on each spot that can be colored, in reading order, or "." if it has none.
+pub fn numbers(tab: BrowserTab) -> Text {
+  tab.texts(css(".note")).map(text => if text.is_empty() { "." } else { text }).join("")
+}
+
+pub fn solve_the_trio(tab: BrowserTab) {
+  tap_notes(tab, "E5@1 B4@3 F4@5 C4@7 C5@3 G4@6 D4@9 E4@5 A4@7 D5@9")
+}

@@ -29,7 +29,10 @@
   box-shadow: 0 0 6px 1px #4a3d5847;
   filter: blur(1.2px);
   scale: 0.94;
+  transition: opacity 0.4s;
 }
+
+.smudge.restored { opacity: 0.4; }
 
 .note {
   position: absolute;
@@ -47,17 +50,25 @@
   cursor: pointer;
 }
 
-.note span {
-  display: grid;
-  place-items: center;
+.dot {
   width: var(--dot);
   height: var(--dot);
   border-radius: 50%;
   background: var(--ink);
   scale: 0.66;
-  transition: scale 0.25s cubic-bezier(0.3, 2, 0.5, 1);
+  transition: scale 0.15s;
 }
 
-.note.smudged span { background: #fffaf0b0; scale: 0.26; }
-.note:is(:hover, :focus-visible) span { scale: 0.8; }
+.smudged .dot { background: #fffaf0; scale: 0.26; }
 .note:focus-visible span { outline: 3px solid var(--ink); outline-offset: 3px; }
+.note:focus-visible .dot { scale: 0.8; }
+
+@media (hover: hover) {
+  .note:hover .dot { scale: 0.8; }
+}
+
+@media (prefers-reduced-motion: no-preference) {
+  .note .ball { animation: land 0.3s cubic-bezier(0.3, 2, 0.5, 1); }
+}
+
+@keyframes land { from { scale: 0.6; } }

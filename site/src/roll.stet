@@ -3,6 +3,7 @@ import ./ball { Spot }
 import ./game
 import ./layout
 import ./sheet { Note }
+import ./trail_view { TrailView }
 import ./words
 
 pub view Roll() {
@@ -10,10 +11,15 @@ pub view Roll() {
     <div class="grid" role="group" aria-label="Notes">
       <Rulings/>
       for index, note in game.puzzle.sheet.notes key (game.id, index) {
-        if note.is_smudge() { <Smudge note={note}/> }
-        for spot in note.spots key spot {
-          <NoteButton spot={spot} is_smudged={note.is_smudge()}/>
+        if note.is_smudge() {
+          <Smudge note={note} is_restored={game.work.mark_on(index) is not none}/>
         }
+      }
+      for color in game.colors {
+        <TrailView trail={game.work.trail(color)} color={color}/>
+      }
+      for index, note in game.puzzle.sheet.notes key (game.id, index) {
+        for spot in note.spots key spot { <NoteButton spot={spot} is_smudged={note.is_smudge()}/> }
       }
     </div>
   </div>
@@ -33,12 +39,13 @@ view Rulings() {
   </svg>
 }
 
-view Smudge(note: Note) {
+view Smudge(note: Note, is_restored: Bool) {
   first = note.spots.first() else return
   last = note.spots.last() else return
 
   <div
     class="smudge"
+    class.restored={is_restored}
     style.left="{layout.width(game.grid, first.key)}%"
     style.top="{layout.height(game.grid, first.beat)}%"
     style.width="{layout.width(game.grid, last.key - first.key + 1)}%"
@@ -47,13 +54,29 @@ view Smudge(note: Note) {
 }
 
 view NoteButton(spot: Spot, is_smudged: Bool) {
+  live color = game.work.marks.first_where(mark => mark.spot == spot)?.color
+
   <button
     class="plain note"
     class.smudged={is_smudged}
     style.left="{layout.x(game.grid, spot.key)}%"
     style.top="{layout.y(game.grid, spot.beat)}%"
     aria-label={words.place(spot)}
+    aria-description={
+      if @color is some(color) {
+        "{color.title} ball"
+      } else if is_smudged {
+        "Smudged"
+      } else {
+        "No ball"
+      }
+    }
+    on.click={game.tap(spot)}
   >
-    <span></span>
+    if @color is some(color) {
+      <span class="ball color-{color.name}" key={color}>"{color.number()}"</span>
+    } else {
+      <span class="dot"></span>
+    }
   </button>
 }

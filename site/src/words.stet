@@ -1,5 +1,57 @@
 // Puts the game's facts into the words that the player reads.
-import ./ball { Spot }
+import ./ball { Ball, Spot }
+import ./coloring { Color, Coloring }
 import ./pitch
+import ./trail { Fault, Trail }
 
 pub fn place(spot: Spot) -> Text { "{pitch.name(spot.key)} on beat {spot.beat + 1}" }
+
+pub fn gait(ball: Ball) -> Text {
+  side = if ball.stride < 0 { "left" } else { "right" }
+  stride = if ball.stride == 0 {
+    "On the spot"
+  } else {
+    "{ball.stride.abs().with_noun("key", "keys")} {side}"
+  }
+
+  if ball.wait == 1 { "{stride} every beat" } else { "{stride} every {ball.wait} beats" }
+}
+
+pub fn summary(trail: Trail) -> Text {
+  match trail {
+    :empty => "Still in the air"
+    :started => "One bounce so far"
+    :unfinished(ball) => "{gait(ball)}…"
+    :steady(ball) => gait(ball)
+    :faulty(_, _) => "Out of step"
+  }
+}
+
+pub fn objection(fault: Fault) -> Text {
+  match fault {
+    :same_beat => "A ball can't land twice on one beat."
+    :uneven => "Those notes aren't evenly spaced."
+    :too_short => "That ball would leave the grid after two bounces, and it needs three."
+    :clean_paper(spot) => "That ball would land on {place(spot)}, where there's no note."
+    :same_smudge => "That ball would land twice in a smudge, which hides just one note."
+  }
+}
+
+// What to do next in a puzzle that isn't solved yet.
+pub fn advice(work: Coloring, chosen: Color, balls: Int) -> Text {
+  left = (work.sheet.notes.size - work.marks.size).with_noun("note has", "notes have")
+  if work.marks.is_empty() {
+    return "{balls} balls played these notes, each in even steps until it left the grid. Tap one ball's notes to color them."
+  }
+
+  if work.steady_balls().size == balls {
+    return "Every ball is steady, but {left} no ball. Some ball starts earlier, or follows a false alignment."
+  }
+
+  match work.trail(chosen) {
+    :empty | :steady(_) => "{left} no ball yet."
+    :started => "Now tap the {chosen.name} ball's next bounce."
+    :unfinished(_) => "That fits. Tap the rings to finish the {chosen.name} ball."
+    :faulty(fault, _) => "{objection(fault)} Tap a note again to rub it out."
+  }
+}

@@ -1,0 +1,27 @@
+// The panel beside the roll, with the page's advice and its controls.
+import ./game
+import ./tray { Tray }
+import ./words
+
+pub view Desk() {
+  <div class="desk">
+    <Prompter/>
+    <Tray/>
+  </div>
+}
+
+view Prompter() {
+  <div class="prompter" class.solved={game.is_solved}>
+    <p role="status">
+      if game.is_solved {
+        <strong>"Bravo! "</strong>
+        "All {game.puzzle.sheet.notes.size} notes have found their ball."
+      } else {
+        {words.advice(game.work, game.chosen, game.colors.size)}
+      }
+    </p>
+    if game.is_solved and game.id.plus(1) is some(next) {
+      <a class="button" href="?puzzle={next.name()}">"Next puzzle"</a>
+    }
+  </div>
+}

@@ -1,0 +1,59 @@
+import test_tabs { css, open_tab }
+import ./playing { numbers, solve_the_trio, status, summaries, tap_notes }
+
+with test_tabs
+
+test "a puzzle is solved by tapping, and each finished ball hands over to the next" {
+  tab = open_tab("/")
+  expect not tab.is_visible("Next puzzle")
+  solve_the_trio(tab)
+  expect numbers(tab) == "11231..21323"
+  expect summaries(tab)
+    == ["3 keys left every 2 beats", "3 keys left every 3 beats", "3 keys right every 2 beats"]
+  expect status(tab) == "Bravo! All 10 notes have found their ball."
+  tab.click("Next puzzle")
+  expect tab.texts(css("h2")) == ["Trio No. 2"] and tab.count(css(".note .ball")) == 0
+}
+
+test "two notes that fit get a line, and rings on the rest of the bounces" {
+  tab = open_tab("/")
+  tap_notes(tab, "E4@5")
+  expect status(tab) == "Now tap the red ball's next bounce."
+  tap_notes(tab, "A4@7")
+  expect status(tab) == "That fits. Tap the rings to finish the red ball."
+  expect tab.count(css(".ring")) == 3 and tab.count(css(".ring[cx='85%']")) == 1
+  expect tab.count(css(".path[x1='25%'][y1='50%'][x2='85%']")) == 1
+  tap_notes(tab, "D5@9")
+  expect tab.count(css(".ring")) == 0 and status(tab) == "7 notes have no ball yet."
+}
+
+test "a miss is crossed and explained, and a second tap rubs the note out" {
+  tab = open_tab("/")
+  tap_notes(tab, "G4@6 A4@7")
+  expect status(tab).starts_with("That ball would land on B4 on beat 8, where there's no note.")
+  expect tab.attribute(css(".miss"), "x") == "65%" and summaries(tab)[0] == "Out of step"
+  tap_notes(tab, "A4@7")
+  expect numbers(tab) == ".......1...." and tab.count(css(".miss")) == 0
+}
+
+test "a note goes to the ball that tapped it last, and a smudge's note moves" {
+  tab = open_tab("/")
+  tap_notes(tab, "E5@1 F4@5")
+  tab.click("Gold ball")
+  tap_notes(tab, "E5@1 G4@5")
+  expect numbers(tab) == "3....3......"
+}
+
+test "steady balls aren't enough while a note is left over" {
+  tab = open_tab("/")
+  tap_notes(tab, "B4@3 F4@5 C4@7 C5@3 G4@6 D4@9 E4@5 A4@7 D5@9")
+  expect status(tab).starts_with("Every ball is steady, but 1 note has no ball.")
+}
+
+test "a smaller level doesn't keep a color that it hasn't got" {
+  tab = open_tab("/?puzzle=octet-1")
+  tab.click("Pink ball")
+  tab.click("Trio")
+  tap_notes(tab, "E5@1")
+  expect numbers(tab) == "1..........."
+}

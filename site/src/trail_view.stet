@@ -1,0 +1,43 @@
+// A ball's line across the roll, with a ring wherever it has yet to land.
+import ./ball { Spot }
+import ./coloring { Color }
+import ./game
+import ./layout
+import ./trail { Trail }
+
+pub view TrailView(trail: Trail, color: Color) {
+  landings = trail.landings(game.puzzle.sheet)
+  first = landings.first() else return
+  last = landings.last() else return
+
+  <svg class="trail color-{color.name}" class.steady={trail is :steady(_)} aria-hidden="true">
+    <Line class="path" from={first} to={last}/>
+    if trail.ball() is some(ball) and not game.grid.has(ball.after(last)) {
+      <Line class="exit" from={last} to={ball.after(last)}/>
+    }
+    if trail is not :steady(_) {
+      for spot in landings key spot { <Landing spot={spot}/> }
+    }
+  </svg>
+}
+
+view Line(from: Spot, to: Spot, ...line) {
+  <line
+    x1="{layout.x(game.grid, from.key)}%"
+    y1="{layout.y(game.grid, from.beat)}%"
+    x2="{layout.x(game.grid, to.key)}%"
+    y2="{layout.y(game.grid, to.beat)}%"
+    ...
+  />
+}
+
+view Landing(spot: Spot) {
+  x = layout.x(game.grid, spot.key)
+  y = layout.y(game.grid, spot.beat)
+
+  if game.puzzle.sheet.note_at(spot) is none {
+    <text class="miss" x="{x}%" y="{y}%">"×"</text>
+  } else {
+    <circle class="ring" cx="{x}%" cy="{y}%" r="15"/>
+  }
+}

@@ -1,0 +1,27 @@
+.tray { display: grid; gap: 4px; margin: 0; padding: 0; list-style: none; }
+
+li { display: flex; align-items: center; border-radius: 20px; background: var(--panel); }
+
+li:has(.choose[aria-pressed="true"]) {
+  background: color-mix(in oklab, var(--ball) 18%, var(--panel));
+  box-shadow: inset 0 0 0 2px var(--ball);
+}
+
+.choose {
+  --dot: 26px;
+  display: flex;
+  flex: 1;
+  align-items: center;
+  gap: 10px;
+  min-height: 38px;
+  padding: 0 0 0 6px;
+  border-radius: inherit;
+  text-align: start;
+}
+
+.faulty .choose { color: #ffb0b0; }
+
+@media (max-width: 860px) {
+  .tray { grid-template-columns: 1fr 1fr; }
+  .choose { gap: 6px; min-height: 42px; font-size: 0.78rem; line-height: 1.15; }
+}

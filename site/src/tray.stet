@@ -1,0 +1,31 @@
+// The balls to choose from, and what's known of each.
+import icons { Icon }
+import ./coloring { Color }
+import ./game
+import ./words
+
+pub view Tray() {
+  <ul class="tray" aria-label="Balls">
+    for color in game.colors { <BallRow color={color}/> }
+  </ul>
+}
+
+view BallRow(color: Color) {
+  live trail = game.work.trail(color)
+
+  <li class="color-{color.name}" class.faulty={@trail is :faulty(_, _)}>
+    <button
+      class="plain choose"
+      aria-label="{color.title} ball"
+      aria-describedby="summary-{color.name}"
+      aria-pressed={color == game.chosen}
+      on.click={game.choose(color)}
+    >
+      <span class="ball">"{color.number()}"</span>
+      <span id="summary-{color.name}" class="summary" class.muted={@trail is :empty}>
+        {words.summary(@trail)}
+      </span>
+      if @trail is :faulty(_, _) { <Icon name={icons.triangle_alert}/> }
+    </button>
+  </li>
+}
