@@ -1,3 +1,4 @@
+import widgets/tooltips
 import ./desk { Desk }
 import ./game
 import ./masthead { Masthead }
@@ -10,5 +11,6 @@ view Page() {
       <Roll/>
     </div>
     <Desk/>
+    <tooltips.Tooltips/>
   </main>
 }

@@ -1,10 +1,12 @@
 // The panel beside the roll, with the page's advice and its controls.
 import ./game
+import ./toolbar { Toolbar }
 import ./tray { Tray }
 import ./words
 
 pub view Desk() {
   <div class="desk">
+    <Toolbar/>
     <Prompter/>
     <Tray/>
   </div>

@@ -1,26 +1,48 @@
 // The puzzle that's open, and the player's moves in it.
 import router
+import storage
+import extra/undo
 import ./ball { Spot }
 import ./coloring { Color, Coloring, Mark }
+import ./progress { Attempt, Progress }
 import ./puzzle_id { PuzzleId }
 import ./setter
 
-pub live id = PuzzleId.parse(router.query("puzzle") else "") else PuzzleId {}
+// Undo would erase another tab's moves, so it starts afresh after them.
+live saved = storage.slot("progress", Progress {}, on.outside_change: @history.clear())
+live addressed = PuzzleId.parse(router.query("puzzle") else "")
+
+pub live record = @saved.value
+pub live id = @addressed else PuzzleId.parse(@record.latest) else PuzzleId {}
 pub live puzzle = setter.set(@id.level, @id.number)
 pub live grid = @id.level.grid()
 pub live colors = Color.all.filter(color => color.number() <= @id.level.balls)
-pub live work = Coloring(@puzzle.sheet, marks: @marks)
+
+pub live work =
+  Coloring(@puzzle.sheet, marks: @record.attempt(@id).marks.filter(mark => @colors.has(mark.color)))
+
 pub live is_solved = @work.is_solved()
+pub live can_undo = @history.can_undo()
+pub live can_redo = @history.can_redo()
 
 // The color that a tap gives to a note.
 pub var chosen = Color.red
-var marks: List<Mark> = []
+var history = undo.History<Position>.new()
+
+data Position { marks: List<Mark>, chosen: Color }
 
 task begin_puzzle {
   restart on @id
 
-  @marks = []
-  @chosen = :red
+  @history.clear()
+  choose_free_color()
+}
+
+// With the puzzle in the address, it can be shared, and another tab's moves can't switch it.
+task name_puzzle {
+  run while @addressed is none
+
+  router.replace("?puzzle={@id.name()}")
 }
 
 pub fn choose(color: Color) { @chosen = color }
@@ -31,9 +53,36 @@ pub fn tap(spot: Spot) {
   make_move(changed.marks)
 }
 
-fn make_move(take new_marks: List<Mark>) {
-  @marks = new_marks
-  if @work.trail(@chosen) is :steady(_) { choose_free_color() }
+pub fn clear() { make_move([]) }
+
+pub fn undo_move() {
+  var position = current_position()
+  if @history.undo(edit position) { go_to(position) }
+}
+
+pub fn redo_move() {
+  var position = current_position()
+  if @history.redo(edit position) { go_to(position) }
+}
+
+fn make_move(marks: [Mark]) {
+  if marks == @work.marks { return }
+  @history.record(current_position())
+  save(marks)
+  if marks.is_empty() or @work.trail(@chosen) is :steady(_) { choose_free_color() }
+}
+
+fn current_position() -> Position { Position { marks: @work.marks, chosen: @chosen } }
+
+fn go_to(position: Position) {
+  save(position.marks)
+  @chosen = position.chosen
+}
+
+fn save(marks: [Mark]) {
+  open_id = @id
+  attempt = Attempt { marks, is_solved: Coloring(@puzzle.sheet, marks: marks).is_solved() }
+  @saved.change(it => it.record(open_id, attempt))
 }
 
 fn choose_free_color() {

@@ -2,14 +2,13 @@
 import icons { Icon }
 import ./game
 import ./level { Level }
-import ./puzzle_id { PuzzleId }
 
 pub view Masthead() {
   <header>
     <h1>"Balls " <em>"Down the"</em> " Keyboard"</h1>
     <nav class="levels" aria-label="Levels">
       for level in Level.all {
-        id = PuzzleId { level }
+        id = game.record.first_unsolved(level)
         <a href="?puzzle={id.name()}" aria-current={if level == game.id.level { "true" }}>
           {level.title}
         </a>
@@ -17,6 +16,7 @@ pub view Masthead() {
     </nav>
     <nav class="numbers" aria-label="Puzzles">
       <h2>{game.id.title()}</h2>
+      if game.is_solved { <span class="badge success">"Solved"</span> }
       <Neighbor steps={-1} label="Earlier puzzle"><Icon name={icons.chevron_left}/></Neighbor>
       <Neighbor steps={1} label="Later puzzle"><Icon name={icons.chevron_right}/></Neighbor>
     </nav>

@@ -1,0 +1,29 @@
+// What's kept between visits.
+import json { Json }
+import ./coloring { Mark }
+import ./level { Level }
+import ./puzzle_id { PuzzleId, puzzles_per_level }
+
+pub data Attempt { marks: List<Mark> = [], is_solved: Bool = false }
+
+// Puzzles go by their names. `latest` is the one in which the last move was made.
+pub data Progress { attempts: Map<Text, Attempt> = Map(), latest: Text = "" }
+
+Attempt is Json
+Progress is Json
+
+pub fn Progress.attempt(self, id: PuzzleId) -> Attempt { @attempts.get(id.name()) else Attempt {} }
+
+pub fn Progress.record(edit self, id: PuzzleId, take attempt: Attempt) {
+  @attempts[id.name()] = attempt
+  @latest = id.name()
+}
+
+pub fn Progress.first_unsolved(self, level: Level) -> PuzzleId {
+  for number in 1..=puzzles_per_level {
+    id = PuzzleId { level, number }
+    if not @attempt(id).is_solved { return id }
+  }
+
+  PuzzleId { level }
+}

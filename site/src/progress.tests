@@ -1,0 +1,66 @@
+import test_tabs { css, open_tab }
+import ./playing { numbers, solve_the_trio, tap_notes }
+
+with test_tabs
+
+test "each puzzle keeps its coloring, and a new visit opens the one that was played last" {
+  tab = open_tab("/")
+  tap_notes(tab, "E4@5 A4@7 D5@9")
+  tab.click("Quartet")
+  expect tab.is_disabled("Undo")
+  tap_notes(tab, "D4@1")
+  expect open_tab("/").address() == "/?puzzle=quartet-1"
+  tab.click("Trio")
+  tab.reload()
+  tap_notes(tab, "E5@1")
+  expect numbers(tab) == "2..1.....1.1"
+}
+
+test "a solved puzzle is marked, and its level's link passes over it" {
+  tab = open_tab("/")
+  solve_the_trio(tab)
+  expect tab.is_visible("Solved")
+  tab.click("Trio")
+  expect tab.address() == "/?puzzle=trio-2" and not tab.is_visible("Solved")
+}
+
+test "Undo brings back the coloring and the ball in hand, even after starting over" {
+  tab = open_tab("/")
+  expect tab.is_disabled(each("Undo", "Redo", "Start over"))
+  tap_notes(tab, "E4@5 A4@7 D5@9")
+  tab.click("Start over")
+  expect numbers(tab) == "............"
+  tab.click("Undo")
+  tab.click("Undo")
+  expect numbers(tab) == "...1.....1.." and tab.attribute("Red ball", "aria-pressed") == "true"
+  tab.click("Redo")
+  expect numbers(tab) == "...1.....1.1" and tab.attribute("Blue ball", "aria-pressed") == "true"
+}
+
+test "two tabs share a puzzle, and neither can undo the other's moves" {
+  (first, second) = (open_tab("/"), open_tab("/"))
+  tap_notes(first, "E5@1")
+  tap_notes(second, "B4@3")
+  expect numbers(first) == "11.........." and first.is_disabled("Undo")
+  second.click("Quartet")
+  tap_notes(second, "D4@1")
+  expect first.texts(css("h2")) == ["Trio No. 1"]
+}
+
+test "saved marks that don't fit the puzzle are dropped" {
+  tab = open_tab("/")
+  marks = [
+    `{"spot":{"beat":0,"key":9},"color":"blue"}`,
+    `{"spot":{"beat":2,"key":6},"color":"pink"}`,
+    `{"spot":{"beat":-5,"key":700},"color":"blue"}`,
+  ]
+  tab.store(:local, "progress", `{"attempts":{"trio-1":{"marks":[` + marks.join(",") + `]}}}`)
+  expect numbers(tab) == "2..........."
+}
+
+test "the game goes on when nothing can be saved" {
+  tab = open_tab("/")
+  tab.set_storage_full(true)
+  solve_the_trio(tab)
+  expect tab.is_visible("Next puzzle")
+}

@@ -1,0 +1,20 @@
+import icons { Icon }
+import ./game
+
+pub view Toolbar() {
+  <div class="toolbar">
+    <Tool label="Undo" disabled={not game.can_undo} on.click={game.undo_move()}>
+      <Icon name={icons.undo_2}/>
+    </Tool>
+    <Tool label="Redo" disabled={not game.can_redo} on.click={game.redo_move()}>
+      <Icon name={icons.redo_2}/>
+    </Tool>
+    <Tool label="Start over" disabled={game.work.marks.is_empty()} on.click={game.clear()}>
+      <Icon name={icons.eraser}/>
+    </Tool>
+  </div>
+}
+
+view Tool(label: Str, children: view(), ...button) {
+  <button class="ghost icon" aria-label={label} data-tip={label} ...>children()</button>
+}
