@@ -1,4 +1,5 @@
 // The panel beside the roll, with the page's advice and its controls.
+import ./aim
 import ./game
 import ./toolbar { Toolbar }
 import ./tray { Tray }
@@ -15,7 +16,9 @@ pub view Desk() {
 view Prompter() {
   <div class="prompter" class.solved={game.is_solved}>
     <p role="status">
-      if game.is_solved {
+      if aim.preview is some(trail) {
+        {words.verdict(trail)}
+      } else if game.is_solved {
         <strong>"Bravo! "</strong>
         "All {game.puzzle.sheet.notes.size} notes have found their ball."
       } else {

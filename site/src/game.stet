@@ -2,7 +2,7 @@
 import router
 import storage
 import extra/undo
-import ./ball { Spot }
+import ./ball { Ball, Spot }
 import ./coloring { Color, Coloring, Mark }
 import ./progress { Attempt, Progress }
 import ./puzzle_id { PuzzleId }
@@ -35,7 +35,7 @@ task begin_puzzle {
   restart on @id
 
   @history.clear()
-  choose_free_color()
+  @chosen = free_color() else :red
 }
 
 // With the puzzle in the address, it can be shared, and another tab's moves can't switch it.
@@ -51,6 +51,24 @@ pub fn tap(spot: Spot) {
   var changed = copy @work
   changed.toggle(Mark { spot, color: @chosen })
   make_move(changed.marks)
+}
+
+pub fn throw(ball: Ball) {
+  var changed = copy @work
+  changed.throw(ball, color_for(ball))
+  make_move(changed.marks)
+}
+
+// A throw completes the color that's already on its path, if there is one. It only replaces a
+// steady ball when there's no other color to use.
+pub fn color_for(ball: Ball) -> Color {
+  bounces = ball.bounces(@grid)
+  for color in @colors {
+    spots = @work.spots_of(color)
+    if not spots.is_empty() and spots.all(spot => bounces.has(spot)) { return color }
+  }
+
+  if @work.trail(@chosen) is :steady(_) { free_color() else @chosen } else { @chosen }
 }
 
 pub fn clear() { make_move([]) }
@@ -69,7 +87,7 @@ fn make_move(marks: [Mark]) {
   if marks == @work.marks { return }
   @history.record(current_position())
   save(marks)
-  if marks.is_empty() or @work.trail(@chosen) is :steady(_) { choose_free_color() }
+  if marks.is_empty() or @work.trail(@chosen) is :steady(_) { @chosen = free_color() else @chosen }
 }
 
 fn current_position() -> Position { Position { marks: @work.marks, chosen: @chosen } }
@@ -85,8 +103,8 @@ fn save(marks: [Mark]) {
   @saved.change(it => it.record(open_id, attempt))
 }
 
-fn choose_free_color() {
+fn free_color() -> Color? {
   unused = @colors.first_where(color => @work.trail(color) is :empty)
   unsteady = @colors.first_where(color => @work.trail(color) is not :steady(_))
-  @chosen = unused else unsteady else :red
+  unused else unsteady
 }

@@ -48,6 +48,7 @@
   outline: none;
   translate: -50% -50%;
   cursor: pointer;
+  touch-action: none;
 }
 
 .dot {

@@ -1,14 +1,22 @@
 // The paper roll that hangs from the keyboard, with the notes on it.
+import ./aim
 import ./ball { Spot }
 import ./game
 import ./layout
 import ./sheet { Note }
-import ./trail_view { TrailView }
+import ./trail_view { AimView, TrailView }
 import ./words
 
 pub view Roll() {
   <div class="paper">
-    <div class="grid" role="group" aria-label="Notes">
+    <div
+      class="grid"
+      role="group"
+      aria-label="Notes"
+      on.pointermove={aim.move(event)}
+      on.pointerup={aim.release(event)}
+      on.pointercancel={aim.cancel()}
+    >
       <Rulings/>
       for index, note in game.puzzle.sheet.notes key (game.id, index) {
         if note.is_smudge() {
@@ -18,6 +26,7 @@ pub view Roll() {
       for color in game.colors {
         <TrailView trail={game.work.trail(color)} color={color}/>
       }
+      <AimView/>
       for index, note in game.puzzle.sheet.notes key (game.id, index) {
         for spot in note.spots key spot { <NoteButton spot={spot} is_smudged={note.is_smudge()}/> }
       }
@@ -53,6 +62,7 @@ view Smudge(note: Note, is_restored: Bool) {
   ></div>
 }
 
+// The empty handler makes the button follow a drag, whose moves then bubble up to the grid.
 view NoteButton(spot: Spot, is_smudged: Bool) {
   live color = game.work.marks.first_where(mark => mark.spot == spot)?.color
 
@@ -71,7 +81,9 @@ view NoteButton(spot: Spot, is_smudged: Bool) {
         "No ball"
       }
     }
-    on.click={game.tap(spot)}
+    on.click={aim.click(spot, event)}
+    on.pointerdown={aim.press(spot, event)}
+    on.pointermove={}
   >
     if @color is some(color) {
       <span class="ball color-{color.name}" key={color}>"{color.number()}"</span>

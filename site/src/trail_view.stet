@@ -1,4 +1,5 @@
 // A ball's line across the roll, with a ring wherever it has yet to land.
+import ./aim
 import ./ball { Spot }
 import ./coloring { Color }
 import ./game
@@ -39,5 +40,21 @@ view Landing(spot: Spot) {
     <text class="miss" x="{x}%" y="{y}%">"×"</text>
   } else {
     <circle class="ring" cx="{x}%" cy="{y}%" r="15"/>
+  }
+}
+
+pub view AimView() {
+  if aim.preview is some(trail) and trail.ball() is some(ball) {
+    <TrailView trail={trail} color={game.color_for(ball)}/>
+  } else if aim.drag is some(drag) and drag.tip is some(tip) {
+    <svg class="trail color-{game.chosen.name}" aria-hidden="true">
+      <line
+        class="path"
+        x1="{layout.x(game.grid, drag.from.key)}%"
+        y1="{layout.y(game.grid, drag.from.beat)}%"
+        x2="{tip.x}%"
+        y2="{tip.y}%"
+      />
+    </svg>
   }
 }

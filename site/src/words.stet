@@ -37,11 +37,19 @@ pub fn objection(fault: Fault) -> Text {
   }
 }
 
+pub fn verdict(aimed: Trail) -> Text {
+  match aimed {
+    :faulty(fault, _) => objection(fault)
+    :unfinished(ball) | :steady(ball) => "{gait(ball)}. That fits, so let go to throw it."
+    :empty | :started => ""
+  }
+}
+
 // What to do next in a puzzle that isn't solved yet.
 pub fn advice(work: Coloring, chosen: Color, balls: Int) -> Text {
   left = (work.sheet.notes.size - work.marks.size).with_noun("note has", "notes have")
   if work.marks.is_empty() {
-    return "{balls} balls played these notes, each in even steps until it left the grid. Tap one ball's notes to color them."
+    return "{balls} balls played these notes, each in even steps until it left the grid. Drag from a ball's first note to its second, or tap its notes one by one."
   }
 
   if work.steady_balls().size == balls {

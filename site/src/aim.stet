@@ -1,0 +1,61 @@
+// Dragging from one note to another throws a whole ball through them.
+import ./ball { Spot }
+import ./game
+import ./layout { Point }
+import ./trail { Trail }
+
+// `tip` is none until the pointer has left the note on which it was pressed.
+pub data Drag { pointer: Int, from: Spot, tip: Point? = none }
+
+pub var drag: Drag? = none
+var refused: Trail? = none
+var has_dragged = false
+
+// The throw that's being aimed, or else the one that has just been refused.
+pub live preview = if @drag is some(drag) { aimed_by(drag) } else { @refused }
+
+task forget_after_a_move {
+  restart on game.work, game.chosen
+
+  cancel()
+}
+
+fn aimed_by(held: Drag) -> Trail? {
+  to = try layout.nearest_spot(game.puzzle.sheet, try held.tip)
+  if to == held.from { return none }
+  trail.judge(game.puzzle.sheet, [held.from, to].sorted_by(spot => spot.beat))
+}
+
+pub fn press(from: Spot, event: PointerEvent) {
+  if event.button != 0 { return }
+  @drag = Drag { pointer: event.id, from }
+  @refused = none
+  @has_dragged = false
+}
+
+// The event has to be the grid's own, since it's measured from that element.
+pub fn move(event: PointerEvent) {
+  held = @drag else return
+  if held.pointer != event.id { return }
+  tip = Point { x: 100.0 * event.x / event.width, y: 100.0 * event.y / event.height }
+  if layout.nearest_spot(game.puzzle.sheet, tip) != held.from { @has_dragged = true }
+  if @has_dragged { @drag = Drag { ..held, tip } }
+}
+
+pub fn release(event: PointerEvent) {
+  held = @drag else return
+  if held.pointer != event.id { return }
+  aimed = aimed_by(held)
+  @drag = none
+  if aimed is some(:unfinished(ball)) { game.throw(ball) } else { @refused = aimed }
+}
+
+pub fn cancel() {
+  @drag = none
+  @refused = none
+}
+
+// The browser ends a drag with a click on the note where it began. A key's click has no count.
+pub fn click(spot: Spot, event: PointerEvent) {
+  if not @has_dragged or event.click_count == 0 { game.tap(spot) }
+}

@@ -1,0 +1,71 @@
+import test_tabs { BrowserTab, css, open_blank_tab, open_tab }
+import ./playing { note, numbers, status, tap_notes }
+
+with test_tabs
+
+fn aim_at(tab: BrowserTab, from: Str, to: Str) {
+  tab.hover(from)
+  tab.pointer_down()
+  tab.point_at(to, 25, 20)
+}
+
+fn throw(tab: BrowserTab, from: Str, to: Str) {
+  aim_at(tab, from, to)
+  tab.pointer_up()
+}
+
+test "a drag in either direction colors a whole ball, as one move" {
+  tab = open_tab("/")
+  aim_at(tab, note("E5", 1), note("B4", 3))
+  expect status(tab) == "3 keys left every 2 beats. That fits, so let go to throw it."
+  expect tab.count(css(".ring")) == 4 and numbers(tab) == "............"
+  tab.pointer_up()
+  throw(tab, note("A4", 7), note("E4", 5))
+  expect numbers(tab) == "11.21...12.2"
+  tab.click("Undo")
+  expect numbers(tab) == "11..1...1..."
+}
+
+test "a throw that misses colors nothing, and says why until the next move" {
+  tab = open_tab("/")
+  throw(tab, note("E5", 1), note("C5", 3))
+  expect status(tab) == "That ball would land on F4 on beat 7, where there's no note."
+  expect numbers(tab) == "............" and tab.count(css(".miss")) == 1
+  tap_notes(tab, "E5@1")
+  expect numbers(tab) == "1..........." and tab.count(css(".miss")) == 0
+}
+
+test "a drag is called off by Escape, by clean paper, or by coming back" {
+  tab = open_tab("/")
+  aim_at(tab, note("E5", 1), note("B4", 3))
+  match each("escape", "paper", "back") {
+    "escape" => tab.press("escape")
+    "paper" => tab.point_at(css(".grid"), 5, 5)
+    else => tab.point_at(note("E5", 1), 25, 20)
+  }
+
+  tab.pointer_up()
+  expect numbers(tab) == "............" and tab.count(css(".path")) == 0
+  tab.press_in(note("E5", 1), "enter")
+  expect numbers(tab) == "1..........."
+}
+
+test "a throw that lengthens a ball keeps its color, and any other spares a steady ball" {
+  tab = open_tab("/")
+  throw(tab, note("B4", 3), note("F4", 5))
+  throw(tab, note("E5", 1), note("B4", 3))
+  tab.click("Red ball")
+  throw(tab, note("E4", 5), note("A4", 7))
+  expect numbers(tab) == "11.21...12.2"
+}
+
+test "a finger can throw a ball, and then tap a note" {
+  tab = open_blank_tab()
+  tab.add_touch_screen()
+  tab.visit("/")
+  tab.finger_down(note("E5", 1), 25, 20)
+  tab.finger_move(note("B4", 3), 25, 20)
+  tab.finger_up()
+  tab.tap(note("C5", 3))
+  expect numbers(tab) == "112.1...1..."
+}

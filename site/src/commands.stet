@@ -1,0 +1,31 @@
+// The keyboard shortcuts.
+import widgets/shortcuts { Command }
+import ./aim
+import ./coloring { Color }
+import ./game
+
+pub type Action = choose(Color) | undo | redo | call_off
+
+pub const general: List<Command<Action>> = [
+  Command { id: :undo, label: "Undo", keys: "mod+z" },
+  Command { id: :redo, label: "Redo", keys: "mod+shift+z" },
+  Command { id: :call_off, label: "Call off a throw", keys: "escape" },
+]
+
+live picks = game.colors.map(color => Command {
+  id: Action.choose(color),
+  label: color.title,
+  keys: "{color.number()}",
+})
+
+var listener = shortcuts.Listener()
+
+pub fn press(event: KeyEvent) {
+  wanted = @listener.press(event, general + @picks) else return
+  match wanted {
+    :choose(color) => game.choose(color)
+    :undo => game.undo_move()
+    :redo => game.redo_move()
+    :call_off => aim.cancel()
+  }
+}
