@@ -2,8 +2,12 @@ import widgets/tooltips
 import ./commands
 import ./desk { Desk }
 import ./game
+import ./keyboard { Keyboard }
 import ./masthead { Masthead }
 import ./roll { Roll }
+import ./speaker { Speaker, Synthesizer }
+
+with Speaker = Synthesizer {}
 
 view Page() {
   <main
@@ -14,6 +18,7 @@ view Page() {
   >
     <Masthead/>
     <div class="instrument">
+      <Keyboard/>
       <Roll/>
     </div>
     <Desk/>

@@ -7,6 +7,7 @@ import ./coloring { Color, Coloring, Mark }
 import ./progress { Attempt, Progress }
 import ./puzzle_id { PuzzleId }
 import ./setter
+import ./sound
 
 // Undo would erase another tab's moves, so it starts afresh after them.
 live saved = storage.slot("progress", Progress {}, on.outside_change: @history.clear())
@@ -49,7 +50,9 @@ pub fn choose(color: Color) { @chosen = color }
 
 pub fn tap(spot: Spot) {
   var changed = copy @work
-  changed.toggle(Mark { spot, color: @chosen })
+  mark = Mark { spot, color: @chosen }
+  changed.toggle(mark)
+  sound.play(if changed.marks.has(mark) { :bounce(spot.key, @chosen) } else { :piano(spot.key) })
   make_move(changed.marks)
 }
 

@@ -11,6 +11,8 @@
 //          8   .  .  .  .  .  .  .  .  .  .     on beats 1, 5 and 9.
 //          9   .  b  .  .  .  .  .  .  c  .
 import test_tabs { BrowserTab, css }
+import ./speaker { Speaker }
+import ./voices { Tone }
 
 // The target for a note's button, as in note("E5", 1).
 pub fn note(key: Str, beat: Int) -> Text { css(".note[aria-label='{key} on beat {beat}']") }
@@ -32,3 +34,11 @@ pub fn numbers(tab: BrowserTab) -> Text {
 pub fn solve_the_trio(tab: BrowserTab) {
   tap_notes(tab, "E5@1 B4@3 F4@5 C4@7 C5@3 G4@6 D4@9 E4@5 A4@7 D5@9")
 }
+
+pub data Ear {}
+
+pub Ear is Speaker {
+  fn play(self, _tone: Tone, _delay: F64) {}
+}
+
+pub fn heard() -> List<Tone> { Speaker.play.calls.map(call => call.args.tone) }

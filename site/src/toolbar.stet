@@ -1,5 +1,6 @@
 import icons { Icon }
 import ./game
+import ./sound
 
 pub view Toolbar() {
   <div class="toolbar">
@@ -11,6 +12,9 @@ pub view Toolbar() {
     </Tool>
     <Tool label="Start over" disabled={game.work.marks.is_empty()} on.click={game.clear()}>
       <Icon name={icons.eraser}/>
+    </Tool>
+    <Tool label={if sound.is_muted { "Unmute" } else { "Mute" }} on.click={sound.toggle()}>
+      <Icon name={if sound.is_muted { icons.volume_x } else { icons.volume_2 }}/>
     </Tool>
   </div>
 }
