@@ -3,10 +3,13 @@ import widgets/shortcuts { Command }
 import ./aim
 import ./coloring { Color }
 import ./game
+import ./playback
 
-pub type Action = choose(Color) | undo | redo | call_off
+pub type Action = choose(Color) | play_all | play_chosen | undo | redo | call_off
 
 pub const general: List<Command<Action>> = [
+  Command { id: :play_all, label: "Play all, or stop", keys: "p" },
+  Command { id: :play_chosen, label: "Hear the chosen ball alone", keys: "s" },
   Command { id: :undo, label: "Undo", keys: "mod+z" },
   Command { id: :redo, label: "Redo", keys: "mod+shift+z" },
   Command { id: :call_off, label: "Call off a throw", keys: "escape" },
@@ -24,6 +27,8 @@ pub fn press(event: KeyEvent) {
   wanted = @listener.press(event, general + @picks) else return
   match wanted {
     :choose(color) => game.choose(color)
+    :play_all => playback.toggle(:everyone)
+    :play_chosen => playback.toggle(:solo(game.chosen))
     :undo => game.undo_move()
     :redo => game.redo_move()
     :call_off => aim.cancel()

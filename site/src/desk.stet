@@ -1,15 +1,16 @@
 // The panel beside the roll, with the page's advice and its controls.
 import ./aim
 import ./game
-import ./toolbar { Toolbar }
+import ./toolbar { ListeningTools, SolvingTools }
 import ./tray { Tray }
 import ./words
 
 pub view Desk() {
   <div class="desk">
-    <Toolbar/>
     <Prompter/>
+    <SolvingTools/>
     <Tray/>
+    <ListeningTools/>
   </div>
 }
 

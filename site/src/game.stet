@@ -4,6 +4,7 @@ import storage
 import extra/undo
 import ./ball { Ball, Spot }
 import ./coloring { Color, Coloring, Mark }
+import ./playback
 import ./progress { Attempt, Progress }
 import ./puzzle_id { PuzzleId }
 import ./setter
@@ -54,12 +55,15 @@ pub fn tap(spot: Spot) {
   changed.toggle(mark)
   sound.play(if changed.marks.has(mark) { :bounce(spot.key, @chosen) } else { :piano(spot.key) })
   make_move(changed.marks)
+  show_off(mark.color)
 }
 
 pub fn throw(ball: Ball) {
   var changed = copy @work
-  changed.throw(ball, color_for(ball))
+  color = color_for(ball)
+  changed.throw(ball, color)
   make_move(changed.marks)
+  show_off(color)
 }
 
 // A throw completes the color that's already on its path, if there is one. It only replaces a
@@ -91,6 +95,14 @@ fn make_move(marks: [Mark]) {
   @history.record(current_position())
   save(marks)
   if marks.is_empty() or @work.trail(@chosen) is :steady(_) { @chosen = free_color() else @chosen }
+}
+
+fn show_off(color: Color) {
+  if @is_solved {
+    playback.perform(:everyone)
+  } else if @work.trail(color) is :steady(_) {
+    playback.perform(:solo(color))
+  }
 }
 
 fn current_position() -> Position { Position { marks: @work.marks, chosen: @chosen } }

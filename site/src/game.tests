@@ -1,7 +1,8 @@
 import test_tabs { css, open_tab }
-import ./playing { numbers, solve_the_trio, status, summaries, tap_notes }
+import ./playing { Ear, numbers, solve_the_trio, status, summaries, tap_notes }
+import ./speaker { Speaker }
 
-with test_tabs
+with test_tabs, Speaker = Ear {}
 
 test "a puzzle is solved by tapping, and each finished ball hands over to the next" {
   tab = open_tab("/")

@@ -2,6 +2,7 @@
 import ./game
 import ./layout
 import ./pitch
+import ./playback
 import ./sound
 
 pub view Keyboard() {
@@ -17,8 +18,12 @@ pub view Keyboard() {
 
 // The keys are only a toy, so Tab passes over them on its way to the notes.
 view WhiteKey(index: Int) {
+  live tone = playback.ringing.first_where(it => it.key() == index)
+  live tint = if @tone is some(:bounce(_, color)) { color.name } else { "none" }
+
   <button
-    class="plain white"
+    class="plain white color-{@tint}"
+    class.struck={@tone is not none}
     tabindex="-1"
     aria-label={pitch.name(index)}
     on.click={sound.play(:piano(index))}

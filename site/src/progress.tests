@@ -1,7 +1,8 @@
 import test_tabs { css, open_tab }
-import ./playing { numbers, solve_the_trio, tap_notes }
+import ./playing { Ear, numbers, solve_the_trio, tap_notes }
+import ./speaker { Speaker }
 
-with test_tabs
+with test_tabs, Speaker = Ear {}
 
 test "each puzzle keeps its coloring, and a new visit opens the one that was played last" {
   tab = open_tab("/")

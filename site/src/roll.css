@@ -21,6 +21,15 @@
 .rulings line.strong { stroke: #cbb68e; }
 .rulings text { fill: #75634a; font-size: 11px; text-anchor: end; dominant-baseline: central; }
 
+.playhead {
+  position: absolute;
+  inset-inline: calc(-1 * var(--margin));
+  height: 44px;
+  border-bottom: 2px solid #d99a1c;
+  background: linear-gradient(#f0c46a00, #f0c46a70);
+  translate: 0 -100%;
+}
+
 .smudge {
   position: absolute;
   border-radius: 26px 16px 30px 18px / 18px 28px 16px 26px;
@@ -63,6 +72,8 @@
 .smudged .dot { background: #fffaf0; scale: 0.26; }
 .note:focus-visible span { outline: 3px solid var(--ink); outline-offset: 3px; }
 .note:focus-visible .dot { scale: 0.8; }
+
+.ringing span { box-shadow: 0 0 0 8px color-mix(in srgb, var(--ball, var(--ink)) 35%, transparent); }
 
 @media (hover: hover) {
   .note:hover .dot { scale: 0.8; }

@@ -3,6 +3,7 @@ import ./aim
 import ./ball { Spot }
 import ./game
 import ./layout
+import ./playback
 import ./sheet { Note }
 import ./trail_view { AimView, TrailView }
 import ./words
@@ -18,6 +19,7 @@ pub view Roll() {
       on.pointercancel={aim.cancel()}
     >
       <Rulings/>
+      if playback.part is not none { <Playhead/> }
       for index, note in game.puzzle.sheet.notes key (game.id, index) {
         if note.is_smudge() {
           <Smudge note={note} is_restored={game.work.mark_on(index) is not none}/>
@@ -48,6 +50,13 @@ view Rulings() {
   </svg>
 }
 
+view Playhead() {
+  <div
+    class="playhead"
+    style.top="{(playback.position + 0.5) * layout.height(game.grid, 1)}%"
+  ></div>
+}
+
 view Smudge(note: Note, is_restored: Bool) {
   first = note.spots.first() else return
   last = note.spots.last() else return
@@ -65,10 +74,13 @@ view Smudge(note: Note, is_restored: Bool) {
 // The empty handler makes the button follow a drag, whose moves then bubble up to the grid.
 view NoteButton(spot: Spot, is_smudged: Bool) {
   live color = game.work.marks.first_where(mark => mark.spot == spot)?.color
+  live is_ringing =
+    playback.struck_beat == spot.beat and playback.ringing.any(tone => tone.key() == spot.key)
 
   <button
     class="plain note"
     class.smudged={is_smudged}
+    class.ringing={@is_ringing}
     style.left="{layout.x(game.grid, spot.key)}%"
     style.top="{layout.y(game.grid, spot.beat)}%"
     aria-label={words.place(spot)}

@@ -1,8 +1,37 @@
 import icons { Icon }
 import ./game
+import ./playback
 import ./sound
 
-pub view Toolbar() {
+pub view ListeningTools() {
+  <div class="toolbar">
+    <button class="play" on.click={playback.toggle(:everyone)}>
+      if playback.part is some(:everyone) {
+        <Icon name={icons.square}/>
+        "Stop"
+      } else {
+        <Icon name={icons.play}/>
+        "Play all"
+      }
+    </button>
+    <label class="tempo">
+      "Tempo"
+      <input
+        type="range"
+        min="80"
+        max="360"
+        step="20"
+        value={playback.beats_a_minute}
+        on.input={playback.set_tempo(value)}
+      />
+    </label>
+    <Tool label={if sound.is_muted { "Unmute" } else { "Mute" }} on.click={sound.toggle()}>
+      <Icon name={if sound.is_muted { icons.volume_x } else { icons.volume_2 }}/>
+    </Tool>
+  </div>
+}
+
+pub view SolvingTools() {
   <div class="toolbar">
     <Tool label="Undo" disabled={not game.can_undo} on.click={game.undo_move()}>
       <Icon name={icons.undo_2}/>
@@ -12,9 +41,6 @@ pub view Toolbar() {
     </Tool>
     <Tool label="Start over" disabled={game.work.marks.is_empty()} on.click={game.clear()}>
       <Icon name={icons.eraser}/>
-    </Tool>
-    <Tool label={if sound.is_muted { "Unmute" } else { "Mute" }} on.click={sound.toggle()}>
-      <Icon name={if sound.is_muted { icons.volume_x } else { icons.volume_2 }}/>
     </Tool>
   </div>
 }

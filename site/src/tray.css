@@ -19,6 +19,7 @@ li:has(.choose[aria-pressed="true"]) {
   text-align: start;
 }
 
+.solo { border-radius: inherit; color: var(--ball); }
 .faulty .choose { color: #ffb0b0; }
 
 @media (max-width: 860px) {

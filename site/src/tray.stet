@@ -2,6 +2,7 @@
 import icons { Icon }
 import ./coloring { Color }
 import ./game
+import ./playback
 import ./words
 
 pub view Tray() {
@@ -12,6 +13,7 @@ pub view Tray() {
 
 view BallRow(color: Color) {
   live trail = game.work.trail(color)
+  live is_playing = playback.part == some(:solo(color))
 
   <li class="color-{color.name}" class.faulty={@trail is :faulty(_, _)}>
     <button
@@ -26,6 +28,16 @@ view BallRow(color: Color) {
         {words.summary(@trail)}
       </span>
       if @trail is :faulty(_, _) { <Icon name={icons.triangle_alert}/> }
+    </button>
+    <button
+      class="ghost icon solo"
+      aria-label="Hear the {color.name} ball alone"
+      aria-pressed={@is_playing}
+      data-tip="Hear it alone"
+      disabled={@trail is :empty}
+      on.click={playback.toggle(:solo(color))}
+    >
+      <Icon name={if @is_playing { icons.square } else { icons.headphones }}/>
     </button>
   </li>
 }

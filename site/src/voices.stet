@@ -5,6 +5,13 @@ import ./pitch
 
 pub type Tone = piano(key: Int) | bounce(key: Int, color: Color) | thud
 
+pub fn Tone.key(self) -> Int? {
+  match self {
+    :piano(key) | :bounce(key, _) => key
+    :thud => none
+  }
+}
+
 // `attack` and `decay` are in seconds.
 pub data Wave { hertz: F64, level: F64, attack: F64, decay: F64 }
 

@@ -1,0 +1,62 @@
+import test_tabs { css, open_tab, wait }
+import ./playing { Ear, heard, note, solve_the_trio, tap_notes }
+import ./speaker { Speaker }
+
+with test_tabs, Speaker = Ear {}
+
+test "the tangle plays on the piano, with a thud for the smudge, and then stops" {
+  tab = open_tab("/")
+  tab.click("Play all")
+  expect tab.is_visible("Stop")
+  wait(5s)
+  expect heard() == [
+    :piano(9), :piano(6), :piano(7), :piano(2), :thud, :piano(4), :piano(0), :piano(5), :piano(1),
+    :piano(8),
+  ]
+  expect tab.is_visible("Play all")
+}
+
+test "a ball plays alone, with its smudged note where the player put it" {
+  tab = open_tab("/")
+  expect tab.is_disabled("Hear the red ball alone")
+  tap_notes(tab, "E5@1 G4@5")
+  tab.click("Blue ball")
+  tap_notes(tab, "C5@3")
+  tab.click("Hear the red ball alone")
+  wait(5s)
+  expect heard()[3..] == [:bounce(9, :red), :bounce(4, :red)]
+}
+
+test "a ball plays when it's finished, and they all play when the puzzle is solved" {
+  tab = open_tab("/")
+  tap_notes(tab, "D5@9 A4@7 E4@5")
+  wait(5s)
+  expect heard()[3..] == [:bounce(2, :red), :bounce(5, :red), :bounce(8, :red)]
+  tab.click("Start over")
+  solve_the_trio(tab)
+  wait(5s)
+  expect heard().size == 6 + 10 + 10 and heard().all(tone => tone is :bounce(_, _))
+}
+
+test "the keys and the notes light up on their beat, at the chosen tempo" {
+  tab = open_tab("/")
+  tab.type("Tempo", "120")
+  tab.press("p")
+
+  // Beat 3 comes after a lead of a beat and a half, and two more beats.
+  wait(1600ms)
+  expect heard().size == 1 and tab.count(css(".struck")) == 0
+  wait(300ms)
+  expect heard().size == 3 and tab.texts(css(".struck")) == ["B", "C"]
+  expect tab.count(css(".ringing")) == 2
+  expect tab.attribute(note("C5", 3), "class")?.contains("ringing") == true
+}
+
+test "Stop silences the rest, and so does leaving the puzzle" {
+  tab = open_tab("/")
+  tab.click("Play all")
+  wait(600ms)
+  tab.click(each("Stop", "Later puzzle"))
+  wait(5s)
+  expect heard() == [:piano(9)] and tab.is_visible("Play all")
+}
