@@ -12,7 +12,7 @@ main {
 .instrument {
   grid-area: instrument;
   display: grid;
-  grid-template-rows: auto minmax(calc(var(--beats) * 25px + 34px), 1fr);
+  grid-template-rows: auto auto minmax(calc(var(--beats) * 25px + 34px), 1fr);
 }
 
 @media (max-width: 860px) {

@@ -6,6 +6,7 @@ import ./keyboard { Keyboard }
 import ./masthead { Masthead }
 import ./roll { Roll }
 import ./speaker { Speaker, Synthesizer }
+import ./stage { Stage }
 
 with Speaker = Synthesizer {}
 
@@ -18,6 +19,7 @@ view Page() {
   >
     <Masthead/>
     <div class="instrument">
+      <Stage/>
       <Keyboard/>
       <Roll/>
     </div>

@@ -1,7 +1,6 @@
 .case {
   padding: 0 var(--margin) 5px;
   border-top: 4px solid #9c2338;
-  border-radius: 8px 8px 0 0;
   background: linear-gradient(#3d2530, #1b1017);
 }
 

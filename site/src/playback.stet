@@ -1,10 +1,8 @@
 // Performs the tune, or one ball's part in it.
+import ./flight { flight_beats }
 import ./game
 import ./sound
 import ./tune { Part }
-
-// This many beats are left before the first note and after the last, for a ball to fly in and out.
-pub const flight_beats = 1.5
 
 // Tones are sent ahead with an exact delay, so that a late frame doesn't upset the rhythm.
 const lookahead_seconds = 0.1
