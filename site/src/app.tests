@@ -30,3 +30,9 @@ test "each note is drawn on its key and beat, and the smudge over its spots" {
   expect (smudge.x + smudge.width / 2.0 - middle.x - middle.width / 2.0).abs() < 1.0
   expect (smudge.y + smudge.height / 2.0 - middle.y - middle.height / 2.0).abs() < 1.0
 }
+
+test "the largest puzzle fits a small phone" {
+  tab = open_tab("/?puzzle=octet-1")
+  tab.resize(340, 700)
+  expect not tab.overflows_horizontally(css("html"))
+}

@@ -16,3 +16,9 @@
 .prompter strong { display: block; color: var(--brass); font: italic 700 1.7rem var(--font-heading); }
 .solved { border-color: var(--brass); background: #f0c46a14; }
 .solved a { border: 0; border-radius: 99px; background: var(--paper); color: var(--night); }
+
+@media (max-width: 860px) {
+  .desk { gap: 8px; }
+  .prompter { min-height: 5rem; padding: 6px 12px; }
+  .prompter p { font-size: 0.85rem; }
+}

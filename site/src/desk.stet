@@ -9,8 +9,8 @@ pub view Desk() {
   <div class="desk">
     <Prompter/>
     <SolvingTools/>
-    <Tray/>
     <ListeningTools/>
+    <Tray/>
   </div>
 }
 

@@ -4,7 +4,7 @@
   background: linear-gradient(#3d2530, #1b1017);
 }
 
-.keys { position: relative; display: flex; height: clamp(42px, 7dvh, 68px); }
+.keys { position: relative; display: flex; height: clamp(42px, min(7.5dvh, 11vw), 68px); }
 
 .white {
   display: grid;
@@ -17,8 +17,8 @@
   border-radius: 0 0 5px 5px;
   background: #fffcf4;
   box-shadow: inset 0 -4px #0002, inset 0 5px 5px -3px #0006;
-  color: #5d4f62;
-  font: 600 11px / 1 var(--font-sans);
+  color: var(--ink);
+  font: 600 clamp(9px, 2vw, 11px) / 1 var(--font-sans);
   transition: background-color 0.4s;
 }
 

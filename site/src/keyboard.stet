@@ -25,9 +25,8 @@ view WhiteKey(index: Int) {
     class="plain white color-{@tint}"
     class.struck={@tone is not none}
     tabindex="-1"
-    aria-label={pitch.name(index)}
     on.click={sound.play(:piano(index))}
   >
-    {pitch.letter(index)}
+    {pitch.name(index)}
   </button>
 }

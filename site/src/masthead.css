@@ -1,4 +1,4 @@
-header { grid-area: masthead; display: grid; gap: 10px; }
+header { grid-area: masthead; display: grid; gap: clamp(4px, 1vw, 10px); }
 h1 { margin: 0; color: var(--paper); font-size: 1.6rem; line-height: 1.2; }
 h1 em { color: var(--brass); font-weight: 400; }
 h2 { margin: 0 auto 0 0; font-size: 1.15rem; }
@@ -16,4 +16,4 @@ h2 { margin: 0 auto 0 0; font-size: 1.15rem; }
 
 .levels a:hover { color: var(--paper); }
 .levels a[aria-current] { background: var(--line); color: var(--paper); font-weight: 600; }
-.numbers { display: flex; align-items: center; gap: 2px; }
+.numbers { display: flex; align-items: center; gap: 2px; min-height: 36px; }

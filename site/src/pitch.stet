@@ -3,7 +3,7 @@
 const letters = ["C", "D", "E", "F", "G", "A", "B"]
 const semitones_from_a = [-9, -7, -5, -4, -2, 0, 2]
 
-pub fn letter(key: Int) -> Text { letters[key.floor_mod(7)] }
+fn letter(key: Int) -> Text { letters[key.floor_mod(7)] }
 
 pub fn name(key: Int) -> Text { "{letter(key)}{4 + key.floor_div(7)}" }
 

@@ -47,7 +47,7 @@ test "the keys and the notes light up on their beat, at the chosen tempo" {
   wait(1600ms)
   expect heard().size == 1 and tab.count(css(".struck")) == 0
   wait(300ms)
-  expect heard().size == 3 and tab.texts(css(".struck")) == ["B", "C"]
+  expect heard().size == 3 and tab.texts(css(".struck")) == ["B4", "C5"]
   expect tab.count(css(".ringing")) == 2
   expect tab.attribute(note("C5", 3), "class")?.contains("ringing") == true
 }

@@ -1,6 +1,6 @@
 .stage {
   position: relative;
-  height: clamp(92px, 19dvh, 190px);
+  height: clamp(88px, min(19dvh, 24vw), 190px);
   overflow: hidden;
   border-radius: 18px 18px 0 0;
   background: radial-gradient(34% 120% at 50% 100%, #ffe2a070, #ffe2a020 60%, #0000),

@@ -12,6 +12,7 @@ li:has(.choose[aria-pressed="true"]) {
   display: flex;
   flex: 1;
   align-items: center;
+  justify-content: start;
   gap: 10px;
   min-height: 38px;
   padding: 0 0 0 6px;
@@ -19,7 +20,7 @@ li:has(.choose[aria-pressed="true"]) {
   text-align: start;
 }
 
-.solo { border-radius: inherit; color: var(--ball); }
+.solo { width: 38px; height: 38px; border-radius: inherit; color: var(--ball); }
 .faulty .choose { color: #ffb0b0; }
 
 @media (max-width: 860px) {
