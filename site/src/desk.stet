@@ -1,5 +1,6 @@
 // The panel beside the roll, with the page's advice and its controls.
 import ./aim
+import ./coach
 import ./game
 import ./toolbar { ListeningTools, SolvingTools }
 import ./tray { Tray }
@@ -19,6 +20,8 @@ view Prompter() {
     <p role="status">
       if aim.preview is some(trail) {
         {words.verdict(trail)}
+      } else if coach.hint is some(hint) {
+        {words.hint(hint, game.puzzle.sheet, coach.shows_gait)}
       } else if game.is_solved {
         <strong>"Bravo! "</strong>
         "All {game.puzzle.sheet.notes.size} notes have found their ball."

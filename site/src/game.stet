@@ -66,8 +66,8 @@ pub fn throw(ball: Ball) {
   show_off(color)
 }
 
-// A throw completes the color that's already on its path, if there is one. It only replaces a
-// steady ball when there's no other color to use.
+// A throw completes the color that's already on its path, if there is one. It only replaces notes
+// that might be right when no color is unused.
 pub fn color_for(ball: Ball) -> Color {
   bounces = ball.bounces(@grid)
   for color in @colors {
@@ -75,7 +75,7 @@ pub fn color_for(ball: Ball) -> Color {
     if not spots.is_empty() and spots.all(spot => bounces.has(spot)) { return color }
   }
 
-  if @work.trail(@chosen) is :steady(_) { free_color() else @chosen } else { @chosen }
+  if @work.trail(@chosen) is :empty | :faulty(_, _) { @chosen } else { free_color() else @chosen }
 }
 
 pub fn clear() { make_move([]) }

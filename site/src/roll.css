@@ -43,6 +43,14 @@
 
 .smudge.restored { opacity: 0.4; }
 
+.circled {
+  position: absolute;
+  border-radius: 24px;
+  outline: 3px dashed #7b3fc4;
+  outline-offset: 1px;
+  background: #ab84f540;
+}
+
 .note {
   position: absolute;
   display: grid;

@@ -1,10 +1,10 @@
 // The paper roll that hangs from the keyboard, with the notes on it.
 import ./aim
 import ./ball { Spot }
+import ./coach
 import ./game
 import ./layout
 import ./playback
-import ./sheet { Note }
 import ./trail_view { AimView, TrailView }
 import ./words
 
@@ -22,13 +22,22 @@ pub view Roll() {
       if playback.part is not none { <Playhead/> }
       for index, note in game.puzzle.sheet.notes key (game.id, index) {
         if note.is_smudge() {
-          <Smudge note={note} is_restored={game.work.mark_on(index) is not none}/>
+          <Patch
+            spots={note.spots}
+            class="smudge"
+            class.restored={game.work.mark_on(index) is not none}
+          />
         }
       }
       for color in game.colors {
         <TrailView trail={game.work.trail(color)} color={color}/>
       }
       <AimView/>
+      if coach.hint is some(hint) {
+        for i, spots in hint.circled(game.puzzle.sheet) key i {
+          <Patch spots={spots} class="circled"/>
+        }
+      }
       for index, note in game.puzzle.sheet.notes key (game.id, index) {
         for spot in note.spots key spot { <NoteButton spot={spot} is_smudged={note.is_smudge()}/> }
       }
@@ -57,13 +66,13 @@ view Playhead() {
   ></div>
 }
 
-view Smudge(note: Note, is_restored: Bool) {
-  first = note.spots.first() else return
-  last = note.spots.last() else return
+// Covers a block of spots, which are in reading order.
+view Patch(spots: [Spot], ...div) {
+  first = spots.first() else return
+  last = spots.last() else return
 
   <div
-    class="smudge"
-    class.restored={is_restored}
+    ...
     style.left="{layout.width(game.grid, first.key)}%"
     style.top="{layout.height(game.grid, first.beat)}%"
     style.width="{layout.width(game.grid, last.key - first.key + 1)}%"

@@ -1,4 +1,5 @@
 import icons { Icon }
+import ./coach
 import ./game
 import ./playback
 import ./sound
@@ -33,6 +34,10 @@ pub view ListeningTools() {
 
 pub view SolvingTools() {
   <div class="toolbar">
+    <button class="hint" disabled={game.is_solved} on.click={coach.ask()}>
+      <Icon name={icons.lightbulb}/>
+      {coach.button_label}
+    </button>
     <Tool label="Undo" disabled={not game.can_undo} on.click={game.undo_move()}>
       <Icon name={icons.undo_2}/>
     </Tool>

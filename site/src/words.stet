@@ -1,8 +1,11 @@
 // Puts the game's facts into the words that the player reads.
 import ./ball { Ball, Spot }
 import ./coloring { Color, Coloring }
+import ./hints { Hint }
 import ./pitch
+import ./sheet { Note, Sheet }
 import ./trail { Fault, Trail }
+import ./walkthrough { Step }
 
 pub fn place(spot: Spot) -> Text { "{pitch.name(spot.key)} on beat {spot.beat + 1}" }
 
@@ -61,5 +64,33 @@ pub fn advice(work: Coloring, chosen: Color, balls: Int) -> Text {
     :started => "Now tap the {chosen.name} ball's next bounce."
     :unfinished(_) => "That fits. Tap the rings to finish the {chosen.name} ball."
     :faulty(fault, _) => "{objection(fault)} Tap a note again to rub it out."
+  }
+}
+
+pub fn hint(given: Hint, sheet: Sheet, shows_gait: Bool) -> Text {
+  match given {
+    :false_alignment(color, note) => "The {color.name} ball follows a false alignment. "
+      + "Keep it, and in the end no ball is left for {note_name(sheet.notes[note])}."
+    :misplaced(spot) => "This smudge's note isn't {place(spot)}."
+    :different_balls(a, b) => "{place(a)} and {place(b)} belong to different balls."
+    :same_ball(a, b) => "{place(a)} and {place(b)} belong to the same ball."
+    :step(step) => lead(step, note_name(sheet.notes[step.note]), shows_gait)
+  }
+}
+
+fn lead(step: Step, note: Str, shows_gait: Bool) -> Text {
+  if shows_gait { return "The ball that plays {note} goes {gait(step.ball)}." }
+  if step.rivals == 0 {
+    return "Only one possible ball plays {note}. Can you find it?"
+  }
+
+  "{step.rivals + 1} balls could play {note}, but all except one would leave another note with no ball."
+}
+
+fn note_name(note: Note) -> Text {
+  if note.is_smudge() {
+    "the smudge that starts at {place(note.spots[0])}"
+  } else {
+    place(note.spots[0])
   }
 }
