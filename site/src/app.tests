@@ -1,5 +1,5 @@
 import test_tabs { css, open_tab }
-import ./playing { note }
+import ./playing { Ear, note }
 
 with test_tabs
 
@@ -35,4 +35,17 @@ test "the largest puzzle fits a small phone" {
   tab = open_tab("/?puzzle=octet-1")
   tab.resize(340, 700)
   expect not tab.overflows_horizontally(css("html"))
+}
+
+test "the help opens and closes" {
+  tab = open_tab("/")
+  tab.click("How to play")
+  expect tab.is_visible("Play all, or stop")
+  if each(true, false) { tab.press("escape") } else { tab.click("Close") }
+  expect not tab.is_visible("Play all, or stop")
+}
+
+test "nothing that a player does at random makes the page panic" with Speaker = Ear {} {
+  set_time_limit(120s)
+  open_tab("/?puzzle={each("trio-1", "sextet-3")}").run_random_steps(120)
 }

@@ -1,4 +1,4 @@
-.desk { grid-area: desk; display: flex; flex-direction: column; gap: 12px; }
+.desk { grid-area: desk; display: flex; flex-direction: column; gap: 10px; }
 
 /* The height suits the longest advice, so that the controls don't move under the pointer. */
 .prompter {

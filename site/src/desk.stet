@@ -2,6 +2,7 @@
 import ./aim
 import ./coach
 import ./game
+import ./help { Rules }
 import ./toolbar { ListeningTools, SolvingTools }
 import ./tray { Tray }
 import ./words
@@ -12,6 +13,7 @@ pub view Desk() {
     <SolvingTools/>
     <ListeningTools/>
     <Tray/>
+    <Rules/>
   </div>
 }
 

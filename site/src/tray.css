@@ -14,13 +14,13 @@ li:has(.choose[aria-pressed="true"]) {
   align-items: center;
   justify-content: start;
   gap: 10px;
-  min-height: 38px;
+  min-height: 36px;
   padding: 0 0 0 6px;
   border-radius: inherit;
   text-align: start;
 }
 
-.solo { width: 38px; height: 38px; border-radius: inherit; color: var(--ball); }
+.solo { width: 38px; height: 36px; border-radius: inherit; color: var(--ball); }
 .faulty .choose { color: #ffb0b0; }
 
 @media (max-width: 860px) {

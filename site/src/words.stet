@@ -52,7 +52,7 @@ pub fn verdict(aimed: Trail) -> Text {
 pub fn advice(work: Coloring, chosen: Color, balls: Int) -> Text {
   left = (work.sheet.notes.size - work.marks.size).with_noun("note has", "notes have")
   if work.marks.is_empty() {
-    return "{balls} balls played these notes, each in even steps until it left the grid. Drag from a ball's first note to its second, or tap its notes one by one."
+    return "{balls} balls played these notes, from the top down. Which played which? Drag from a ball's first note to its second, or tap its notes one by one."
   }
 
   if work.steady_balls().size == balls {
