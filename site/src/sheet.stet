@@ -46,17 +46,20 @@ pub fn Sheet.is_solved_by(self, balls: [Ball]) -> Bool {
 
   if not balls.all(ball => @allows(ball)) { return false }
   for note in 0..@notes.size {
-    if balls.count(ball => @played_by(ball).has(note)) != 1 { return false }
+    if @count_players(note, balls) != 1 { return false }
   }
 
   true
 }
 
+pub fn Sheet.count_players(self, note: Int, balls: [Ball]) -> Int {
+  balls.count(ball => @played_by(ball).has(note))
+}
+
 // Every ball is allowed, and every note belongs to exactly one ball.
 pub spec fn is_solution(sheet: Sheet, balls: [Ball]) -> Bool {
-  (every ball in balls { sheet.allows(ball) }) and every note in 0..sheet.notes.size {
-    balls.count(ball => sheet.played_by(ball).has(note)) == 1
-  }
+  (every ball in balls { sheet.allows(ball) })
+    and every note in 0..sheet.notes.size { sheet.count_players(note, balls) == 1 }
 }
 
 pub proof fn no_note_is_shared_or_left_out(sheet: Sheet, balls: [Ball]) {
@@ -83,7 +86,7 @@ pub proof fn no_note_is_shared_or_left_out(sheet: Sheet, balls: [Ball]) {
 }
 
 proof fn has_one_owner(sheet: Sheet, balls: [Ball], note: Int) {
-  require balls.count(ball => sheet.played_by(ball).has(note)) == 1
+  require sheet.count_players(note, balls) == 1
   claim any owner in balls {
     every ball in balls { sheet.played_by(ball).has(note) == (ball == owner) }
   }
