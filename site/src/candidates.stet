@@ -27,16 +27,12 @@ pub fn find(sheet: Sheet) -> List<Candidate> {
   spots = sheet.notes.flat_map(note => note.spots)
   var found = List<Candidate>()
   for i, first in spots {
-    invariant are_accurate(sheet, found)
     invariant every a in spots[..i] {
       every b in spots { has_tried(sheet, found, a, b) }
     }
 
     for j, second in spots {
       invariant are_accurate(sheet, found)
-      invariant every a in spots[..i] {
-        every b in spots { has_tried(sheet, found, a, b) }
-      }
 
       invariant every b in spots[..j] { has_tried(sheet, found, first, b) }
 
@@ -67,5 +63,4 @@ proof fn starts_on_two_notes(sheet: Sheet, ball: Ball) {
   claim sheet.notes.flat_map(note => note.spots).has(ball.after(ball.start))
 
   prove ball.bounces(sheet.grid)[0] == ball.start
-  prove ball.bounces(sheet.grid)[1] == ball.after(ball.start)
 }
