@@ -19,6 +19,8 @@ body {
   background: radial-gradient(120% 80% at 35% 0, #35194a, var(--night) 70%) no-repeat var(--night);
 }
 
+dialog { border-color: var(--line); background: var(--panel); }
+
 .color-red { --ball: #f4595e; }
 .color-blue { --ball: #4f9df7; }
 .color-gold { --ball: #f7c531; }

@@ -9,7 +9,7 @@ test "a hint circles a note, then tells its ball's stride, and then colors it" {
   tab = open_tab("/")
   tap_notes(tab, "E4@5")
   tab.click("Hint")
-  expect status(tab) == "Only one possible ball plays C5 on beat 3. Can you find it?"
+  expect status(tab) == "Only one ball can still play C5 on beat 3. Can you find it?"
   (ring, target) = (tab.bounding_box(css(".circled")), tab.bounding_box(note("C5", 3)))
   expect (ring.x - target.x).abs() < 1.0 and (ring.y - target.y).abs() < 1.0
   tab.click("Tell me more")

@@ -39,6 +39,10 @@ view Help(on.close) {
       "Look for a note that only one ball could play, and distrust a ball that would strand a note. "
       "There's one solution, and you never have to guess."
     </p>
+    <p>
+      <b>"Listen"</b> " to each ball on its own instrument. Uncolored notes are the piano's, "
+      "and a thud marks where a smudge begins."
+    </p>
     <shortcuts.Sheet commands={commands.general}/>
     <p class="muted">
       "The number keys choose a ball. Tab reaches each note, and Enter colors it."

@@ -81,7 +81,7 @@ pub fn hint(given: Hint, sheet: Sheet, shows_gait: Bool) -> Text {
 fn lead(step: Step, note: Str, shows_gait: Bool) -> Text {
   if shows_gait { return "The ball that plays {note} goes {gait(step.ball)}." }
   if step.rivals == 0 {
-    return "Only one possible ball plays {note}. Can you find it?"
+    return "Only one ball can still play {note}. Can you find it?"
   }
 
   "{step.rivals + 1} balls could play {note}, but all except one would leave another note with no ball."
