@@ -58,3 +58,14 @@ test "a smaller level doesn't keep a color that it hasn't got" {
   tap_notes(tab, "E5@1")
   expect numbers(tab) == "1..........."
 }
+
+test "a steady ball's line runs from its first note to its last, and then off the grid" {
+  tab = open_tab("/")
+  tap_notes(tab, "E5@1 B4@3 F4@5 C4@7")
+  expect tab.count(css(".color-red .path[x1='95%'][y1^='5.55'][x2='5%'][y2^='72.2']")) == 1
+  expect tab.count(css(".color-red .exit[x2='-25%'][y2^='94.4']")) == 1
+}
+
+test "the beats are numbered from 1" {
+  expect open_tab("/").texts(css(".rulings text")).join("") == "123456789"
+}

@@ -60,3 +60,21 @@ test "Stop silences the rest, and so does leaving the puzzle" {
   wait(5s)
   expect heard() == [:piano(9)] and tab.is_visible("Play all")
 }
+
+test "the playhead is on the line of the beat that's sounding" {
+  tab = open_tab("/")
+  tab.type("Tempo", "120")
+  tab.click("Play all")
+  wait(2770ms)
+  (head, dot) = (tab.bounding_box(css(".playhead")), tab.bounding_box(note("E4", 5)))
+  expect (head.y + head.height - dot.y - dot.height / 2.0).abs() < dot.height / 8.0
+}
+
+test "a note is sent a little early, with a delay that makes up for it" {
+  tab = open_tab("/")
+  tab.click("Play all")
+
+  // The first note is due after 450 ms.
+  wait(420ms)
+  expect heard() == [:piano(9)] and 0.08 < Speaker.play.calls[0].args.delay <= 0.1
+}
