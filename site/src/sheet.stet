@@ -21,6 +21,13 @@ pub fn Sheet.note_at(self, spot: Spot) -> Int? {
 
 pub fn Sheet.played_by(self, ball: Ball) -> List<Int> {
   claim every note in result { 0 <= note < @notes.size }
+  claim every note in result {
+    any spot in ball.bounces(@grid) { @notes[note].spots.has(spot) }
+  }
+
+  claim every spot in ball.bounces(@grid) {
+    if @note_at(spot) is some(note) { result.has(note) }
+  }
 
   ball.bounces(@grid).filter_map(spot => @note_at(spot))
 }
