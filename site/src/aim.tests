@@ -35,6 +35,13 @@ test "a throw that misses colors nothing, and says why until the next move" {
   expect numbers(tab) == "1..........." and tab.count(css(".miss")) == 0
 }
 
+test "a drag means a ball's first two notes, so its last two are refused" {
+  tab = open_tab("/")
+  throw(tab, note("A4", 7), note("D5", 9))
+  expect status(tab) == "That ball would leave the grid after two bounces, and it needs three."
+  expect numbers(tab) == "............"
+}
+
 test "a drag is called off by Escape, by clean paper, or by coming back" {
   tab = open_tab("/")
   aim_at(tab, note("E5", 1), note("B4", 3))
@@ -57,6 +64,14 @@ test "a throw that lengthens a ball keeps its color, and any other spares a stea
   tab.click("Red ball")
   throw(tab, note("E4", 5), note("A4", 7))
   expect numbers(tab) == "11.21...12.2"
+}
+
+test "a throw spares a color whose notes fit, and replaces one that's out of step" {
+  (tapped, expected) = each(("A4@7 D5@9", "22..2...21.1"), ("G4@6 A4@7", "11..1...1..."))
+  tab = open_tab("/")
+  tap_notes(tab, tapped)
+  throw(tab, note("E5", 1), note("B4", 3))
+  expect numbers(tab) == expected
 }
 
 test "a finger can throw a ball, and then tap a note" {

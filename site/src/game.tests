@@ -1,5 +1,5 @@
 import test_tabs { css, open_tab }
-import ./playing { Ear, numbers, solve_the_trio, status, summaries, tap_notes }
+import ./playing { Ear, numbers, rings, solve_the_trio, status, summaries, tap_notes }
 import ./speaker { Speaker }
 
 with test_tabs, Speaker = Ear {}
@@ -28,11 +28,58 @@ test "two notes that fit get a line, and rings on the rest of the bounces" {
   expect tab.count(css(".ring")) == 0 and status(tab) == "7 notes have no ball yet."
 }
 
+test "a ball's last two notes fit, and its line begins at a ring on its first" {
+  tab = open_tab("/")
+  tap_notes(tab, each("A4@7 D5@9", "D5@9 A4@7"))
+  expect summaries(tab)[0] == "3 keys right every 2 beats…"
+  expect status(tab) == "That fits. Tap the rings to finish the red ball."
+  expect rings(tab) == "E4@5 A4@7 D5@9" and tab.count(css(".path[x1='25%'][y1='50%']")) == 1
+  tap_notes(tab, "E4@5")
+  expect summaries(tab)[0] == "3 keys right every 2 beats" and rings(tab) == ""
+}
+
+test "a ball may bounce between the notes that were tapped" {
+  tab = open_tab("/")
+  tap_notes(tab, "E5@1 C4@7")
+  expect summaries(tab)[0] == "3 keys left every 2 beats…"
+  expect rings(tab) == "E5@1 B4@3 F4@5 C4@7"
+  tap_notes(tab, "B4@3 F4@5")
+  expect summaries(tab)[0] == "3 keys left every 2 beats" and rings(tab) == ""
+}
+
+test "of two balls that fit, the one with fewer bounces is shown" {
+  tab = open_tab("/")
+  tap_notes(tab, "C4@7 F4@5")
+  expect rings(tab) == "B4@3 F4@5 C4@7" and tab.count(css(".path[x1='65%'][y1^='27.7']")) == 1
+}
+
+test "of two balls with as many bounces, the one that starts later is shown" {
+  tab = open_tab("/?puzzle=quartet-1")
+  tap_notes(tab, "A4@3 E5@5")
+  expect summaries(tab)[0] == "2 keys right every beat…"
+  expect rings(tab, level: :quartet) == "A4@3 C5@4 E5@5"
+}
+
+test "a false alignment fits as well as a true ball" {
+  tab = open_tab("/")
+  tap_notes(tab, "A4@5 D4@9")
+  expect summaries(tab)[0] == "4 keys left every 4 beats…" and rings(tab) == "E5@1 A4@5 D4@9"
+}
+
+test "notes that no ball could land on are out of step" {
+  tab = open_tab("/")
+  tap_notes(tab, "E5@1 D5@9")
+  expect summaries(tab)[0] == "Out of step"
+  expect status(tab)
+    == "That ball would leave the grid after two bounces, and it needs three. Tap a note again to rub it out."
+}
+
 test "a miss is crossed and explained, and a second tap rubs the note out" {
   tab = open_tab("/")
   tap_notes(tab, "G4@6 A4@7")
   expect status(tab).starts_with("That ball would land on B4 on beat 8, where there's no note.")
   expect tab.attribute(css(".miss"), "x") == "65%" and summaries(tab)[0] == "Out of step"
+  expect tab.count(css(".miss[y^='83.3']")) == 1
   tap_notes(tab, "A4@7")
   expect numbers(tab) == ".......1...." and tab.count(css(".miss")) == 0
 }

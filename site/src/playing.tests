@@ -11,6 +11,9 @@
 //          8   .  .  .  .  .  .  .  .  .  .     on beats 1, 5 and 9.
 //          9   .  b  .  .  .  .  .  .  c  .
 import test_tabs { BrowserTab, css }
+import ./layout
+import ./level { Level }
+import ./pitch
 import ./speaker { Speaker }
 import ./voices { Tone }
 
@@ -29,6 +32,21 @@ pub fn summaries(tab: BrowserTab) -> List<Text> { tab.texts(css(".summary")) }
 // The number on each spot that can be colored, in reading order, or "." if it has none.
 pub fn numbers(tab: BrowserTab) -> Text {
   tab.texts(css(".note")).map(text => if text.is_empty() { "." } else { text }).join("")
+}
+
+// The spots that have a ring, in reading order, written as in "E5@1 B4@3".
+pub fn rings(tab: BrowserTab, level: Level = :trio) -> Text {
+  var ringed = List<Text>()
+  for beat in 0..level.beats {
+    for key in 0..level.keys {
+      (x, y) = (layout.x(level.grid(), key), layout.y(level.grid(), beat))
+      if tab.count(css(".ring[cx='{x}%'][cy='{y}%']")) > 0 {
+        ringed.push("{pitch.name(key)}@{beat + 1}")
+      }
+    }
+  }
+
+  ringed.join(" ")
 }
 
 pub fn solve_the_trio(tab: BrowserTab) {
