@@ -69,7 +69,22 @@ pub fn Coloring.spots_of(self, color: Color) -> List<Spot> {
   @marks.filter(mark => mark.color == color).map(mark => mark.spot).sorted_by(spot => spot.beat)
 }
 
-pub fn Coloring.trail(self, color: Color) -> Trail { trail.judge(@sheet, @spots_of(color)) }
+pub fn Coloring.trail(self, color: Color) -> Trail {
+  // Notes that one ball could play are never out of step, in whatever order they were colored.
+  claim every ball: Ball {
+    if could_play(self, ball, color) { result is not :faulty(_, _) }
+  }
+
+  claim if result is :unfinished(ball) | :steady(ball) { could_play(self, ball, color) }
+
+  trail.judge(@sheet, @spots_of(color))
+}
+
+spec fn could_play(work: Coloring, ball: Ball, color: Color) -> Bool {
+  work.sheet.allows(ball) and every mark in work.marks {
+    mark.color != color or ball.bounces(work.sheet.grid).has(mark.spot)
+  }
+}
 
 pub fn Coloring.steady_balls(self) -> List<Ball> {
   Color.all.filter_map(color => if @trail(color) is :steady(ball) { some(ball) } else { none })

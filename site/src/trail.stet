@@ -6,9 +6,18 @@ pub type Fault = same_beat | uneven | too_short | clean_paper(Spot) | same_smudg
 
 pub type Trail = empty | started | unfinished(Ball) | steady(Ball) | faulty(Fault, Ball?)
 
+// The sheet allows this ball, and it lands on all of these spots, wherever else it may land.
+pub spec fn fits(sheet: Sheet, ball: Ball, spots: [Spot]) -> Bool {
+  sheet.allows(ball) and every spot in spots { ball.bounces(sheet.grid).has(spot) }
+}
+
 // `spots` has to be in order of time.
 pub fn judge(sheet: Sheet, spots: [Spot]) -> Trail {
   claim if result is :steady(ball) { sheet.allows(ball) and ball.bounces(sheet.grid) == spots }
+  claim if result is :unfinished(ball) { fits(sheet, ball, spots) }
+  claim every ball: Ball {
+    if fits(sheet, ball, spots) { result is not :faulty(_, _) }
+  }
 
   if spots.is_empty() { return :empty }
   if spots.size == 1 { return :started }

@@ -1,5 +1,8 @@
+import random
 import ./ball { Grid }
+import ./level { Level }
 import ./samples { at, ball_a, decoy, sample }
+import ./setter
 import ./sheet { Note }
 
 test "a trail is steady once it has every bounce, in whatever order they were colored" {
@@ -28,4 +31,85 @@ test "the landings stop at the first one on clean paper" {
   trail = judge(sample(), [at(2, 4), at(3, 4)])
   expect trail is :faulty(:clean_paper(missed), _) and missed == at(4, 4)
   expect trail.landings(sample()) == [at(2, 4), at(3, 4), at(4, 4)]
+}
+
+// This model follows the rules by plain arithmetic, with none of the code that keeps them.
+data Route { ball: Ball, landings: List<Spot> }
+
+fn allowed_routes(sheet: Sheet) -> List<Route> {
+  Grid { beats, keys } = sheet.grid
+  var routes = List<Route>()
+  for start in sheet.notes.flat_map(note => note.spots) {
+    for wait in 1..beats {
+      for stride in -keys..=keys {
+        landings = List
+          .filled_by(beats, i => at(start.beat + i * wait, start.key + i * stride))
+          .filter(spot => spot.beat < beats and 0 <= spot.key < keys)
+        played = sheet.notes.count(note => landings.any(spot => note.spots.has(spot)))
+        if played >= 3 and played == landings.size {
+          routes.push(Route { ball: Ball { start, stride, wait }, landings })
+        }
+      }
+    }
+  }
+
+  routes
+}
+
+fn expect_the_verdict(sheet: Sheet, routes: [Route], spots: [Spot]) {
+  trail = judge(sheet, spots)
+  fitting = routes.filter(route => spots.all(spot => route.landings.has(spot)))
+  fewest = fitting.map(route => route.landings.size).min() else {
+    expect trail is :faulty(_, _)
+    return
+  }
+
+  shown = fitting.filter(route => route.landings.size == fewest).max_by(it => it.ball.start.beat)
+  ball = shown?.ball else panic("some route has the fewest")
+  expect trail == if fewest == spots.size { :steady(ball) } else { :unfinished(ball) }
+}
+
+// Tries every pair of spots, and every choice of a ball's bounces, with and without a stray note.
+fn expect_the_verdicts(sheet: Sheet, seed: Int) {
+  var rng = random.new(seed)
+  routes = allowed_routes(sheet)
+  all = sheet.notes.flat_map(note => note.spots).sorted_by(spot => spot.beat)
+  for i, first in all {
+    for second in all[i + 1..] { expect_the_verdict(sheet, routes, [first, second]) }
+  }
+
+  for route in routes {
+    for spots in choices_from(route.landings).filter(choice => choice.size >= 2) {
+      expect_the_verdict(sheet, routes, spots)
+      stray = all[rng.below(all.size)]
+      if not spots.has(stray) {
+        expect_the_verdict(sheet, routes, (spots + [stray]).sorted_by(spot => spot.beat))
+      }
+    }
+  }
+}
+
+fn choices_from(spots: [Spot]) -> List<List<Spot>> {
+  var choices: List<List<Spot>> = [[]]
+  for spot in spots { choices += choices.map(choice => choice + [spot]) }
+
+  choices
+}
+
+test "a real puzzle's notes are judged as the model judges them" {
+  set_time_limit(120s)
+  number = each(1, 2, 999)
+  expect_the_verdicts(setter.set(each(Level.all), number).sheet, number)
+}
+
+// Such a sheet has what puzzles seldom do: many balls on one line, and balls that stay on one key.
+test "a crowded sheet's notes are judged as the model judges them" (seed: Int) {
+  var rng = random.new(seed)
+  grid = Grid { beats: 7, keys: 4 }
+  corner = at(rng.below(grid.beats - 1), rng.below(grid.keys - 1))
+  smudge = Note { spots: List.filled_by(4, i => at(corner.beat + i / 2, corner.key + i % 2)) }
+  dots = List
+    .filled_by(grid.beats * grid.keys, i => at(i / grid.keys, i % grid.keys))
+    .filter(spot => not smudge.spots.has(spot) and rng.below(3) > 0)
+  expect_the_verdicts(Sheet { grid, notes: dots.map(spot => Note.dot(spot)) + [smudge] }, seed)
 }
