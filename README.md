@@ -2,7 +2,7 @@
 
 A musical logic puzzle. A juggler has sent balls bouncing along a giant keyboard, and their notes are dots on a paper roll, with keys across and beats down. A few are smudged. Work out which ball played which note.
 
-- **Drag** from a ball's first note to its second to color all of it, or **tap** its notes one by one. A tap in a smudge restores the hidden note there.
+- **Drag** from a ball's first note to its second to color all of it, or **tap** its notes one by one, in any order. A tap in a smudge restores the hidden note there.
 - **Listen** to one ball or to all of them. Each has its own instrument, which the page synthesizes.
 - **Hint** points out a mistake, or else the next deduction, a little at a time.
 
@@ -27,6 +27,14 @@ Where SPEC.md is silent, the page has decided:
 - A smudge covers three or four spots, and hides exactly one note.
 - Deduction means one argument, repeated: a ball is false if it would leave some note with no ball to play it.
 
+A color with two or more notes is judged by the sheet alone, never by the answer or the other colors, so a false alignment fits as well as a true ball.
+
+- It's **out of step** only if no allowed ball lands on all of its spots. That ball may start before them, or bounce between them. The page then says what's wrong with the ball that would start on the earliest spot, and step by the shortest gap.
+- It's **steady** if its spots are exactly one allowed ball's bounces.
+- Otherwise it's **unfinished**. The page draws the fitting ball with the fewest bounces, and on a tie the one that starts latest.
+
+A drag names a ball's first note and its second, and is refused unless that very ball is allowed. If the chosen color's notes fit some other ball, the drag takes an unused color, as long as there is one.
+
 ## What's proved
 
 These hold for calls that return. It isn't proved that the code never panics.
@@ -36,11 +44,14 @@ These hold for calls that return. It isn't proved that the code never panics.
 - The search for alignments misses no ball that the sheet allows (candidates.stet), and deduction never rules out a ball that's in any solution (deduction.stet).
 - So every `Puzzle` has a solution, and no solution uses any other ball (puzzle.stet).
 - The player's coloring never marks clean paper, and never gives a note two colors, or a smudge two notes. It counts as solved exactly when its steady balls are a solution (coloring.stet).
-- A color's spots are judged steady only if they're exactly the bounces of an allowed ball (trail.stet).
+- Notes that all belong to one allowed ball are never judged out of step, whichever of them are colored, in whatever order. The ball that's given for notes that fit is allowed, and lands on every one of them (coloring.stet).
+- Spots in order of time are judged steady just when they're exactly the bounces of an allowed ball. If they're unfinished, no ball that fits has fewer bounces than the one that's given, or as many and a later start (trail.stet).
+- A throw from one spot to a later one is judged to fit just when the ball that begins with those two is allowed (trail.stet).
 
 ## What's only tested
 
-- That the sheet allows every ball that the rules do, and that such a ball is judged steady once it's colored.
+- That the sheet allows every ball that the rules do, and that a color's spots are put in order of time to be judged. The verdicts are compared with a model that uses plain arithmetic, on 12 puzzles and on crowded random sheets. That was run once on all 3,996 puzzles.
+- Which fault is named when no ball fits.
 - That the setter finds a puzzle, with the right numbers of balls and smudges, notes that don't overlap, at least one false alignment, and no more looking ahead than its level allows. The tests check 40 puzzles by plain arithmetic and exhaustive search. The same test was run once on all 3,996.
 - The hints, and all that the page draws, says, plays and saves.
 

@@ -23,7 +23,8 @@ task forget_after_a_move {
 fn aimed_by(held: Drag) -> Trail? {
   to = try layout.nearest_spot(game.puzzle.sheet, try held.tip)
   if to == held.from { return none }
-  trail.judge(game.puzzle.sheet, [held.from, to].sorted_by(spot => spot.beat))
+  ends = [held.from, to].sorted_by(spot => spot.beat)
+  trail.judge_throw(game.puzzle.sheet, ends[0], ends[1])
 }
 
 pub fn press(from: Spot, event: PointerEvent) {

@@ -53,3 +53,24 @@ pub fn Ball.bounces(self, grid: Grid) -> List<Spot> {
 
   spots
 }
+
+pub fn are_in_line(a: Spot, b: Spot, c: Spot) -> Bool {
+  (b.beat - a.beat) * (c.key - a.key) == (b.key - a.key) * (c.beat - a.beat)
+}
+
+pub proof fn bounces_are_in_line(ball: Ball, grid: Grid, a: Spot, b: Spot, c: Spot) {
+  require ball.bounces(grid).has(a) and ball.bounces(grid).has(b) and ball.bounces(grid).has(c)
+  claim are_in_line(a, b, c)
+
+  if ball.bounces(grid).find(a) is some(n) { nth_bounce(ball, grid, n) }
+  if ball.bounces(grid).find(b) is some(n) { nth_bounce(ball, grid, n) }
+  if ball.bounces(grid).find(c) is some(n) { nth_bounce(ball, grid, n) }
+}
+
+proof fn nth_bounce(ball: Ball, grid: Grid, n: Int) {
+  require 0 <= n < ball.bounces(grid).size
+  claim ball.bounces(grid)[n].beat == ball.start.beat + n * ball.wait
+  claim ball.bounces(grid)[n].key == ball.start.key + n * ball.stride
+
+  if n > 0 { nth_bounce(ball, grid, n - 1) }
+}

@@ -76,6 +76,7 @@ pub fn Coloring.trail(self, color: Color) -> Trail {
   }
 
   claim if result is :unfinished(ball) | :steady(ball) { could_play(self, ball, color) }
+  claim (result is :empty | :started) == (@marks.count(mark => mark.color == color) < 2)
 
   trail.judge(@sheet, @spots_of(color))
 }

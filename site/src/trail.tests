@@ -11,6 +11,7 @@ test "a trail is steady once it has every bounce, in whatever order they were co
   expect judge(sample(), [at(0, 0), at(1, 2)]) == :unfinished(ball_a)
   expect judge(sample(), [at(0, 0), at(1, 2), at(2, 4)]) == :unfinished(ball_a)
   expect judge(sample(), [at(0, 0), at(2, 4), at(3, 6)]) == :unfinished(ball_a)
+  expect judge(sample(), [at(2, 4), at(3, 6)]) == :unfinished(Ball { ..ball_a, start: at(1, 2) })
   expect judge(sample(), [at(0, 0), at(1, 2), at(2, 4), at(3, 6)]) == :steady(ball_a)
 }
 
@@ -21,10 +22,17 @@ test "a false alignment isn't given away" {
 test "each fault is named" {
   expect judge(sample(), [at(1, 2), at(1, 6)]) is :faulty(:same_beat, _)
   expect judge(sample(), [at(0, 0), at(1, 2), at(3, 4)]) is :faulty(:uneven, _)
-  expect judge(sample(), [at(2, 4), at(3, 6)]) is :faulty(:too_short, _)
+  expect judge(sample(), [at(0, 0), at(3, 4)]) is :faulty(:too_short, _)
   notes: List<Note> = [Note.dot(at(0, 0)), Note { spots: [at(1, 1), at(2, 2)] }]
   smudged = Sheet { grid: Grid { beats: 3, keys: 3 }, notes }
   expect judge(smudged, [at(0, 0), at(1, 1)]) is :faulty(:same_smudge, _)
+}
+
+test "a throw is judged as a ball's first two bounces, though another ball may fit them" {
+  expect judge_throw(sample(), at(0, 0), at(1, 2)) == :unfinished(ball_a)
+  expect judge_throw(sample(), at(2, 4), at(3, 6)) is :faulty(:too_short, _)
+  expect judge_throw(sample(), at(0, 0), at(2, 4)) is :faulty(:too_short, _)
+  expect judge_throw(sample(), at(1, 2), at(1, 6)) == :faulty(:same_beat, none)
 }
 
 test "the landings stop at the first one on clean paper" {
