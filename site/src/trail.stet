@@ -7,7 +7,7 @@ pub type Fault = same_beat | uneven | too_short | clean_paper(Spot) | same_smudg
 pub type Trail = empty | started | unfinished(Ball) | steady(Ball) | faulty(Fault, Ball?)
 
 // The sheet allows this ball, and it lands on all of these spots, wherever else it may land.
-pub spec fn fits(sheet: Sheet, ball: Ball, spots: [Spot]) -> Bool {
+spec fn fits(sheet: Sheet, ball: Ball, spots: [Spot]) -> Bool {
   sheet.allows(ball) and every spot in spots { ball.bounces(sheet.grid).has(spot) }
 }
 
