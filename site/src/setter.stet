@@ -20,7 +20,7 @@ const smudge_sizes = [(2, 2), (2, 2), (1, 3), (3, 1)]
 
 data Draft { grid: Grid, balls: List<Ball> = [], smudges: List<Note> = [] }
 
-// The same level and number always give the same puzzle.
+// The same level and number always give the same puzzle, which catalog.tests pins.
 pub fn set(level: Level, number: Int) -> Puzzle {
   var rng = random.stream(number, Int(level))
   for _ in 0..max_attempts {

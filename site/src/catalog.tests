@@ -1,0 +1,70 @@
+// Every puzzle that the page offers. Each is set afresh from its number, and people's links and
+// saved work rely on its coming out the same.
+import codec
+import sha256
+import test_tabs { open_tab }
+import ./level { Level }
+import ./pitch
+import ./playing { note }
+import ./puzzle { Puzzle }
+import ./puzzle_id { puzzles_per_level }
+import ./setter
+
+const batch_size = 111
+
+// These are the puzzles that people have, with a fingerprint for each batch. If one stops matching,
+// mend the setter and not this list. `stet eval` with --since shows which puzzles have moved.
+fn published(level: Level) -> List<Text> {
+  match level {
+    :trio => [
+      "e47098b673e6", "066e5e84f408", "be7da3a19bed", "f76173fd264f", "59c6f45734db",
+      "c44f74425f65", "2ca00c39ffc8", "39413a4d304d", "06e5c2bcee73",
+    ]
+    :quartet => [
+      "538cec05878e", "491b4bd1a94e", "b2d5796e5888", "c3ca76795849", "595a11e24a07",
+      "698c3e005983", "5c68fd22d8ad", "6910e82edc3f", "b76dfbac9101",
+    ]
+    :sextet => [
+      "a0e1369104b1", "b5a51e770d1a", "0012569600f1", "617b69a64496", "c0e7350137b8",
+      "d40f17f2a6bc", "3f21d1ee8644", "a382d219cb75", "a0e39ffd8677",
+    ]
+    :octet => [
+      "beb38f7fee47", "49e1ef875eeb", "d541f4d7ff52", "47367183a580", "c68747c93d64",
+      "36fd6d4ac0a5", "376f9836c51f", "dcda3e202b84", "77fe733a0fff",
+    ]
+  }
+}
+
+// All that the player is shown, written out by hand so that no format's change can alter it.
+fn transcript(puzzle: Puzzle) -> Text {
+  notes = puzzle.sheet.notes.map(it => it.spots.map(spot => "{spot.beat},{spot.key}").join(" "))
+  "{puzzle.sheet.grid.beats}x{puzzle.sheet.grid.keys}: {notes.join("; ")}"
+}
+
+fn fingerprint(puzzles: [Puzzle]) -> Text {
+  codec.hex(sha256.sha256(puzzles.map(transcript).join("\n"))[..6])
+}
+
+fn set_batch(level: Level, batch: Int) -> List<Puzzle> {
+  List.filled_by(batch_size, i => setter.set(level, batch * batch_size + i + 1))
+}
+
+test "every puzzle is as it was published" {
+  set_time_limit(120s)
+  level = each(Level.all)
+  batch = each(0..published(level).size)
+  expect fingerprint(set_batch(level, batch)) == published(level)[batch]
+}
+
+test "the fingerprints cover every puzzle, and links still name the same levels" {
+  expect Level.all.map(level => level.name) == ["trio", "quartet", "sextet", "octet"]
+  expect published(each(Level.all)).size * batch_size == puzzles_per_level
+}
+
+// The fingerprints are checked on native code, and the page runs as JavaScript.
+test "a link opens the puzzle that was published" with test_tabs {
+  tab = open_tab("/?puzzle=quartet-999")
+  keys = List.filled_by(11, key => pitch.name(key))
+  beats = List.filled_by(11, i => keys.filter(key => tab.count(note(key, i + 1)) > 0).join(" "))
+  expect beats.join("/") == "E4/E5/G4//E4 A4 B4 C5/E4/E4 B4 C5 D5/D4 A4 C5 D5/C5 F5//C4 F4 D5"
+}
