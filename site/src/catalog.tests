@@ -4,11 +4,13 @@ import codec
 import sha256
 import test_tabs { open_tab }
 import ./level { Level }
+import ./model { all_notes, allowed_routes, count_solutions, lookaheads, route_of }
 import ./pitch
 import ./playing { note }
 import ./puzzle { Puzzle }
 import ./puzzle_id { puzzles_per_level }
 import ./setter
+import ./walkthrough
 
 const batch_size = 111
 
@@ -45,15 +47,48 @@ fn fingerprint(puzzles: [Puzzle]) -> Text {
   codec.hex(sha256.sha256(puzzles.map(transcript).join("\n"))[..6])
 }
 
-fn set_batch(level: Level, batch: Int) -> List<Puzzle> {
-  List.filled_by(batch_size, i => setter.set(level, batch * batch_size + i + 1))
+// This is written out, so that a slip in level.stet can't loosen the test along with the setter.
+table promised(level: Level) -> (Int, Int, Int) {
+  // Balls, smudges, and false alignments to see through by looking ahead.
+  :trio    => (3, 1, 0)
+  :quartet => (4, 2, 1)
+  :sextet  => (6, 3, 2)
+  :octet   => (8, 4, 5)
 }
 
-test "every puzzle is as it was published" {
+fn expect_the_rules(puzzle: Puzzle, level: Level) {
+  (balls, smudges, most_lookaheads) = promised(level)
+  sheet = puzzle.sheet
+  answer = puzzle.balls.map(ball => route_of(sheet, ball))
+  expect answer.size == balls
+  expect answer.all(route => route.landings.size >= 3 and route.ball.stride != 0)
+
+  landings = answer.flat_map(route => route.landings)
+  spots = sheet.notes.flat_map(it => it.spots)
+  expect landings.all(spot => spots.has(spot))
+  expect sheet.notes.all(it => landings.count(spot => it.spots.has(spot)) == 1)
+  expect Set.of(spots).size == spots.size
+  expect sheet.grid == level.grid() and spots.all(spot => sheet.grid.has(spot))
+  expect sheet.notes.count(it => it.spots.size is 3 | 4) == smudges
+  expect sheet.notes.count(it => it.spots.size != 1) == smudges
+
+  // A false alignment takes its notes from more than one ball.
+  routes = allowed_routes(sheet)
+  expect routes.any(route => answer.count(own => own.notes.any(it => route.notes.has(it))) > 1)
+  expect count_solutions(routes, all_notes(sheet)) == 1
+  expect lookaheads(routes, all_notes(sheet)) is some(count) and count <= most_lookaheads
+  expect walkthrough.effort(sheet) == lookaheads(routes, all_notes(sheet))
+}
+
+// Setting the puzzles takes most of the time, so one test makes both checks.
+test "every puzzle keeps the rules, and is as it was published" {
   set_time_limit(120s)
   level = each(Level.all)
   batch = each(0..published(level).size)
-  expect fingerprint(set_batch(level, batch)) == published(level)[batch]
+  puzzles = List.filled_by(batch_size, i => setter.set(level, batch * batch_size + i + 1))
+  for puzzle in puzzles { expect_the_rules(puzzle, level) }
+
+  expect fingerprint(puzzles) == published(level)[batch]
 }
 
 test "the fingerprints cover every puzzle, and links still name the same levels" {

@@ -1,6 +1,7 @@
 import random
 import ./ball { Grid }
 import ./level { Level }
+import ./model { Route, allowed_routes }
 import ./samples { at, ball_a, decoy, sample }
 import ./setter
 import ./sheet { Note }
@@ -39,29 +40,6 @@ test "the landings stop at the first one on clean paper" {
   trail = judge(sample(), [at(2, 4), at(3, 4)])
   expect trail is :faulty(:clean_paper(missed), _) and missed == at(4, 4)
   expect trail.landings(sample()) == [at(2, 4), at(3, 4), at(4, 4)]
-}
-
-// This model follows the rules by plain arithmetic, with none of the code that keeps them.
-data Route { ball: Ball, landings: List<Spot> }
-
-fn allowed_routes(sheet: Sheet) -> List<Route> {
-  Grid { beats, keys } = sheet.grid
-  var routes = List<Route>()
-  for start in sheet.notes.flat_map(note => note.spots) {
-    for wait in 1..beats {
-      for stride in -keys..=keys {
-        landings = List
-          .filled_by(beats, i => at(start.beat + i * wait, start.key + i * stride))
-          .filter(spot => spot.beat < beats and 0 <= spot.key < keys)
-        played = sheet.notes.count(note => landings.any(spot => note.spots.has(spot)))
-        if played >= 3 and played == landings.size {
-          routes.push(Route { ball: Ball { start, stride, wait }, landings })
-        }
-      }
-    }
-  }
-
-  routes
 }
 
 fn expect_the_verdict(sheet: Sheet, routes: [Route], spots: [Spot]) {

@@ -1,0 +1,80 @@
+// A slow model of the rules, by plain arithmetic and with none of the code that keeps them.
+import ./ball { Ball, Grid, Spot }
+import ./samples { at }
+import ./sheet { Sheet }
+
+// `notes` are the positions of the notes that the ball lands on.
+pub data Route { ball: Ball, landings: List<Spot>, notes: List<Int> }
+
+pub fn route_of(sheet: Sheet, ball: Ball) -> Route {
+  var landings = List<Spot>(), notes = List<Int>()
+  var beat = ball.start.beat, key = ball.start.key
+  while beat < sheet.grid.beats and 0 <= key < sheet.grid.keys {
+    landings.push(at(beat, key))
+    beat += ball.wait
+    key += ball.stride
+  }
+
+  for index, note in sheet.notes {
+    if landings.any(spot => note.spots.has(spot)) { notes.push(index) }
+  }
+
+  Route { ball, landings, notes }
+}
+
+pub fn allowed_routes(sheet: Sheet) -> List<Route> {
+  Grid { beats, keys } = sheet.grid
+  var routes = List<Route>()
+  for start in sheet.notes.flat_map(note => note.spots) {
+    for wait in 1..beats {
+      for stride in -keys..=keys {
+        // A route that's off the grid by its third bounce isn't worth following.
+        if start.beat + 2 * wait >= beats or not (0 <= start.key + 2 * stride < keys) { continue }
+        route = route_of(sheet, Ball { start, stride, wait })
+        if route.notes.size >= 3 and route.notes.size == route.landings.size { routes.push(route) }
+      }
+    }
+  }
+
+  routes
+}
+
+pub fn all_notes(sheet: Sheet) -> List<Int> { List.filled_by(sheet.notes.size, i => i) }
+
+pub fn notes_after(route: Route, left: [Int]) -> List<Int> {
+  left.filter(note => not route.notes.has(note))
+}
+
+// The routes that could play this note, and need none but the notes that are left.
+pub fn players(routes: [Route], note: Int, left: [Int]) -> List<Route> {
+  routes.filter(route => route.notes.has(note) and route.notes.all(it => left.has(it)))
+}
+
+// The players after which every note that's left would still have a player.
+pub fn safe_players(routes: [Route], note: Int, left: [Int]) -> List<Route> {
+  players(routes, note, left).filter(route => {
+    rest = notes_after(route, left)
+    rest.all(other => not players(routes, other, rest).is_empty())
+  })
+}
+
+// Of the notes that have just one safe player, this is the first with the fewest players.
+pub fn easiest_note(routes: [Route], left: [Int]) -> Int? {
+  left
+    .filter(note => safe_players(routes, note, left).size == 1)
+    .min_by(note => players(routes, note, left).size)
+}
+
+// Takes the easiest note each time, and counts the players that are turned down on the way.
+pub fn lookaheads(routes: [Route], left: [Int]) -> Int? {
+  if left.is_empty() { return 0 }
+  note = try easiest_note(routes, left)
+  later = try lookaheads(routes, notes_after(safe_players(routes, note, left)[0], left))
+  players(routes, note, left).size - 1 + later
+}
+
+// Tries every way to play the notes that are left, where deduction would reason.
+pub fn count_solutions(routes: [Route], left: [Int]) -> Int {
+  first = left.first() else return 1
+  players(routes, first, left).sum(route => count_solutions(routes, notes_after(route, left)))
+}
