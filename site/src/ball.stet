@@ -7,7 +7,10 @@ pub const min_bounces = 3
 pub data Spot { beat: Int, key: Int }
 Spot is Json
 
-pub data Grid { beats: Size, keys: Size }
+// No level comes near this limit. It lets a proof know that any ball's bounces can be listed.
+pub type Extent = Int where 0 <= it <= 1 << 32
+
+pub data Grid { beats: Extent, keys: Extent }
 
 pub fn Grid.has(self, spot: Spot) -> Bool { 0 <= spot.beat < @beats and 0 <= spot.key < @keys }
 
@@ -29,6 +32,9 @@ pub fn Ball.after(self, spot: Spot) -> Spot {
 }
 
 pub fn Ball.bounces(self, grid: Grid) -> List<Spot> {
+  claim never panics
+  claim terminates
+  claim result.size <= grid.beats
   claim if grid.has(@start) { result.first() == @start } else { result.is_empty() }
 
   // The spacing is exactly even, in keys and in beats.
@@ -44,6 +50,9 @@ pub fn Ball.bounces(self, grid: Grid) -> List<Spot> {
 
   var spots = List<Spot>(), next = @start
   while grid.has(next) {
+    invariant spots.size <= grid.beats and (spots.is_empty() or spots.size <= next.beat)
+    decreases grid.beats - next.beat
+
     spots.push(next)
 
     // A step this long is sure to leave the grid, and adding it could overflow.

@@ -1,7 +1,7 @@
-import ./ball { Grid }
+import ./ball { Extent, Grid }
 
 // `max_effort` limits how many false alignments have to be seen through by looking ahead.
-pub table Level | title: Str | balls: Size | smudges: Size | beats: Size | keys: Size
+pub table Level | title: Str | balls: Size | smudges: Size | beats: Extent | keys: Extent
     | max_effort: Int {
   trio    | "Trio"    | 3 | 1 | 9  | 10 | 0
   quartet | "Quartet" | 4 | 2 | 11 | 11 | 1

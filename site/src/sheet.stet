@@ -11,6 +11,25 @@ pub fn Note.is_smudge(self) -> Bool { @spots.size > 1 }
 // Other modules name a note by its position in `notes`.
 pub data Sheet { grid: Grid, notes: List<Note> }
 
+// No spot belongs to two notes.
+pub spec fn notes_are_apart(sheet: Sheet) -> Bool {
+  every i, note in sheet.notes {
+    every j, other in sheet.notes {
+      every spot in note.spots { i == j or not other.spots.has(spot) }
+    }
+  }
+}
+
+pub fn Sheet.has_overlap(self) -> Bool {
+  claim result == not notes_are_apart(self)
+
+  for i, note in @notes {
+    if note.spots.any(spot => @note_at(spot) != i) { return true }
+  }
+
+  false
+}
+
 // This is none on clean paper.
 pub fn Sheet.note_at(self, spot: Spot) -> Int? {
   claim if result is some(note) { 0 <= note < @notes.size and @notes[note].spots.has(spot) }
@@ -32,9 +51,24 @@ pub fn Sheet.played_by(self, ball: Ball) -> List<Int> {
   ball.bounces(@grid).filter_map(spot => @note_at(spot))
 }
 
-// Whether this ball could be one of the juggler's, going by it alone. It has to bounce at least
-// three times, never on clean paper, and never twice in one smudge.
+// A ball bounces at least three times, never on clean paper, and never twice in one smudge.
+pub spec fn keeps_the_rules(sheet: Sheet, ball: Ball) -> Bool {
+  bounces = ball.bounces(sheet.grid)
+  bounces.size >= 3
+    and (every spot in bounces {
+      any note in sheet.notes { note.spots.has(spot) }
+    })
+    and every note in sheet.notes {
+      every a in bounces {
+        every b in bounces { a == b or not (note.spots.has(a) and note.spots.has(b)) }
+      }
+    }
+}
+
+// Whether this ball could be one of the juggler's, going by it alone.
 pub fn Sheet.allows(self, ball: Ball) -> Bool {
+  claim if keeps_the_rules(self, ball) { result }
+  claim if result and notes_are_apart(self) { keeps_the_rules(self, ball) }
   claim if result { ball.bounces(@grid).size >= 3 }
   claim if result {
     every spot in ball.bounces(@grid) {
@@ -67,6 +101,27 @@ pub fn Sheet.count_players(self, note: Int, balls: [Ball]) -> Int {
 pub spec fn is_solution(sheet: Sheet, balls: [Ball]) -> Bool {
   (every ball in balls { sheet.allows(ball) })
     and every note in 0..sheet.notes.size { sheet.count_players(note, balls) == 1 }
+}
+
+// This is a solution as the player is told it, with none of the code that judges one.
+pub spec fn explains(sheet: Sheet, balls: [Ball]) -> Bool {
+  (every ball in balls { keeps_the_rules(sheet, ball) })
+    and every note in sheet.notes { balls.count(ball => lands_on(sheet, ball, note)) == 1 }
+}
+
+pub spec fn lands_on(sheet: Sheet, ball: Ball, note: Note) -> Bool {
+  any spot in ball.bounces(sheet.grid) { note.spots.has(spot) }
+}
+
+pub proof fn solutions_follow_the_rules(sheet: Sheet, balls: [Ball]) {
+  require notes_are_apart(sheet)
+  claim is_solution(sheet, balls) == explains(sheet, balls)
+
+  prove every i, note in sheet.notes {
+    sheet.count_players(i, balls) == balls.count(ball => lands_on(sheet, ball, note))
+  } by {
+    count_same(balls, ball => sheet.played_by(ball).has(i), ball => lands_on(sheet, ball, note))
+  }
 }
 
 pub proof fn no_note_is_shared_or_left_out(sheet: Sheet, balls: [Ball]) {

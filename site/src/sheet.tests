@@ -29,3 +29,10 @@ test "a ball can't land twice in one smudge" {
   smudged = Sheet { grid: Grid { beats: 3, keys: 3 }, notes }
   expect not smudged.allows(Ball { start: at(0, 0), stride: 1, wait: 1 })
 }
+
+test "balls that play every note once are no solution if one of them isn't allowed" {
+  dots = [at(0, 0), at(1, 1), at(2, 2)]
+  diagonal = Ball { start: at(0, 0), stride: 1, wait: 1 }
+  expect sheet_of(Grid { beats: 4, keys: 3 }, dots).is_solved_by([diagonal])
+  expect not sheet_of(Grid { beats: 4, keys: 4 }, dots).is_solved_by([diagonal])
+}
