@@ -83,3 +83,26 @@ proof fn nth_bounce(ball: Ball, grid: Grid, n: Int) {
 
   if n > 0 { nth_bounce(ball, grid, n - 1) }
 }
+
+// Spots that are in order of time, and are just a ball's bounces, are in the order of its bounces.
+pub proof fn time_settles_the_order(ball: Ball, grid: Grid, spots: [Spot]) {
+  require every spot: Spot { spots.has(spot) == ball.bounces(grid).has(spot) }
+  require every j in 0..spots.size {
+    every i in 0..j { spots[i].beat <= spots[j].beat and spots[i] != spots[j] }
+  }
+
+  claim spots == ball.bounces(grid)
+
+  bounces = ball.bounces(grid)
+  prove every j in 0..bounces.size {
+    every i in 0..j { bounces[i].beat < bounces[j].beat }
+  }
+
+  prove every a in spots {
+    every b in spots { a == b or a.beat != b.beat }
+  }
+
+  prove bounces.strictly_sorted((a, b) => a.beat < b.beat)
+  prove spots.strictly_sorted((a, b) => a.beat < b.beat)
+  same_members_sorted(bounces, spots, (a, b) => a.beat < b.beat)
+}

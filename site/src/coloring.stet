@@ -1,6 +1,6 @@
 // The player's work on a sheet.
 import json { Json }
-import ./ball { Ball, Spot }
+import ./ball { Ball, Spot, time_settles_the_order }
 import ./sheet { Sheet, is_solution }
 import ./trail { Trail }
 
@@ -27,8 +27,8 @@ Mark is Json
 pub type Coloring { pub readonly sheet: Sheet, pub readonly marks: List<Mark> }
   // Clean paper is never colored, and no note has two marks, even if it's a smudge.
   claim every mark in @marks { @sheet.note_at(mark.spot) is not none }
-  claim every a in @marks {
-    every b in @marks { a == b or @sheet.note_at(a.spot) != @sheet.note_at(b.spot) }
+  claim every i, a in @marks {
+    every j, b in @marks { i == j or @sheet.note_at(a.spot) != @sheet.note_at(b.spot) }
   }
 
 // Saved marks may have been tampered with, so they're painted again one by one.
@@ -65,7 +65,13 @@ pub fn Coloring.mark_on(self, note: Int) -> Mark? {
   @marks.first_where(mark => @sheet.notes[note].spots.has(mark.spot))
 }
 
+// The spots are in order of time.
 pub fn Coloring.spots_of(self, color: Color) -> List<Spot> {
+  claim every spot: Spot { result.has(spot) == @marks.has(Mark { spot, color }) }
+  claim every j in 0..result.size {
+    every i in 0..j { result[i].beat <= result[j].beat and result[i] != result[j] }
+  }
+
   @marks.filter(mark => mark.color == color).map(mark => mark.spot).sorted_by(spot => spot.beat)
 }
 
@@ -77,17 +83,45 @@ pub fn Coloring.trail(self, color: Color) -> Trail {
 
   claim if result is :unfinished(ball) | :steady(ball) { could_play(self, ball, color) }
   claim (result is :empty | :started) == (@marks.count(mark => mark.color == color) < 2)
+  claim every ball: Ball { (result == :steady(ball)) == is_complete(self, ball, color) }
 
-  trail.judge(@sheet, @spots_of(color))
+  // The ball that's shown has the fewest bounces, and on a tie it starts latest.
+  claim if result is :unfinished(ball) {
+    every other: Ball {
+      (own, others) = (ball.bounces(@sheet.grid).size, other.bounces(@sheet.grid).size)
+      if could_play(self, other, color) {
+        own < others or (own == others and ball.start.beat >= other.start.beat)
+      }
+    }
+  }
+
+  spots = @spots_of(color)
+  prove every ball: Ball {
+    if is_complete(self, ball, color) { ball.bounces(@sheet.grid) == spots }
+  } by {
+    time_settles_the_order(ball, @sheet.grid, spots)
+  }
+
+  trail.judge(@sheet, spots)
 }
 
-spec fn could_play(work: Coloring, ball: Ball, color: Color) -> Bool {
+// The color is on all of an allowed ball's bounces, and on nothing else.
+pub spec fn is_complete(work: Coloring, ball: Ball, color: Color) -> Bool {
+  could_play(work, ball, color)
+    and every spot in ball.bounces(work.sheet.grid) { work.marks.has(Mark { spot, color }) }
+}
+
+pub spec fn could_play(work: Coloring, ball: Ball, color: Color) -> Bool {
   work.sheet.allows(ball) and every mark in work.marks {
     mark.color != color or ball.bounces(work.sheet.grid).has(mark.spot)
   }
 }
 
 pub fn Coloring.steady_balls(self) -> List<Ball> {
+  claim every ball: Ball {
+    result.has(ball) == any color: Color { is_complete(self, ball, color) }
+  }
+
   Color.all.filter_map(color => if @trail(color) is :steady(ball) { some(ball) } else { none })
 }
 
