@@ -25,16 +25,30 @@ Color is Json
 Mark is Json
 
 pub type Coloring { pub readonly sheet: Sheet, pub readonly marks: List<Mark> }
-  // Clean paper is never colored, and no note has two marks, even if it's a smudge.
-  claim every mark in @marks { @sheet.note_at(mark.spot) is not none }
-  claim every i, a in @marks {
-    every j, b in @marks { i == j or @sheet.note_at(a.spot) != @sheet.note_at(b.spot) }
+  claim are_legal(@sheet, @marks)
+
+// Clean paper is never colored, and no note has two marks, even if it's a smudge.
+pub spec fn are_legal(sheet: Sheet, marks: [Mark]) -> Bool {
+  (every mark in marks { sheet.note_at(mark.spot) is not none }) and every i, a in marks {
+    every j, b in marks { i == j or sheet.note_at(a.spot) != sheet.note_at(b.spot) }
   }
+}
 
 // Saved marks may have been tampered with, so they're painted again one by one.
 pub fn Coloring.new(take sheet: Sheet, marks: [Mark] = []) -> Coloring {
+  claim identical(result.sheet, sheet)
+  claim every mark in result.marks { marks.has(mark) }
+
+  // Work that was saved comes back as it was.
+  claim if are_legal(sheet, marks) { result.marks == marks }
+
   var coloring = Coloring { sheet, marks: [] }
-  for mark in marks { coloring.paint(mark) }
+  for i, mark in marks {
+    invariant identical(coloring.sheet, old sheet)
+    invariant if are_legal(coloring.sheet, marks) { coloring.marks == marks[..i] }
+
+    coloring.paint(mark)
+  }
 
   coloring
 }
@@ -47,18 +61,59 @@ pub fn Coloring.paint(edit self, mark: Mark) {
     @marks.has(other) or @sheet.note_at(other.spot) == @sheet.note_at(mark.spot)
   }
 
+  claim every other in @marks { other == mark or (old @marks).has(other) }
+
   note = @sheet.note_at(mark.spot) else return
   @marks = @marks.filter(other => @sheet.note_at(other.spot) != note) + [mark]
 }
 
 pub fn Coloring.toggle(edit self, mark: Mark) {
+  claim identical(@sheet, old @sheet)
+  claim @marks.has(mark) == (@sheet.note_at(mark.spot) is not none and not (old @marks).has(mark))
+
+  // A tap changes no other note.
+  claim every other: Mark {
+    if @sheet.note_at(other.spot) != @sheet.note_at(mark.spot) {
+      @marks.has(other) == (old @marks).has(other)
+    }
+  }
+
   if @marks.has(mark) { @marks.retain(other => other != mark) } else { @paint(mark) }
 }
 
 // Gives the color all of this ball's bounces, in place of whatever it had.
 pub fn Coloring.throw(edit self, ball: Ball, color: Color) {
+  claim identical(@sheet, old @sheet)
+  claim if @sheet.allows(ball) { is_complete(self, ball, color) }
+
+  // The other colors gain nothing, and lose only the notes that this ball plays.
+  claim every mark in @marks { mark.color == color or (old @marks).has(mark) }
+  claim every mark in old @marks {
+    if mark.color != color and @sheet.note_at(mark.spot) is some(note) {
+      @marks.has(mark) or @sheet.played_by(ball).has(note)
+    }
+  }
+
   @marks.retain(mark => mark.color != color)
-  for spot in ball.bounces(@sheet.grid) { @paint(Mark { spot, color }) }
+  bounces = ball.bounces(@sheet.grid)
+  for i, spot in bounces {
+    invariant identical(@sheet, old @sheet)
+    invariant every mark in @marks {
+      if mark.color == color { bounces.has(mark.spot) } else { (old @marks).has(mark) }
+    }
+
+    invariant if @sheet.allows(ball) {
+      every done in bounces[..i] { @marks.has(Mark { spot: done, color }) }
+    }
+
+    invariant every mark in old @marks {
+      if mark.color != color and @sheet.note_at(mark.spot) is some(note) {
+        @marks.has(mark) or @sheet.played_by(ball).has(note)
+      }
+    }
+
+    @paint(Mark { spot, color })
+  }
 }
 
 pub fn Coloring.mark_on(self, note: Int) -> Mark? {
