@@ -177,11 +177,49 @@ pub fn Coloring.steady_balls(self) -> List<Ball> {
     result.has(ball) == any color: Color { is_complete(self, ball, color) }
   }
 
-  Color.all.filter_map(color => if @trail(color) is :steady(ball) { some(ball) } else { none })
+  claim result.all_distinct(ball => ball)
+
+  var balls = List<Ball>()
+  for i, color in Color.all {
+    invariant balls.all_distinct(ball => ball)
+    invariant every ball: Ball {
+      balls.has(ball) == any earlier in Color.all[..i] { is_complete(self, ball, earlier) }
+    }
+
+    :steady(ball) = @trail(color) else continue
+    prove ball.bounces(@sheet.grid).has(ball.start)
+    prove every other: Color {
+      if is_complete(self, ball, other) { other == color }
+    }
+
+    prove not balls.has(ball)
+    balls.push(ball)
+  }
+
+  balls
 }
 
 pub fn Coloring.is_solved(self) -> Bool {
   claim result == is_solution(@sheet, @steady_balls())
 
   @sheet.is_solved_by(@steady_balls())
+}
+
+pub proof fn a_color_is_one_ball(work: Coloring, a: Ball, b: Ball, color: Color) {
+  require is_complete(work, a, color) and is_complete(work, b, color)
+  claim a == b
+
+  grid = work.sheet.grid
+  prove every j in 0..a.bounces(grid).size {
+    every i in 0..j { a.bounces(grid)[i].beat < a.bounces(grid)[j].beat }
+  }
+
+  time_settles_the_order(b, grid, a.bounces(grid))
+  prove a.bounces(grid)[0] == b.bounces(grid)[0] and a.bounces(grid)[1] == b.bounces(grid)[1]
+}
+
+pub proof fn a_note_has_one_mark(work: Coloring, a: Mark, b: Mark) {
+  require work.marks.has(a) and work.marks.has(b)
+  require work.sheet.note_at(a.spot) == work.sheet.note_at(b.spot)
+  claim a == b
 }

@@ -41,7 +41,7 @@ pub fn Sheet.note_at(self, spot: Spot) -> Int? {
 pub fn Sheet.played_by(self, ball: Ball) -> List<Int> {
   claim every note in result { 0 <= note < @notes.size }
   claim every note in result {
-    any spot in ball.bounces(@grid) { @notes[note].spots.has(spot) }
+    any spot in ball.bounces(@grid) { @note_at(spot) == note }
   }
 
   claim every spot in ball.bounces(@grid) {
@@ -144,6 +144,20 @@ pub proof fn no_note_is_shared_or_left_out(sheet: Sheet, balls: [Ball]) {
     }
   } by {
     has_one_owner(sheet, balls, note)
+  }
+}
+
+pub proof fn order_is_ignored(sheet: Sheet, answer: [Ball], balls: [Ball]) {
+  require is_solution(sheet, answer) and balls.all_distinct(ball => ball)
+  require every ball: Ball { balls.has(ball) == answer.has(ball) }
+  claim is_solution(sheet, balls)
+
+  prove every note in 0..sheet.notes.size { sheet.count_players(note, balls) == 1 } by {
+    has_one_owner(sheet, answer, note)
+    owners = balls.filter(ball => sheet.played_by(ball).has(note))
+    prove owners.size >= 1
+    prove owners.all_distinct(ball => ball)
+    prove owners.size < 2 or owners[0] == owners[1]
   }
 }
 
