@@ -17,12 +17,15 @@ pub spec fn includes(candidates: [Candidate], ball: Ball) -> Bool {
   any candidate in candidates { candidate.ball == ball }
 }
 
+// These are the balls that the sheet allows, all of them and no others.
+pub spec fn are_all(sheet: Sheet, candidates: [Candidate]) -> Bool {
+  are_accurate(sheet, candidates)
+    and every ball: Ball { includes(candidates, ball) == sheet.allows(ball) }
+}
+
 // A ball's first two bounces settle the rest, so it's enough to try each pair of spots.
 pub fn find(sheet: Sheet) -> List<Candidate> {
-  claim are_accurate(sheet, result)
-  claim every ball: Ball {
-    if sheet.allows(ball) { includes(result, ball) }
-  }
+  claim are_all(sheet, result)
 
   spots = sheet.notes.flat_map(note => note.spots)
   var found = List<Candidate>()
@@ -33,6 +36,7 @@ pub fn find(sheet: Sheet) -> List<Candidate> {
 
     for j, second in spots {
       invariant are_accurate(sheet, found)
+      invariant every candidate in found { sheet.allows(candidate.ball) }
 
       invariant every b in spots[..j] { has_tried(sheet, found, first, b) }
 

@@ -14,6 +14,10 @@ pub fn stranded_by(candidate: Candidate, sheet: Sheet, open: [Candidate]) -> Int
     0 <= note < sheet.notes.size and strands(candidate, note, open)
   }
 
+  claim if result is none {
+    every note in 0..sheet.notes.size { not strands(candidate, note, open) }
+  }
+
   for note in 0..sheet.notes.size {
     if strands(candidate, note, open) { return note }
   }
@@ -32,6 +36,12 @@ spec fn keeps_every_solution(sheet: Sheet, open: [Candidate]) -> Bool {
 
 // Makes one round of the argument, and returns the candidates that are still open after it.
 pub fn narrow(sheet: Sheet, open: [Candidate]) -> List<Candidate> {
+  claim every candidate: Candidate {
+    result.has(candidate)
+      == (open.has(candidate)
+        and every note in 0..sheet.notes.size { not strands(candidate, note, open) })
+  }
+
   claim if are_accurate(sheet, open) { are_accurate(sheet, result) }
   claim if are_accurate(sheet, open) and keeps_every_solution(sheet, open) {
     keeps_every_solution(sheet, result)

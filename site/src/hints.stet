@@ -18,7 +18,7 @@ pub type Hint =
 pub fn find(puzzle: Puzzle, work: Coloring) -> Hint? {
   false_alignment(puzzle, work) else wrong_mark(puzzle, work.marks) else {
     found = work.steady_balls().filter(ball => puzzle.balls.has(ball))
-    some(:step(try walkthrough.next_step(puzzle.sheet, found)))
+    some(:step(try puzzle.next_step(found)))
   }
 }
 

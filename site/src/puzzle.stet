@@ -5,18 +5,48 @@ import ./sheet {
   Sheet, explains, is_solution, no_note_is_shared_or_left_out, notes_are_apart,
   solutions_follow_the_rules,
 }
+import ./walkthrough {
+  Step, are_among, follow_one_another, forced_balls_are_true, has_a_way_through, is_accurate,
+  is_forced, some_ball_is_forced,
+}
 
 pub type Puzzle { pub readonly sheet: Sheet, pub readonly balls: List<Ball> }
   claim notes_are_apart(@sheet)
   claim is_only_solution(@sheet, @balls)
+  claim has_a_way_through(@sheet)
 
 // The balls come from deduction, so a setter's mistake can't make an unfair puzzle.
 pub fn Puzzle.deduced(take sheet: Sheet) -> Puzzle? {
   claim if result is some(puzzle) { puzzle.sheet == sheet }
 
-  if sheet.has_overlap() { return none }
+  if sheet.has_overlap() or walkthrough.effort(sheet) is none { return none }
   balls = try deduction.solve(sheet)
   Puzzle { sheet, balls }
+}
+
+// Someone who has found some of the answer's balls, in any order, can always deduce another.
+pub fn Puzzle.next_step(self, found: [Ball]) -> Step? {
+  proved require are_among(found, @balls)
+  claim if result is none { are_among(@balls, found) }
+  claim if result is some(step) {
+    is_accurate(@sheet, found, step) and @balls.has(step.ball) and not found.has(step.ball)
+  }
+
+  step = walkthrough.next_step(@sheet, found) else {
+    prove every order: List<Ball> {
+      if is_solution(@sheet, order) and follow_one_another(@sheet, order) {
+        are_among(@balls, found)
+      }
+    } by {
+      is_the_answer(self, order)
+      if not are_among(order, found) { some_ball_is_forced(@sheet, order, found) }
+    }
+
+    return none
+  }
+
+  proof forced_balls_are_true(@sheet, @balls, found, step.note, step.ball)
+  step
 }
 
 // The answer keeps the rules as the player is told them, and no other set of balls does.

@@ -1,25 +1,102 @@
 // Deduction at a person's pace, which finds one ball at a time and looks only one move ahead. The
 // setter measures difficulty by it, and the hints follow it.
 import ./ball { Ball }
-import ./candidates { Candidate }
-import ./deduction
-import ./sheet { Sheet }
+import ./candidates { Candidate, are_accurate, are_all, includes }
+import ./deduction { strands }
+import ./sheet { Sheet, is_solution, no_note_is_shared_or_left_out }
+
+part proofs/walkthrough
 
 // `ball` has to be the one that plays `note`, since each of the note's other alignments, which
 // `rivals` counts, would strand some note.
 pub data Step { note: Int, ball: Ball, rivals: Int }
 
+pub spec fn are_among(found: [Ball], balls: [Ball]) -> Bool {
+  every ball in found { balls.has(ball) }
+}
+
+pub spec fn is_taken(sheet: Sheet, found: [Ball], note: Int) -> Bool {
+  any ball in found { sheet.played_by(ball).has(note) }
+}
+
+// The ball is one of those found, or needs none of their notes.
+pub spec fn is_open(sheet: Sheet, found: [Ball], ball: Ball) -> Bool {
+  sheet.allows(ball)
+    and (found.has(ball)
+      or every note in sheet.played_by(ball) { not is_taken(sheet, found, note) })
+}
+
+// With this ball, the note would still have an open ball to play it.
+pub spec fn spares(sheet: Sheet, found: [Ball], ball: Ball, note: Int) -> Bool {
+  sheet.played_by(ball).has(note) or any other: Ball {
+    is_open(sheet, found, other)
+      and sheet.played_by(other).has(note)
+      and every shared_note in sheet.played_by(other) { not sheet.played_by(ball).has(shared_note) }
+  }
+}
+
+pub spec fn is_safe(sheet: Sheet, found: [Ball], ball: Ball) -> Bool {
+  is_open(sheet, found, ball)
+    and every note in 0..sheet.notes.size { spares(sheet, found, ball, note) }
+}
+
+// No ball that's been found plays the note, and this is the only safe ball that does.
+pub spec fn is_forced(sheet: Sheet, found: [Ball], note: Int, ball: Ball) -> Bool {
+  not is_taken(sheet, found, note)
+    and sheet.played_by(ball).has(note)
+    and is_safe(sheet, found, ball)
+    and every other: Ball {
+      if is_safe(sheet, found, other) and sheet.played_by(other).has(note) { other == ball }
+    }
+}
+
+// The step's ball is forced, and if it has no rivals, no other ball could even play the note.
+pub spec fn is_accurate(sheet: Sheet, found: [Ball], step: Step) -> Bool {
+  is_forced(sheet, found, step.note, step.ball)
+    and if step.rivals == 0 {
+      every other: Ball {
+        if is_open(sheet, found, other) and sheet.played_by(other).has(step.note) {
+          other == step.ball
+        }
+      }
+    }
+}
+
+// Some solution's balls can be found one at a time, each forced by those before it.
+pub spec fn has_a_way_through(sheet: Sheet) -> Bool {
+  any order: List<Ball> {
+    is_solution(sheet, order) and follow_one_another(sheet, order)
+  }
+}
+
+pub spec fn follow_one_another(sheet: Sheet, order: [Ball]) -> Bool {
+  every i, ball in order {
+    any note in 0..sheet.notes.size { is_forced(sheet, order[..i], note, ball) }
+  }
+}
+
 // The easiest step for someone who has found these balls.
 pub fn next_step(sheet: Sheet, found: [Ball]) -> Step? {
+  claim if result is some(step) { is_accurate(sheet, found, step) }
+  claim if result is none {
+    every note in 0..sheet.notes.size {
+      every ball: Ball { not is_forced(sheet, found, note, ball) }
+    }
+  }
+
   easiest_step(sheet, candidates.find(sheet), found)
 }
 
 // How many false alignments have to be seen through by looking ahead. It's none if that isn't
 // enough to finish.
 pub fn effort(sheet: Sheet) -> Int? {
+  claim if result is not none { has_a_way_through(sheet) }
+
   all = candidates.find(sheet)
   var found = List<Ball>(), rivals = 0
   while not sheet.is_solved_by(found) {
+    invariant follow_one_another(sheet, found)
+
     step = try easiest_step(sheet, all, found)
     found.push(step.ball)
     rivals += step.rivals
@@ -29,15 +106,61 @@ pub fn effort(sheet: Sheet) -> Int? {
 }
 
 fn easiest_step(sheet: Sheet, all: [Candidate], found: [Ball]) -> Step? {
+  proved require are_all(sheet, all)
+  claim if result is some(step) { is_accurate(sheet, found, step) }
+  claim if result is none {
+    every note in 0..sheet.notes.size {
+      every ball: Ball { not is_forced(sheet, found, note, ball) }
+    }
+  }
+
   taken = found.flat_map(ball => sheet.played_by(ball))
   open = all.filter(it => found.has(it.ball) or not it.notes.any(note => taken.has(note)))
   survivors = deduction.narrow(sheet, open)
+  prove every note: Int { taken.has(note) == is_taken(sheet, found, note) }
+  prove are_accurate(sheet, open)
+  prove every ball: Ball { includes(open, ball) == is_open(sheet, found, ball) }
+  prove every candidate in open {
+    every note in 0..sheet.notes.size {
+      strands(candidate, note, open) != spares(sheet, found, candidate.ball, note)
+    }
+  } by {
+    strands_unless_spared(sheet, found, open, candidate, note)
+  }
+
+  prove every ball: Ball { includes(survivors, ball) == is_safe(sheet, found, ball) }
+
   var steps = List<Step>()
   for note in 0..sheet.notes.size {
+    invariant every step in steps { is_accurate(sheet, found, step) }
+    invariant if steps.is_empty() {
+      every done in 0..note {
+        every ball: Ball { not is_forced(sheet, found, done, ball) }
+      }
+    }
+
     if taken.has(note) { continue }
-    [only] = survivors.filter(it => it.notes.has(note)) else continue
-    steps.push(Step { note, ball: only.ball, rivals: open.count(it => it.notes.has(note)) - 1 })
+    only = only_player(survivors, note) else continue
+    prove is_forced(sheet, found, note, only)
+    spec players = open.filter(it => it.notes.has(note))
+    prove every ball: Ball {
+      if is_open(sheet, found, ball) and sheet.played_by(ball).has(note) { includes(players, ball) }
+    }
+
+    prove if players.size == 1 { players[0].ball == only }
+    steps.push(Step { note, ball: only, rivals: open.count(it => it.notes.has(note)) - 1 })
   }
 
   steps.min_by(step => step.rivals)
+}
+
+fn only_player(open: [Candidate], note: Int) -> Ball? {
+  claim every ball: Ball {
+    (result == ball)
+      == ((any it in open { it.notes.has(note) and it.ball == ball })
+        and every it in open { not it.notes.has(note) or it.ball == ball })
+  }
+
+  first = try open.first_where(it => it.notes.has(note))
+  if open.all(it => not it.notes.has(note) or it.ball == first.ball) { first.ball } else { none }
 }
