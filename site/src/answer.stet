@@ -63,6 +63,18 @@ pub proof fn no_spot_is_shared(puzzle: Puzzle) {
   no_note_is_shared_or_left_out(puzzle.sheet, puzzle.balls)
 }
 
+pub proof fn only_a_smudge_has_unplayed_spots(puzzle: Puzzle, spot: Spot) {
+  require not is_played(puzzle, spot)
+  claim every note in puzzle.sheet.notes {
+    if note.spots.has(spot) { note.is_smudge() }
+  }
+
+  no_note_is_shared_or_left_out(puzzle.sheet, puzzle.balls)
+  prove every note in puzzle.sheet.notes {
+    any other in note.spots { is_played(puzzle, other) }
+  }
+}
+
 // Each mark is then one of the bounces of the ball that has its color.
 proof fn finding_all_leaves_no_stray(puzzle: Puzzle, work: Coloring, mark: Mark) {
   require work.sheet == puzzle.sheet and has_found_all(puzzle, work) and work.marks.has(mark)

@@ -26,7 +26,7 @@ pub fn stranded_by(candidate: Candidate, sheet: Sheet, open: [Candidate]) -> Int
 }
 
 // No ball that's part of any solution is missing from `open`.
-spec fn keeps_every_solution(sheet: Sheet, open: [Candidate]) -> Bool {
+pub spec fn keeps_every_solution(sheet: Sheet, open: [Candidate]) -> Bool {
   every balls: List<Ball> {
     if is_solution(sheet, balls) {
       every ball in balls { includes(open, ball) }

@@ -1,11 +1,15 @@
 // Works out the most useful thing to tell a player who's stuck. A mistake comes before a new step.
+import ./answer {
+  are_right, finding_all_solves, is_played, no_spot_is_shared, one_ball_plays,
+  only_a_smudge_has_unplayed_spots, solved_means_the_answer,
+}
 import ./ball { Ball, Spot }
-import ./candidates
-import ./coloring { Color, Coloring, Mark }
-import ./deduction
-import ./puzzle { Puzzle }
+import ./candidates { are_accurate, includes }
+import ./coloring { Color, Coloring, Mark, is_complete }
+import ./deduction { keeps_every_solution }
+import ./puzzle { Puzzle, is_the_answer }
 import ./sheet { Sheet }
-import ./walkthrough { Step }
+import ./walkthrough { Step, is_accurate }
 
 pub type Hint =
   | false_alignment(color: Color, stranded: Int)
@@ -14,12 +18,86 @@ pub type Hint =
   | same_ball(Spot, Spot)
   | step(Step)
 
-// This is none once the puzzle is solved.
-pub fn find(puzzle: Puzzle, work: Coloring) -> Hint? {
-  false_alignment(puzzle, work) else wrong_mark(puzzle, work.marks) else {
-    found = work.steady_balls().filter(ball => puzzle.balls.has(ball))
-    some(:step(try puzzle.next_step(found)))
+// What each hint tells the player, set against the puzzle's answer.
+pub spec fn is_true(hint: Hint, puzzle: Puzzle, work: Coloring) -> Bool {
+  match hint {
+    :false_alignment(color, note) => any ball: Ball {
+      is_complete(work, ball, color) and is_false(puzzle, ball) and robs(puzzle, ball, note)
+    }
+    :misplaced(spot) => (any mark in work.marks { mark.spot == spot })
+      and not is_played(puzzle, spot)
+      and any note in puzzle.sheet.notes { note.spots.has(spot) and note.is_smudge() }
+    :different_balls(a, b) => (any color: Color { are_marked(work.marks, a, color, b, color) })
+      and is_played(puzzle, a)
+      and is_played(puzzle, b)
+      and not one_ball_plays(puzzle, a, b)
+    :same_ball(a, b) => one_ball_plays(puzzle, a, b) and any color: Color {
+      any other: Color {
+        color != other and are_marked(work.marks, a, color, b, other)
+      }
+    }
+    :step(step) => puzzle.balls.has(step.ball) and any found: List<Ball> {
+      are_found(puzzle, work, found) and is_accurate(puzzle.sheet, found, step)
+    }
   }
+}
+
+// No one ball of the answer makes all of this ball's bounces.
+pub spec fn is_false(puzzle: Puzzle, ball: Ball) -> Bool {
+  any spot in ball.bounces(puzzle.sheet.grid) { not one_ball_plays(puzzle, ball.start, spot) }
+}
+
+// This ball doesn't play the note, and takes another note from the ball that really does.
+pub spec fn robs(puzzle: Puzzle, ball: Ball, note: Int) -> Bool {
+  played = puzzle.sheet.played_by(ball)
+  0 <= note < puzzle.sheet.notes.size and not played.has(note) and every own in puzzle.balls {
+    if puzzle.sheet.played_by(own).has(note) {
+      any other in puzzle.sheet.played_by(own) { played.has(other) }
+    }
+  }
+}
+
+pub spec fn are_marked(marks: [Mark], a: Spot, a_color: Color, b: Spot, b_color: Color) -> Bool {
+  marks.has(Mark { spot: a, color: a_color }) and marks.has(Mark { spot: b, color: b_color })
+}
+
+// These are the answer's balls that the player has finished coloring.
+pub spec fn are_found(puzzle: Puzzle, work: Coloring, found: [Ball]) -> Bool {
+  every ball: Ball {
+    found.has(ball)
+      == (puzzle.balls.has(ball) and any color: Color { is_complete(work, ball, color) })
+  }
+}
+
+pub fn find(puzzle: Puzzle, work: Coloring) -> Hint? {
+  require work.sheet == puzzle.sheet
+  claim if result is some(hint) { is_true(hint, puzzle, work) }
+  claim (result is none) == work.is_solved()
+
+  // Right work is never faulted, and wrong work always is.
+  claim (result is none | some(:step(_))) == are_right(puzzle, work.marks)
+
+  proof solved_means_the_answer(puzzle, work)
+  false_alignment(puzzle, work) else wrong_mark(puzzle, work) else next_step(puzzle, work)
+}
+
+fn next_step(puzzle: Puzzle, work: Coloring) -> Hint? {
+  proved require work.sheet == puzzle.sheet
+  claim if result is some(hint) { hint is :step(_) and is_true(hint, puzzle, work) }
+  claim (result is none) == work.is_solved()
+
+  found = work.steady_balls().filter(ball => puzzle.balls.has(ball))
+  prove are_found(puzzle, work, found)
+  step = puzzle.next_step(found) else {
+    proof finding_all_solves(puzzle, work)
+    return none
+  }
+
+  prove not work.is_solved() by {
+    if work.is_solved() { is_the_answer(puzzle, work.steady_balls()) }
+  }
+
+  :step(step)
 }
 
 // Each list of spots gets one loop drawn round it.
@@ -31,13 +109,32 @@ pub fn Hint.circled(self, sheet: Sheet) -> List<List<Spot>> {
   }
 }
 
+spec fn is_a_mistake(hint: Hint, puzzle: Puzzle, work: Coloring) -> Bool {
+  hint is not :step(_) and is_true(hint, puzzle, work) and not are_right(puzzle, work.marks)
+}
+
 // The tail of a true ball isn't a mistake, since it only lacks its first bounces.
 fn false_alignment(puzzle: Puzzle, work: Coloring) -> Hint? {
+  proved require work.sheet == puzzle.sheet
+  claim if result is some(hint) { is_a_mistake(hint, puzzle, work) }
+
   for color in Color.all {
     :steady(ball) = work.trail(color) else continue
     first_owner = owner(puzzle, ball.start)
     if first_owner is none or work.spots_of(color).any(spot => owner(puzzle, spot) != first_owner) {
-      return :false_alignment(color, try note_that_refutes(puzzle.sheet, ball))
+      prove ball.bounces(puzzle.sheet.grid).has(ball.start)
+      prove work.marks.has(Mark { spot: ball.start, color })
+      prove every spot in ball.bounces(puzzle.sheet.grid) { work.marks.has(Mark { spot, color }) }
+      prove every spot in work.spots_of(color) { ball.bounces(puzzle.sheet.grid).has(spot) }
+      prove every spot in work.spots_of(color) {
+        if one_ball_plays(puzzle, ball.start, spot) {
+          first_owner is not none and owner(puzzle, spot) == first_owner
+        }
+      }
+
+      prove is_false(puzzle, ball)
+      prove not are_right(puzzle, work.marks)
+      return :false_alignment(color, try note_that_refutes(puzzle, ball))
     }
   }
 
@@ -45,10 +142,16 @@ fn false_alignment(puzzle: Puzzle, work: Coloring) -> Hint? {
 }
 
 // Repeats the deduction up to the round in which this ball was ruled out.
-fn note_that_refutes(sheet: Sheet, ball: Ball) -> Int? {
+fn note_that_refutes(puzzle: Puzzle, ball: Ball) -> Int? {
+  claim if result is some(note) { robs(puzzle, ball, note) }
+
+  sheet = puzzle.sheet
   var open = candidates.find(sheet)
   suspect = try open.first_where(it => it.ball == ball)
   for _ in 0..open.size {
+    invariant are_accurate(sheet, open) and keeps_every_solution(sheet, open)
+
+    prove every own in puzzle.balls { includes(open, own) }
     if deduction.stranded_by(suspect, sheet, open) is some(note) { return note }
     open = deduction.narrow(sheet, open)
   }
@@ -56,12 +159,31 @@ fn note_that_refutes(sheet: Sheet, ball: Ball) -> Int? {
   none
 }
 
-fn wrong_mark(puzzle: Puzzle, marks: [Mark]) -> Hint? {
-  for i, mark in marks {
-    ball = owner(puzzle, mark.spot) else return :misplaced(mark.spot)
-    for earlier in marks[..i] {
+fn wrong_mark(puzzle: Puzzle, work: Coloring) -> Hint? {
+  proved require work.sheet == puzzle.sheet
+  claim if result is some(hint) {
+    is_a_mistake(hint, puzzle, work)
+  } else {
+    are_right(puzzle, work.marks)
+  }
+
+  for i, mark in work.marks {
+    invariant are_right(puzzle, work.marks[..i])
+
+    ball = owner(puzzle, mark.spot) else {
+      proof only_a_smudge_has_unplayed_spots(puzzle, mark.spot)
+      return :misplaced(mark.spot)
+    }
+
+    for j, earlier in work.marks[..i] {
+      invariant every other in work.marks[..j] {
+        (other.color == mark.color) == one_ball_plays(puzzle, other.spot, mark.spot)
+      }
+
       is_same_ball = owner(puzzle, earlier.spot) == ball
       is_same_color = earlier.color == mark.color
+      prove is_same_ball == one_ball_plays(puzzle, earlier.spot, mark.spot)
+      prove are_marked(work.marks, earlier.spot, earlier.color, mark.spot, mark.color)
       if is_same_color and not is_same_ball { return :different_balls(earlier.spot, mark.spot) }
       if is_same_ball and not is_same_color { return :same_ball(earlier.spot, mark.spot) }
     }
@@ -71,5 +193,10 @@ fn wrong_mark(puzzle: Puzzle, marks: [Mark]) -> Hint? {
 }
 
 fn owner(puzzle: Puzzle, spot: Spot) -> Ball? {
+  claim every ball: Ball {
+    (result == ball) == (puzzle.balls.has(ball) and ball.bounces(puzzle.sheet.grid).has(spot))
+  }
+
+  proof no_spot_is_shared(puzzle)
   puzzle.balls.first_where(ball => ball.bounces(puzzle.sheet.grid).has(spot))
 }
