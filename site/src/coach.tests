@@ -1,9 +1,17 @@
-import test_tabs { css, open_tab }
+import test_tabs { BrowserTab, css, open_tab }
 import ./level { Level }
 import ./playing { Ear, note, numbers, status, tap_notes }
 import ./speaker { Speaker }
 
 with test_tabs, Speaker = Ear {}
+
+const first_loop = css(":not(.circled) + .circled")
+const second_loop = css(".circled + .circled")
+
+fn surrounds(tab: BrowserTab, drawn: Str, target: Str) -> Bool {
+  (a, b) = (tab.bounding_box(drawn), tab.bounding_box(target))
+  [a.x - b.x, a.y - b.y, a.width - b.width, a.height - b.height].all(gap => gap.abs() < 1.0)
+}
 
 test "a hint circles a note, then tells its ball's stride, and then colors it" {
   tab = open_tab("/")
@@ -26,6 +34,46 @@ test "a hint exposes a false alignment, and goes when that's undone" {
     == "The red ball follows a false alignment. Keep it, and in the end no ball is left for B4 on beat 3."
   tab.click("Undo")
   expect tab.count(css(".circled")) == 0
+}
+
+test "a hint names a smudge's wrong spot, and circles just that spot" {
+  tab = open_tab("/")
+  tap_notes(tab, "G4@5")
+  tab.click("Hint")
+  expect status(tab) == "This smudge's note isn't G4 on beat 5."
+  expect tab.count(css(".circled")) == 1 and surrounds(tab, first_loop, note("G4", 5))
+}
+
+test "a hint names two notes that shouldn't share a color, and circles both" {
+  tab = open_tab("/")
+  tap_notes(tab, "E5@1 C5@3")
+  tab.click("Hint")
+  expect status(tab) == "E5 on beat 1 and C5 on beat 3 belong to different balls."
+  expect tab.count(css(".circled")) == 2 and surrounds(tab, first_loop, note("E5", 1))
+  expect surrounds(tab, second_loop, note("C5", 3))
+}
+
+test "a hint names two notes that should share a color, and circles both" {
+  tab = open_tab("/")
+  tap_notes(tab, "E5@1")
+  tab.click("Blue ball")
+  tap_notes(tab, "B4@3")
+  tab.click("Hint")
+  expect status(tab) == "E5 on beat 1 and B4 on beat 3 belong to the same ball."
+  expect tab.count(css(".circled")) == 2 and surrounds(tab, first_loop, note("E5", 1))
+  expect surrounds(tab, second_loop, note("B4", 3))
+}
+
+test "the hints finish right work in the colors that it has" {
+  tab = open_tab("/")
+  tap_notes(tab, "D5@9 A4@7")
+  tab.click("Gold ball")
+  tap_notes(tab, "F4@5")
+  for _ in 0..9 { tab.press("h") }
+
+  expect numbers(tab) == "33213..23121" and tab.is_visible("Solved")
+  tab.press("h")
+  expect status(tab).starts_with("Bravo!")
 }
 
 test "the hints alone lead through a puzzle of any level" {

@@ -1,4 +1,10 @@
+import random
+import ./level { Level }
+import ./model {
+  all_notes, allowed_routes, easiest_note, notes_after, players, route_of, safe_players,
+}
 import ./samples { at, ball_a, ball_b, ball_c, decoy, sample }
+import ./setter
 
 fn hint_after(balls: [Ball], marks: [Mark] = []) -> Hint? {
   var work = Coloring(sample(), marks: marks)
@@ -27,3 +33,56 @@ test "wrong marks are pointed out" {
 }
 
 expect hint_after([ball_a, ball_b, ball_c]) is none
+
+// The claims say that a hint is true. The tests below say which of the true ones is given.
+test "a false alignment comes before any other mistake" {
+  stray = [Mark { spot: at(0, 0), color: :gold }, Mark { spot: at(5, 2), color: :gold }]
+  expect hint_after([], marks: stray) == :different_balls(at(0, 0), at(5, 2))
+  expect hint_after([decoy], marks: stray) == :false_alignment(:red, 0)
+}
+
+test "every false alignment of a real puzzle is called one" {
+  set_time_limit(120s)
+  puzzle = setter.set(each(Level.all), each(1..=20))
+  answer = puzzle.balls.map(ball => route_of(puzzle.sheet, ball))
+  for route in allowed_routes(puzzle.sheet) {
+    var work = Coloring(puzzle.sheet)
+    work.throw(route.ball, :teal)
+    hint = find(puzzle, work)
+    if answer.any(own => route.landings.all(spot => own.landings.has(spot))) {
+      expect hint is some(:step(_))
+    } else {
+      expect hint is some(:false_alignment(:teal, _))
+    }
+  }
+}
+
+test "whichever balls are found, the step is the model's easiest, and counts its rivals" {
+  set_time_limit(120s)
+  number = each(1..=5)
+  puzzle = setter.set(each(Level.all), number)
+  routes = allowed_routes(puzzle.sheet)
+  var rng = random.new(number)
+
+  // Each bit of `finished` stands for a ball. The others have some of their notes colored.
+  for finished in 0..(1 << puzzle.balls.size) - 1 {
+    var marks = List<Mark>(), left = all_notes(puzzle.sheet)
+    for i, ball in puzzle.balls {
+      route = route_of(puzzle.sheet, ball)
+      is_finished = ((finished >> i) & 1) == 1
+      count = if is_finished { route.landings.size } else { rng.below(route.landings.size) }
+      marks += rng.sample(route.landings, count).map(spot => Mark { spot, color: Color.all[i] })
+      if is_finished { left = notes_after(route, left) }
+    }
+
+    rng.shuffle(edit marks)
+    note = easiest_note(routes, left) else panic("the model is stuck")
+    step = Step {
+      note,
+      ball: safe_players(routes, note, left)[0].ball,
+      rivals: players(routes, note, left).size - 1,
+    }
+
+    expect find(puzzle, Coloring(puzzle.sheet, marks)) == :step(step)
+  }
+}
