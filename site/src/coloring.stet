@@ -137,6 +137,7 @@ pub fn Coloring.trail(self, color: Color) -> Trail {
   }
 
   claim if result is :unfinished(ball) | :steady(ball) { could_play(self, ball, color) }
+  claim (result is :empty) == is_unused(self, color)
   claim (result is :empty | :started) == (@marks.count(mark => mark.color == color) < 2)
   claim every ball: Ball { (result == :steady(ball)) == is_complete(self, ball, color) }
 
@@ -170,6 +171,37 @@ pub spec fn could_play(work: Coloring, ball: Ball, color: Color) -> Bool {
   work.sheet.allows(ball) and every mark in work.marks {
     mark.color != color or ball.bounces(work.sheet.grid).has(mark.spot)
   }
+}
+
+pub spec fn is_unused(work: Coloring, color: Color) -> Bool {
+  every mark in work.marks { mark.color != color }
+}
+
+// A throw completes the color that's already on its path, if there is one. It only replaces notes
+// that might be right when no color is unused.
+pub fn Coloring.color_for(self, ball: Ball, colors: [Color], chosen: Color) -> Color {
+  claim result == chosen or colors.has(result)
+  claim if any color in colors { is_unused(self, color) } {
+    every mark in @marks {
+      if mark.color == result and not ball.bounces(@sheet.grid).has(mark.spot) {
+        every other: Ball { not could_play(self, other, result) }
+      }
+    }
+  }
+
+  bounces = ball.bounces(@sheet.grid)
+  for color in colors {
+    spots = @spots_of(color)
+    if not spots.is_empty() and spots.all(spot => bounces.has(spot)) { return color }
+  }
+
+  if @trail(chosen) is :empty | :faulty(_, _) { chosen } else { @free_color(colors) else chosen }
+}
+
+pub fn Coloring.free_color(self, colors: [Color]) -> Color? {
+  unused = colors.first_where(color => @trail(color) is :empty)
+  unsteady = colors.first_where(color => @trail(color) is not :steady(_))
+  unused else unsteady
 }
 
 pub fn Coloring.steady_balls(self) -> List<Ball> {

@@ -66,17 +66,7 @@ pub fn throw(ball: Ball) {
   show_off(color)
 }
 
-// A throw completes the color that's already on its path, if there is one. It only replaces notes
-// that might be right when no color is unused.
-pub fn color_for(ball: Ball) -> Color {
-  bounces = ball.bounces(@grid)
-  for color in @colors {
-    spots = @work.spots_of(color)
-    if not spots.is_empty() and spots.all(spot => bounces.has(spot)) { return color }
-  }
-
-  if @work.trail(@chosen) is :empty | :faulty(_, _) { @chosen } else { free_color() else @chosen }
-}
+pub fn color_for(ball: Ball) -> Color { @work.color_for(ball, @colors, @chosen) }
 
 pub fn clear() { make_move([]) }
 
@@ -118,8 +108,4 @@ fn save(marks: [Mark]) {
   @saved.change(it => it.record(open_id, attempt))
 }
 
-fn free_color() -> Color? {
-  unused = @colors.first_where(color => @work.trail(color) is :empty)
-  unsteady = @colors.first_where(color => @work.trail(color) is not :steady(_))
-  unused else unsteady
-}
+fn free_color() -> Color? { @work.free_color(@colors) }

@@ -20,6 +20,8 @@ pub fn PuzzleId.plus(self, steps: Int) -> PuzzleId? {
   PuzzleId { ..self, number: try Number.of(@number + steps) }
 }
 
+pub proof fn name_reads_back(id: PuzzleId) { claim PuzzleId.parse(id.name()) == id }
+
 test "a name reads back" (id: PuzzleId) { expect PuzzleId.parse(id.name()) == id }
 
 expect PuzzleId.parse(each("", "trio", "trio-0", "trio-1000", "duet-1", "trio-x")) is none

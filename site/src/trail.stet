@@ -13,6 +13,7 @@ spec fn fits(sheet: Sheet, ball: Ball, spots: [Spot]) -> Bool {
 
 // `spots` has to be in order of time.
 pub fn judge(sheet: Sheet, spots: [Spot]) -> Trail {
+  claim (result is :empty) == spots.is_empty()
   claim (result is :empty | :started) == (spots.size < 2)
   claim if result is :steady(ball) { sheet.allows(ball) and ball.bounces(sheet.grid) == spots }
   claim if result is :unfinished(ball) { fits(sheet, ball, spots) }
