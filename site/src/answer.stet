@@ -70,9 +70,6 @@ pub proof fn only_a_smudge_has_unplayed_spots(puzzle: Puzzle, spot: Spot) {
   }
 
   no_note_is_shared_or_left_out(puzzle.sheet, puzzle.balls)
-  prove every note in puzzle.sheet.notes {
-    any other in note.spots { is_played(puzzle, other) }
-  }
 }
 
 // Each mark is then one of the bounces of the ball that has its color.
@@ -96,10 +93,6 @@ proof fn finding_all_leaves_no_stray(puzzle: Puzzle, work: Coloring, mark: Mark)
 proof fn finding_all_is_right(puzzle: Puzzle, work: Coloring) {
   require work.sheet == puzzle.sheet and has_found_all(puzzle, work)
   claim are_right(puzzle, work.marks) and cover_the_answer(puzzle, work.marks)
-
-  prove every mark in work.marks { is_played(puzzle, mark.spot) } by {
-    finding_all_leaves_no_stray(puzzle, work, mark)
-  }
 
   prove every a in work.marks {
     every b in work.marks {
@@ -136,14 +129,12 @@ proof fn the_answer_has_every_ball(puzzle: Puzzle, work: Coloring) {
     any color: Color { is_complete(work, ball, color) }
   } by {
     bounces = ball.bounces(puzzle.sheet.grid)
-    prove bounces.has(ball.start)
     if work.marks.first_where(mark => mark.spot == ball.start) is some(first) {
       prove every mark in work.marks { (mark.color == first.color) == bounces.has(mark.spot) } by {
         plays_just_its_own(puzzle, ball, first.spot, mark.spot)
       }
 
       prove every spot in bounces { work.marks.has(Mark { spot, color: first.color }) }
-      prove is_complete(work, ball, first.color)
     }
   }
 }
@@ -157,7 +148,6 @@ pub proof fn finding_all_solves(puzzle: Puzzle, work: Coloring) {
       if is_complete(work, ball, color) { puzzle.balls.has(ball) }
     }
   } by {
-    prove ball.bounces(puzzle.sheet.grid).has(ball.start)
     finding_all_leaves_no_stray(puzzle, work, Mark { spot: ball.start, color })
     prove every own in puzzle.balls {
       if is_complete(work, own, color) { own == ball }

@@ -98,11 +98,5 @@ pub proof fn time_settles_the_order(ball: Ball, grid: Grid, spots: [Spot]) {
     every i in 0..j { bounces[i].beat < bounces[j].beat }
   }
 
-  prove every a in spots {
-    every b in spots { a == b or a.beat != b.beat }
-  }
-
-  prove bounces.strictly_sorted((a, b) => a.beat < b.beat)
-  prove spots.strictly_sorted((a, b) => a.beat < b.beat)
   same_members_sorted(bounces, spots, (a, b) => a.beat < b.beat)
 }

@@ -38,6 +38,7 @@ pub fn find(sheet: Sheet) -> List<Candidate> {
       invariant are_accurate(sheet, found)
       invariant every candidate in found { sheet.allows(candidate.ball) }
 
+      // Every pair before this one has been tried.
       invariant every b in spots[..j] { has_tried(sheet, found, first, b) }
 
       ball = Ball.through(first, second) else continue

@@ -44,7 +44,6 @@ pub fn Coloring.new(take sheet: Sheet, marks: [Mark] = []) -> Coloring {
 
   var coloring = Coloring { sheet, marks: [] }
   for i, mark in marks {
-    invariant identical(coloring.sheet, old sheet)
     invariant if are_legal(coloring.sheet, marks) { coloring.marks == marks[..i] }
 
     coloring.paint(mark)
@@ -97,19 +96,8 @@ pub fn Coloring.throw(edit self, ball: Ball, color: Color) {
   @marks.retain(mark => mark.color != color)
   bounces = ball.bounces(@sheet.grid)
   for i, spot in bounces {
-    invariant identical(@sheet, old @sheet)
-    invariant every mark in @marks {
-      if mark.color == color { bounces.has(mark.spot) } else { (old @marks).has(mark) }
-    }
-
     invariant if @sheet.allows(ball) {
       every done in bounces[..i] { @marks.has(Mark { spot: done, color }) }
-    }
-
-    invariant every mark in old @marks {
-      if mark.color != color and @sheet.note_at(mark.spot) is some(note) {
-        @marks.has(mark) or @sheet.played_by(ball).has(note)
-      }
     }
 
     @paint(Mark { spot, color })
@@ -213,18 +201,14 @@ pub fn Coloring.steady_balls(self) -> List<Ball> {
 
   var balls = List<Ball>()
   for i, color in Color.all {
-    invariant balls.all_distinct(ball => ball)
     invariant every ball: Ball {
       balls.has(ball) == any earlier in Color.all[..i] { is_complete(self, ball, earlier) }
     }
 
     :steady(ball) = @trail(color) else continue
-    prove ball.bounces(@sheet.grid).has(ball.start)
-    prove every other: Color {
-      if is_complete(self, ball, other) { other == color }
-    }
 
-    prove not balls.has(ball)
+    // The ball's first note has just one color, so no earlier color gave this ball.
+    prove ball.bounces(@sheet.grid).has(ball.start)
     balls.push(ball)
   }
 
@@ -241,13 +225,7 @@ pub proof fn a_color_is_one_ball(work: Coloring, a: Ball, b: Ball, color: Color)
   require is_complete(work, a, color) and is_complete(work, b, color)
   claim a == b
 
-  grid = work.sheet.grid
-  prove every j in 0..a.bounces(grid).size {
-    every i in 0..j { a.bounces(grid)[i].beat < a.bounces(grid)[j].beat }
-  }
-
-  time_settles_the_order(b, grid, a.bounces(grid))
-  prove a.bounces(grid)[0] == b.bounces(grid)[0] and a.bounces(grid)[1] == b.bounces(grid)[1]
+  time_settles_the_order(b, work.sheet.grid, a.bounces(work.sheet.grid))
 }
 
 pub proof fn a_note_has_one_mark(work: Coloring, a: Mark, b: Mark) {

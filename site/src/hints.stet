@@ -69,6 +69,7 @@ pub spec fn are_found(puzzle: Puzzle, work: Coloring, found: [Ball]) -> Bool {
   }
 }
 
+// The coloring has to be of this puzzle's sheet.
 pub fn find(puzzle: Puzzle, work: Coloring) -> Hint? {
   require work.sheet == puzzle.sheet
   claim if result is some(hint) { is_true(hint, puzzle, work) }
@@ -122,9 +123,9 @@ fn false_alignment(puzzle: Puzzle, work: Coloring) -> Hint? {
     :steady(ball) = work.trail(color) else continue
     first_owner = owner(puzzle, ball.start)
     if first_owner is none or work.spots_of(color).any(spot => owner(puzzle, spot) != first_owner) {
+      // The color is on the ball's first bounce, and on one that no true ball makes along with it.
       prove ball.bounces(puzzle.sheet.grid).has(ball.start)
       prove work.marks.has(Mark { spot: ball.start, color })
-      prove every spot in ball.bounces(puzzle.sheet.grid) { work.marks.has(Mark { spot, color }) }
       prove every spot in work.spots_of(color) { ball.bounces(puzzle.sheet.grid).has(spot) }
       prove every spot in work.spots_of(color) {
         if one_ball_plays(puzzle, ball.start, spot) {
@@ -132,7 +133,6 @@ fn false_alignment(puzzle: Puzzle, work: Coloring) -> Hint? {
         }
       }
 
-      prove is_false(puzzle, ball)
       prove not are_right(puzzle, work.marks)
       return :false_alignment(color, try note_that_refutes(puzzle, ball))
     }

@@ -2,7 +2,7 @@
 import json { Json }
 import ./coloring { Mark }
 import ./level { Level }
-import ./puzzle_id { PuzzleId, name_reads_back, puzzles_per_level }
+import ./puzzle_id { PuzzleId, puzzles_per_level }
 
 pub data Attempt { marks: List<Mark> = [], is_solved: Bool = false }
 
@@ -19,11 +19,6 @@ pub fn Progress.record(edit self, id: PuzzleId, take attempt: Attempt) {
 
   // A move in one puzzle never touches the work that's kept for another.
   claim every other: PuzzleId { other == id or @attempt(other) == (old self).attempt(other) }
-
-  prove every other: PuzzleId { other == id or other.name() != id.name() } by {
-    name_reads_back(id)
-    name_reads_back(other)
-  }
 
   @attempts[id.name()] = attempt
   @latest = id.name()

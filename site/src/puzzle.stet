@@ -56,11 +56,13 @@ pub proof fn has_one_answer(puzzle: Puzzle, balls: List<Ball>) {
     every ball: Ball { balls.has(ball) == puzzle.balls.has(ball) }
   }
 
+  // Keeping the rules is the same as being a solution, for the answer and for its rival.
   solutions_follow_the_rules(puzzle.sheet, puzzle.balls)
   solutions_follow_the_rules(puzzle.sheet, balls)
   if explains(puzzle.sheet, balls) { is_the_answer(puzzle, balls) }
 }
 
+// A solution has no ball but the answer's, and to leave one out would leave its notes unplayed.
 pub proof fn is_the_answer(puzzle: Puzzle, balls: List<Ball>) {
   require is_solution(puzzle.sheet, balls)
   claim every ball: Ball { balls.has(ball) == puzzle.balls.has(ball) }
@@ -69,7 +71,6 @@ pub proof fn is_the_answer(puzzle: Puzzle, balls: List<Ball>) {
   no_note_is_shared_or_left_out(puzzle.sheet, puzzle.balls)
   prove every ball in balls { puzzle.balls.has(ball) }
   prove every ball in puzzle.balls { balls.has(ball) } by {
-    prove ball.bounces(puzzle.sheet.grid).has(ball.start)
     if puzzle.sheet.note_at(ball.start) is some(note) {
       prove puzzle.sheet.played_by(ball).has(note)
     }

@@ -147,6 +147,7 @@ pub proof fn no_note_is_shared_or_left_out(sheet: Sheet, balls: [Ball]) {
   }
 }
 
+// A solution's balls are still one in any other order.
 pub proof fn order_is_ignored(sheet: Sheet, answer: [Ball], balls: [Ball]) {
   require is_solution(sheet, answer) and balls.all_distinct(ball => ball)
   require every ball: Ball { balls.has(ball) == answer.has(ball) }
@@ -156,7 +157,6 @@ pub proof fn order_is_ignored(sheet: Sheet, answer: [Ball], balls: [Ball]) {
     has_one_owner(sheet, answer, note)
     owners = balls.filter(ball => sheet.played_by(ball).has(note))
     prove owners.size >= 1
-    prove owners.all_distinct(ball => ball)
     prove owners.size < 2 or owners[0] == owners[1]
   }
 }

@@ -69,9 +69,9 @@ fn fitting_balls(sheet: Sheet, spots: [Spot]) -> List<Ball> {
       (first, second) = (ball.bounces(sheet.grid)[0], ball.bounces(sheet.grid)[1])
       bounces_are_in_line(ball, sheet.grid, spots[0], spots[1], first)
       bounces_are_in_line(ball, sheet.grid, spots[0], spots[1], second)
-      prove line.has(first)
-      prove line.has(second)
-      prove Ball.through(first, second) == ball
+
+      // The ball's first two bounces are on the line, so that pair is tried.
+      prove line.has(first) and line.has(second)
     }
   }
 

@@ -117,6 +117,8 @@ fn easiest_step(sheet: Sheet, all: [Candidate], found: [Ball]) -> Step? {
   taken = found.flat_map(ball => sheet.played_by(ball))
   open = all.filter(it => found.has(it.ball) or not it.notes.any(note => taken.has(note)))
   survivors = deduction.narrow(sheet, open)
+
+  // The three lists hold just the notes that are taken, the open balls, and the safe ones.
   prove every note: Int { taken.has(note) == is_taken(sheet, found, note) }
   prove are_accurate(sheet, open)
   prove every ball: Ball { includes(open, ball) == is_open(sheet, found, ball) }
@@ -154,6 +156,7 @@ fn easiest_step(sheet: Sheet, all: [Candidate], found: [Ball]) -> Step? {
   steps.min_by(step => step.rivals)
 }
 
+// This is none if no ball plays the note, or several do.
 fn only_player(open: [Candidate], note: Int) -> Ball? {
   claim every ball: Ball {
     (result == ball)

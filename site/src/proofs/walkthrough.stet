@@ -19,7 +19,6 @@ proof fn true_balls_are_safe(sheet: Sheet, answer: [Ball], found: [Ball], ball: 
 
   no_note_is_shared_or_left_out(sheet, answer)
   prove every other in answer { is_open(sheet, found, other) }
-  prove every note in 0..sheet.notes.size { spares(sheet, found, ball, note) }
 }
 
 pub proof fn forced_balls_are_true(
@@ -57,10 +56,6 @@ proof fn stays_forced(
   prove not is_taken(sheet, found, note)
   prove every other: Ball {
     if is_open(sheet, found, other) { is_open(sheet, fewer, other) }
-  }
-
-  prove every other: Ball {
-    if is_safe(sheet, found, other) { is_safe(sheet, fewer, other) }
   }
 }
 
