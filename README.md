@@ -9,7 +9,7 @@ A musical logic puzzle. A juggler has sent balls bouncing along a giant keyboard
 There are four levels, from three balls to eight, with 999 puzzles each. The address names the puzzle, and the browser keeps your work.
 
     stet run --watch    # serves it at http://127.0.0.1:8080, with Node 22.15 or later
-    stet test           # some of the tests need Chromium
+    stet test           # takes about a minute, and some of the tests need Chromium
     stet prove
 
 It's written in Stet, whose pages are experimental. It has been tried only in Chromium.
@@ -37,23 +37,49 @@ A drag names a ball's first note and its second, and is refused unless that very
 
 ## What's proved
 
-These hold for calls that return. It isn't proved that the code never panics.
+These hold for calls that return. It isn't proved that the code never panics. The proofs are about plain functions, and stop short of the page that calls them.
+
+**Balls and puzzles**
 
 - A ball's bounces are evenly spaced, stay on the grid, and end only when the next would be off it (ball.stet).
-- In a solution, each ball bounces at least three times and never on clean paper, and no note is shared or left out (sheet.stet).
-- The search for alignments misses no ball that the sheet allows (candidates.stet), and deduction never rules out a ball that's in any solution (deduction.stet).
-- So every `Puzzle` has a solution, and no solution uses any other ball (puzzle.stet).
-- The player's coloring never marks clean paper, and never gives a note two colors, or a smudge two notes. It counts as solved exactly when its steady balls are a solution (coloring.stet).
-- Notes that all belong to one allowed ball are never judged out of step, whichever of them are colored, in whatever order. The ball that's given for notes that fit is allowed, and lands on every one of them (coloring.stet).
-- Spots in order of time are judged steady just when they're exactly the bounces of an allowed ball. If they're unfinished, no ball that fits has fewer bounces than the one that's given, or as many and a later start (trail.stet).
+- Where notes don't overlap, a sheet allows a ball just when it bounces at least three times, never on clean paper, and never twice in one smudge. Balls are a solution just when each is allowed, and exactly one lands on each note (sheet.stet).
+- The search for alignments finds just the balls that the sheet allows (candidates.stet), and deduction never rules out a ball that's in any solution (deduction.stet).
+- A `Puzzle`'s notes don't overlap, its answer keeps the rules, and no other set of balls does. Whichever of its balls have been found, looking one move ahead gives another, until none is left (puzzle.stet).
+
+That last is checked each time that a puzzle is set: `Puzzle.deduced` refuses a sheet that overlaps, or that it can't finish. What's proved is that no `Puzzle` gets past that check without these properties. That the setter comes up with one is only tested.
+
+**The player's coloring** (coloring.stet)
+
+- It never marks clean paper, and never gives a note two colors, or a smudge two notes.
+- A color of two or more notes is out of step just when no allowed ball lands on them all, and steady just when they're exactly an allowed ball's bounces, in whatever order they were tapped. Otherwise the ball that's given is allowed and lands on them all, and no such ball has fewer bounces, or as many and a later start.
+- It counts as solved just when it's the puzzle's answer: every bounce is marked, nothing else is, and two marks have the same color just when one ball made both (answer.stet).
+- A tap changes no note but its own. A throw of an allowed ball makes its color steady, and takes from the other colors only the notes that it plays. While a color is unused, the color that's picked for a throw has no notes off the ball's path, unless they're out of step.
 - A throw from one spot to a later one is judged to fit just when the ball that begins with those two is allowed (trail.stet).
+- A coloring that's rebuilt from its marks has the same marks, and recording one puzzle's work leaves every other's alone (progress.stet).
+
+**Hints,** for any coloring of any puzzle (hints.stet)
+
+- There's a hint just when the puzzle isn't solved.
+- It names a mistake just when a mark is where no ball landed, or one color is on two balls, or one ball has two colors. So it never faults right work, however unfinished.
+- The mistake is real. A false alignment is a steady color that isn't part of any true ball, and takes a note from the ball that really plays the circled one. A misplaced mark is in a smudge, on a spot where no ball landed. Two notes do belong to different balls, or to the same one, as it says.
+- A step gives a ball of the answer that isn't finished yet, and a note that it plays. Any other ball that could still play that note would leave some note with no ball, and if the step counts no rivals, there's no such ball.
 
 ## What's only tested
 
-- That the sheet allows every ball that the rules do, and that a color's spots are put in order of time to be judged. The verdicts are compared with a model that uses plain arithmetic, on 12 puzzles and on crowded random sheets. That was run once on all 3,996 puzzles.
+Every run of the tests sets all 3,996 puzzles (catalog.tests), and checks these for each, mostly with a model that uses plain arithmetic (model.tests):
+
+- It can be set, and is the one that was published under its number.
+- It has the right numbers of balls and smudges, all on the grid. Its smudges cover three or four spots, and none of its balls bounces on the spot.
+- It has at least one false alignment, and needs no more looking ahead than its level allows.
+
+That runs as native code. The page runs as JavaScript, where the tests read back only a few puzzles. `stet test --js site/src/catalog.tests` checks them all there too, and isn't part of the usual run.
+
+These are tested on samples:
+
+- Which of the true hints is given. On 80 puzzles, every false alignment is called one. On 20, for every set of finished balls, the step is the model's easiest and has its count of rivals.
 - Which fault is named when no ball fits.
-- That the setter finds a puzzle, with the right numbers of balls and smudges, notes that don't overlap, at least one false alignment, and no more looking ahead than its level allows. The tests check 40 puzzles by plain arithmetic and exhaustive search. The same test was run once on all 3,996.
-- The hints, and all that the page draws, says, plays and saves.
+- That a throw completes the color that's already on its path.
+- All that the page draws, says, plays and saves, which includes a hint's words and circles.
 
 The tests check which tones are asked for and when, and not how they sound.
 
@@ -63,12 +89,12 @@ It's all in site/src.
 
 | Part | Files |
 |-|-|
-| The rules | ball, sheet, candidates, deduction, puzzle, trail, coloring |
-| Setting and hinting | level, puzzle_id, setter, walkthrough, hints |
+| The rules | ball, sheet, candidates, deduction, puzzle, trail, coloring, answer |
+| Setting and hinting | level, puzzle_id, setter, walkthrough (with its lemmas in proofs/), hints |
 | Other plain functions | pitch, voices, tune, flight, layout, words, progress |
 | The page's state | game, aim, coach, playback, sound, speaker, commands |
 | Views | app, masthead, stage, keyboard, roll, trail_view, desk, toolbar, tray, help |
 
-A puzzle is set afresh from its number, so a change to the setter changes the puzzles under people's saved work and links.
+A puzzle is set afresh from its number, so a change to the setter changes the puzzles under people's saved work and links. catalog.tests has their fingerprints, and fails if any puzzle moves.
 
 The page uses Stet's look, icons, dialog, tooltips, shortcuts and undo. It leaves out tabs, since the levels are links to addresses, and toasts, since advice has to stay in sight while the player thinks.
