@@ -66,7 +66,7 @@ That last is checked each time that a puzzle is set: `Puzzle.deduced` refuses a 
 
 ## What's only tested
 
-Every run of the tests sets all 3,996 puzzles (catalog.tests), and checks these for each, mostly with a model that uses plain arithmetic (model.tests):
+The tests set all 3,996 puzzles (catalog.tests), and check these for each, mostly with a model that uses plain arithmetic (model.tests):
 
 - It can be set, and is the one that was published under its number.
 - It has the right numbers of balls and smudges, all on the grid. Its smudges cover three or four spots, and none of its balls bounces on the spot.
