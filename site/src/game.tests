@@ -16,6 +16,19 @@ test "a puzzle is solved by tapping, and each finished ball hands over to the ne
   expect tab.texts(css("h2")) == ["Trio No. 2"] and tab.count(css(".note .ball")) == 0
 }
 
+test "a ball that's tapped from the bottom up has one color" {
+  tab = open_tab("/")
+  tap_notes(tab, "C4@7 F4@5 B4@3 E5@1")
+  expect numbers(tab) == "11..1...1..."
+}
+
+test "rubbing out the only note leaves the same ball in hand" {
+  tab = open_tab("/")
+  tab.click("Blue ball")
+  tap_notes(tab, "E5@1 E5@1 B4@3")
+  expect numbers(tab) == ".2.........."
+}
+
 test "two notes that fit get a line, and rings on the rest of the bounces" {
   tab = open_tab("/")
   tap_notes(tab, "E4@5")
