@@ -1,5 +1,7 @@
+import random
 import test_tabs { css, open_tab }
-import ./playing { Ear, numbers, rings, solve_the_trio, status, summaries, tap_notes }
+import ./level { Level }
+import ./playing { Ear, note_on, numbers, rings, solve_the_trio, status, summaries, tap_notes }
 import ./speaker { Speaker }
 
 with test_tabs, Speaker = Ear {}
@@ -27,6 +29,26 @@ test "rubbing out the only note leaves the same ball in hand" {
   tab.click("Blue ball")
   tap_notes(tab, "E5@1 E5@1 B4@3")
   expect numbers(tab) == ".2.........."
+}
+
+test "a ball's notes get the chosen color, in any order and with any second thoughts" {
+  set_time_limit(120s)
+  (level, number) = (each(Level.all), each(1..=3))
+  answer = setter.set(level, number)
+  tab = open_tab("/?puzzle={level.name}-{number}")
+  var rng = random.new(number)
+  for i, ball in reverse answer.balls {
+    var spots = ball.bounces(answer.sheet.grid)
+    rng.shuffle(edit spots)
+    tab.press("{i + 1}")
+    for tapped, spot in spots {
+      changes_of_mind = if tapped + 1 < spots.size { rng.below(2) } else { 0 }
+      for _ in 0..=2 * changes_of_mind { tab.click(note_on(spot)) }
+      expect tab.texts(note_on(spot)) == ["{i + 1}"]
+    }
+  }
+
+  expect tab.is_visible("Solved")
 }
 
 test "two notes that fit get a line, and rings on the rest of the bounces" {

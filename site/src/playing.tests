@@ -11,14 +11,18 @@
 //          8   .  .  .  .  .  .  .  .  .  .     on beats 1, 5 and 9.
 //          9   .  b  .  .  .  .  .  .  c  .
 import test_tabs { BrowserTab, css }
+import ./ball { Spot }
 import ./layout
 import ./level { Level }
 import ./pitch
 import ./speaker { Speaker }
 import ./voices { Tone }
+import ./words
 
 // The target for a note's button, as in note("E5", 1).
 pub fn note(key: Str, beat: Int) -> Text { css(".note[aria-label='{key} on beat {beat}']") }
+
+pub fn note_on(spot: Spot) -> Text { css(".note[aria-label='{words.place(spot)}']") }
 
 // Taps notes that are written as in "E5@1 B4@3".
 pub fn tap_notes(tab: BrowserTab, notes: Str) {
