@@ -33,6 +33,8 @@ A color with two or more notes is judged by the sheet alone, never by the answer
 - It's **steady** if its spots are exactly one allowed ball's bounces.
 - Otherwise it's **unfinished**. The page draws the fitting ball with the fewest bounces, and on a tie the one that starts latest.
 
+A tap gives a note to the ball in hand, and a ball that becomes steady is passed on for the next. But a ball's last three notes are steady too, so one that could have more bounces stays in hand for another tap. That note joins it if it fits, and otherwise begins the next ball.
+
 A drag names a ball's first note and its second, and is refused unless that very ball is allowed. If the chosen color's notes fit some other ball, the drag takes an unused color, as long as there is one.
 
 ## What's proved
@@ -54,6 +56,7 @@ That last is checked each time that a puzzle is set: `Puzzle.deduced` refuses a 
 - A color of two or more notes is out of step just when no allowed ball lands on them all, and steady just when they're exactly an allowed ball's bounces, in whatever order they were tapped. Otherwise the ball that's given is allowed and lands on them all, and no such ball has fewer bounces, or as many and a later start.
 - It counts as solved just when it's the puzzle's answer: every bounce is marked, nothing else is, and two marks have the same color just when one ball made both (answer.stet).
 - A tap changes no note but its own. A throw of an allowed ball makes its color steady, and takes from the other colors only the notes that it plays. While a color is unused, the color that's picked for a throw has no notes off the ball's path, unless they're out of step.
+- After a tap, a ball stays in hand as long as it could have another bounce, and a note that fits the ball in hand goes to it (hand.stet). Which ball comes next is only tested.
 - A throw from one spot to a later one is judged to fit just when the ball that begins with those two is allowed (trail.stet).
 - A coloring that's rebuilt from its marks has the same marks, and recording one puzzle's work leaves every other's alone (progress.stet).
 
@@ -89,7 +92,7 @@ It's all in site/src.
 
 | Part | Files |
 |-|-|
-| The rules | ball, sheet, candidates, deduction, puzzle, trail, coloring, answer |
+| The rules | ball, sheet, candidates, deduction, puzzle, trail, coloring, hand, answer |
 | Setting and hinting | level, puzzle_id, setter, walkthrough (with its lemmas in proofs/), hints |
 | Other plain functions | pitch, voices, tune, flight, layout, words, progress |
 | The page's state | game, aim, coach, playback, sound, speaker, commands |

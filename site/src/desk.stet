@@ -28,7 +28,7 @@ view Prompter() {
         <strong>"Bravo! "</strong>
         "All {game.puzzle.sheet.notes.size} notes have found their ball."
       } else {
-        {words.advice(game.work, game.chosen, game.colors.size)}
+        {words.advice(game.work, game.held, game.colors.size)}
       }
     </p>
     if game.is_solved and game.id.plus(1) is some(next) {

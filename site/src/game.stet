@@ -4,6 +4,7 @@ import storage
 import extra/undo
 import ./ball { Ball, Spot }
 import ./coloring { Color, Coloring, Mark }
+import ./hand { Hand }
 import ./playback
 import ./progress { Attempt, Progress }
 import ./puzzle_id { PuzzleId }
@@ -23,21 +24,21 @@ pub live colors = Color.all.filter(color => color.number() <= @id.level.balls)
 pub live work =
   Coloring(@puzzle.sheet, marks: @record.attempt(@id).marks.filter(mark => @colors.has(mark.color)))
 
+pub live chosen = @held.color
 pub live is_solved = @work.is_solved()
 pub live can_undo = @history.can_undo()
 pub live can_redo = @history.can_redo()
 
-// The color that a tap gives to a note.
-pub var chosen = Color.red
+pub var held = Hand {}
 var history = undo.History<Position>.new()
 
-data Position { marks: List<Mark>, chosen: Color }
+data Position { marks: List<Mark>, held: Hand }
 
 task begin_puzzle {
   restart on @id
 
   @history.clear()
-  @chosen = free_color() else :red
+  @held = Hand { color: @work.free_color(@colors) else :red }
 }
 
 // With the puzzle in the address, it can be shared, and another tab's moves can't switch it.
@@ -47,14 +48,14 @@ task name_puzzle {
   router.replace("?puzzle={@id.name()}")
 }
 
-pub fn choose(color: Color) { @chosen = color }
+pub fn choose(color: Color) { @held = Hand { color } }
 
 pub fn tap(spot: Spot) {
   var changed = copy @work
-  mark = Mark { spot, color: @chosen }
+  mark = Mark { spot, color: @held.color_for_tap(@work, spot, @colors) }
   changed.toggle(mark)
-  sound.play(if changed.marks.has(mark) { :bounce(spot.key, @chosen) } else { :piano(spot.key) })
-  make_move(changed.marks)
+  sound.play(if changed.marks.has(mark) { :bounce(spot.key, mark.color) } else { :piano(spot.key) })
+  make_move(Position { marks: changed.marks, held: hand.after_tap(mark.color, changed, @colors) })
   show_off(mark.color)
 }
 
@@ -62,13 +63,15 @@ pub fn throw(ball: Ball) {
   var changed = copy @work
   color = color_for(ball)
   changed.throw(ball, color)
-  make_move(changed.marks)
+  make_move(Position { marks: changed.marks, held: hand.pass_on(@chosen, changed, @colors) })
   show_off(color)
 }
 
-pub fn color_for(ball: Ball) -> Color { @work.color_for(ball, @colors, @chosen) }
+pub fn color_for(ball: Ball) -> Color {
+  @work.color_for(ball, @colors, @held.color_for_another_ball(@work, @colors))
+}
 
-pub fn clear() { make_move([]) }
+pub fn clear() { make_move(Position { marks: [], held: Hand {} }) }
 
 pub fn undo_move() {
   var position = current_position()
@@ -80,11 +83,10 @@ pub fn redo_move() {
   if @history.redo(edit position) { go_to(position) }
 }
 
-fn make_move(marks: [Mark]) {
-  if marks == @work.marks { return }
+fn make_move(position: Position) {
+  if position.marks == @work.marks { return }
   @history.record(current_position())
-  save(marks)
-  if marks.is_empty() or @work.trail(@chosen) is :steady(_) { @chosen = free_color() else @chosen }
+  go_to(position)
 }
 
 fn show_off(color: Color) {
@@ -95,11 +97,11 @@ fn show_off(color: Color) {
   }
 }
 
-fn current_position() -> Position { Position { marks: @work.marks, chosen: @chosen } }
+fn current_position() -> Position { Position { marks: @work.marks, held: @held } }
 
 fn go_to(position: Position) {
   save(position.marks)
-  @chosen = position.chosen
+  @held = position.held
 }
 
 fn save(marks: [Mark]) {
@@ -107,5 +109,3 @@ fn save(marks: [Mark]) {
   attempt = Attempt { marks, is_solved: Coloring(@puzzle.sheet, marks: marks).is_solved() }
   @saved.change(it => it.record(open_id, attempt))
 }
-
-fn free_color() -> Color? { @work.free_color(@colors) }

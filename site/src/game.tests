@@ -24,6 +24,28 @@ test "a ball that's tapped from the bottom up has one color" {
   expect numbers(tab) == "11..1...1..."
 }
 
+test "a steady ball that could be longer stays in hand, until a note doesn't fit it" {
+  tab = open_tab("/")
+  tap_notes(tab, "B4@3 F4@5 C4@7")
+  expect tab.attribute("Red ball", "aria-pressed") == "true"
+  expect status(tab).starts_with("The red ball is steady, but could have more bounces.")
+  tap_notes(tab, "C5@3 G4@6")
+  expect numbers(tab) == ".12.1..21..."
+  for _ in 0..2 { tab.click("Undo") }
+
+  tap_notes(tab, "E4@5")
+  expect numbers(tab) == ".1.21...1..."
+}
+
+test "a ball that the player chooses takes the next note, even if it's steady" {
+  (ball, tapped, expected) = each(("Red", "C5@3", ".11.1...1..."), ("Gold", "E5@1", "31..1...1..."))
+  tab = open_tab("/")
+  tap_notes(tab, "B4@3 F4@5 C4@7")
+  tab.click("{ball} ball")
+  tap_notes(tab, tapped)
+  expect numbers(tab) == expected
+}
+
 test "rubbing out the only note leaves the same ball in hand" {
   tab = open_tab("/")
   tab.click("Blue ball")

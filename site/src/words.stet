@@ -1,6 +1,7 @@
 // Puts the game's facts into the words that the player reads.
 import ./ball { Ball, Spot }
-import ./coloring { Color, Coloring }
+import ./coloring { Coloring }
+import ./hand { Hand }
 import ./hints { Hint }
 import ./pitch
 import ./sheet { Note, Sheet }
@@ -49,7 +50,8 @@ pub fn verdict(aimed: Trail) -> Text {
 }
 
 // What to do next in a puzzle that isn't solved yet.
-pub fn advice(work: Coloring, chosen: Color, balls: Int) -> Text {
+pub fn advice(work: Coloring, held: Hand, balls: Int) -> Text {
+  chosen = held.color
   left = (work.sheet.notes.size - work.marks.size).with_noun("note has", "notes have")
   if work.marks.is_empty() {
     return "{balls} balls played these notes, from the top down. Which played which? Drag from a ball's first note to its second, or tap its notes one by one."
@@ -60,6 +62,9 @@ pub fn advice(work: Coloring, chosen: Color, balls: Int) -> Text {
   }
 
   match work.trail(chosen) {
+    :steady(_) if held.is_lingering =>
+      "The {chosen.name} ball is steady, but could have more bounces. "
+        + "Tap one of those, or begin the next ball."
     :empty | :steady(_) => "{left} no ball yet."
     :started => "Now tap the {chosen.name} ball's next bounce."
     :unfinished(_) => "That fits. Tap the rings to finish the {chosen.name} ball."
