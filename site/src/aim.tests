@@ -74,6 +74,23 @@ test "a throw spares a color whose notes fit, and replaces one that's out of ste
   expect numbers(tab) == expected
 }
 
+// In each case every color has notes, and the gold ball is in hand.
+test "with no color unused, a throw replaces one that it rules out, or else the one in hand" {
+  (red, blue, gold, expected) = each(
+    ("C5@3 G4@6", "C4@7 A4@7", "E4@5", "22132..12..."),
+    ("E5@1 A4@5 D4@9", "E4@5 A4@7", "G4@6", "11.21..312.."),
+    ("C5@3", "E4@5", "A4@7", "33123...3..."),
+  )
+  tab = open_tab("/")
+  for i, notes in [red, blue, gold] {
+    tab.press("{i + 1}")
+    tap_notes(tab, notes)
+  }
+
+  throw(tab, note("E5", 1), note("B4", 3))
+  expect numbers(tab) == expected
+}
+
 test "a finger can throw a ball, and then tap a note" {
   tab = open_blank_tab()
   tab.add_touch_screen()
