@@ -165,6 +165,15 @@ pub spec fn is_unused(work: Coloring, color: Color) -> Bool {
   every mark in work.marks { mark.color != color }
 }
 
+// The color has no notes that could all be right along with this ball.
+pub spec fn is_spare(work: Coloring, color: Color, ball: Ball) -> Bool {
+  work.trail(color) is :empty | :faulty(_, _) or any mark in work.marks {
+    mark.color == color and any spot in ball.bounces(work.sheet.grid) {
+      work.sheet.note_at(spot) == work.sheet.note_at(mark.spot)
+    }
+  }
+}
+
 // A throw completes the color that's already on its path, if there is one. It only replaces notes
 // that might be right when no color is unused.
 pub fn Coloring.color_for(self, ball: Ball, colors: [Color], chosen: Color) -> Color {
@@ -176,6 +185,10 @@ pub fn Coloring.color_for(self, ball: Ball, colors: [Color], chosen: Color) -> C
       }
     }
   }
+
+  // Work that might be right is only replaced if it's the chosen color's, and no color is spare.
+  claim is_spare(self, result, ball)
+    or (result == chosen and every color in colors { not is_spare(self, color, ball) })
 
   bounces = ball.bounces(@sheet.grid)
   for color in colors {
