@@ -35,7 +35,7 @@ A color with two or more notes is judged by the sheet alone, never by the answer
 
 A tap gives a note to the ball in hand, and a ball that becomes steady is passed on for the next. But a ball's last three notes are steady too, so one that could have more bounces stays in hand for another tap. That note joins it if it fits, and otherwise begins the next ball.
 
-A drag names a ball's first note and its second, and is refused unless that very ball is allowed. If the chosen color's notes fit some other ball, the drag takes an unused color, as long as there is one.
+A drag names a ball's first note and its second, and is refused unless that very ball is allowed. If the chosen color's notes fit some other ball, the drag takes an unused color, as long as there is one. Failing that it takes one that's out of step or has a note that the ball plays, and only then the chosen color.
 
 ## What's proved
 
@@ -55,7 +55,7 @@ That last is checked each time that a puzzle is set: `Puzzle.deduced` refuses a 
 - It never marks clean paper, and never gives a note two colors, or a smudge two notes.
 - A color of two or more notes is out of step just when no allowed ball lands on them all, and steady just when they're exactly an allowed ball's bounces, in whatever order they were tapped. Otherwise the ball that's given is allowed and lands on them all, and no such ball has fewer bounces, or as many and a later start.
 - It counts as solved just when it's the puzzle's answer: every bounce is marked, nothing else is, and two marks have the same color just when one ball made both (answer.stet).
-- A tap changes no note but its own. A throw of an allowed ball makes its color steady, and takes from the other colors only the notes that it plays. While a color is unused, the color that's picked for a throw has no notes off the ball's path, unless they're out of step.
+- A tap changes no note but its own. A throw of an allowed ball makes its color steady, and takes from the other colors only the notes that it plays. While a color is unused, the color that's picked for a throw has no notes off the ball's path, unless they're out of step. A color that isn't out of step, and has notes but none that the ball plays, is picked only if it's the chosen one and every color is like that.
 - After a tap, a ball stays in hand as long as it could have another bounce, and a note that fits the ball in hand goes to it (hand.stet). Which ball comes next is only tested.
 - A throw from one spot to a later one is judged to fit just when the ball that begins with those two is allowed (trail.stet).
 - A coloring that's rebuilt from its marks has the same marks, and recording one puzzle's work leaves every other's alone (progress.stet).

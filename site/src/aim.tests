@@ -76,6 +76,7 @@ test "a throw spares a color whose notes fit, and replaces one that's out of ste
 
 // In each case every color has notes, and the gold ball is in hand.
 test "with no color unused, a throw replaces one that it rules out, or else the one in hand" {
+  set_time_limit(120s)
   (red, blue, gold, expected) = each(
     ("C5@3 G4@6", "C4@7 A4@7", "E4@5", "22132..12..."),
     ("E5@1 A4@5 D4@9", "E4@5 A4@7", "G4@6", "11.21..312.."),

@@ -174,8 +174,7 @@ pub spec fn is_spare(work: Coloring, color: Color, ball: Ball) -> Bool {
   }
 }
 
-// A throw completes the color that's already on its path, if there is one. It only replaces notes
-// that might be right when no color is unused.
+// A throw completes the color that's already on its path, if there is one.
 pub fn Coloring.color_for(self, ball: Ball, colors: [Color], chosen: Color) -> Color {
   claim result == chosen or colors.has(result)
   claim if any color in colors { is_unused(self, color) } {
@@ -196,7 +195,18 @@ pub fn Coloring.color_for(self, ball: Ball, colors: [Color], chosen: Color) -> C
     if not spots.is_empty() and spots.all(spot => bounces.has(spot)) { return color }
   }
 
-  if @trail(chosen) is :empty | :faulty(_, _) { chosen } else { @free_color(colors) else chosen }
+  if @trail(chosen) is :empty | :faulty(_, _) { return chosen }
+  if colors.first_where(color => @trail(color) is :empty) is some(unused) { return unused }
+  if @is_ruled_out(chosen, ball) { return chosen }
+  colors.first_where(color => @is_ruled_out(color, ball)) else chosen
+}
+
+fn Coloring.is_ruled_out(self, color: Color, ball: Ball) -> Bool {
+  played = @sheet.played_by(ball)
+  @trail(color) is :faulty(_, _)
+    or @marks.any(
+      mark => mark.color == color and @sheet.note_at(mark.spot) is some(note) and played.has(note)
+    )
 }
 
 pub fn Coloring.free_color(self, colors: [Color]) -> Color? {
