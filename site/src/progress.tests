@@ -1,5 +1,5 @@
 import test_tabs { css, open_tab }
-import ./playing { Ear, numbers, solve_the_trio, tap_notes }
+import ./playing { Ear, note, numbers, solve_the_trio, tap_notes }
 import ./speaker { Speaker }
 
 with test_tabs, Speaker = Ear {}
@@ -36,6 +36,16 @@ test "Undo brings back the coloring and the ball in hand, even after starting ov
   expect numbers(tab) == "...1.....1.." and tab.attribute("Red ball", "aria-pressed") == "true"
   tab.click("Redo")
   expect numbers(tab) == "...1.....1.1" and tab.attribute("Blue ball", "aria-pressed") == "true"
+}
+
+test "throwing a ball that's already there isn't a move, so Redo is kept" {
+  tab = open_tab("/")
+  tap_notes(tab, "D5@9 A4@7 E4@5 C5@3")
+  tab.click("Undo")
+  tab.drag(note("E4", 5), note("A4", 7))
+  expect tab.is_enabled("Redo")
+  tab.click("Undo")
+  expect numbers(tab) == ".........1.1"
 }
 
 test "two tabs share a puzzle, and neither can undo the other's moves" {
