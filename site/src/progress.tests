@@ -1,3 +1,4 @@
+import random
 import test_tabs { css, open_tab }
 import ./playing { Ear, note, numbers, solve_the_trio, tap_notes }
 import ./speaker { Speaker }
@@ -46,6 +47,34 @@ test "throwing a ball that's already there isn't a move, so Redo is kept" {
   expect tab.is_enabled("Redo")
   tab.click("Undo")
   expect numbers(tab) == ".........1.1"
+}
+
+test "Undo and Redo go through just the colorings that the player has seen" {
+  set_time_limit(120s)
+  var rng = random.new(each(1..=3))
+  throws = [(note("E5", 1), note("B4", 3)), (note("C5", 3), note("G4", 6))]
+  taps = ["E5@1", "G4@5", "G4@6", "D5@9"]
+  tab = open_tab("/")
+  var seen: List<Text> = [numbers(tab)]
+  for _ in 0..12 {
+    (from, to) = throws[rng.below(throws.size)]
+    match rng.below(8) {
+      0 => if tab.is_enabled("Start over") { tab.click("Start over") }
+      1 | 2 => tap_notes(tab, taps[rng.below(taps.size)])
+      else => tab.drag(from, to)
+    }
+
+    if seen.last() != numbers(tab) { seen.push(numbers(tab)) }
+  }
+
+  for (button, colorings) in [("Undo", seen.reversed()), ("Redo", seen)] {
+    for coloring in colorings[1..] {
+      tab.click(button)
+      expect numbers(tab) == coloring
+    }
+
+    expect tab.is_disabled(button)
+  }
 }
 
 test "two tabs share a puzzle, and neither can undo the other's moves" {
