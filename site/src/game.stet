@@ -84,7 +84,7 @@ pub fn redo_move() {
 }
 
 fn make_move(position: Position) {
-  if position.marks == @work.marks { return }
+  if Set.of(position.marks) == Set.of(@work.marks) { return }
   @history.record(current_position())
   go_to(position)
 }
