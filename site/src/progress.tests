@@ -87,6 +87,16 @@ test "two tabs share a puzzle, and neither can undo the other's moves" {
   expect first.texts(css("h2")) == ["Trio No. 1"]
 }
 
+test "a move in another tab's puzzle doesn't make Start over final" {
+  (first, second) = (open_tab("/"), open_tab("/?puzzle=quartet-1"))
+  tap_notes(first, "E5@1 B4@3")
+  first.click("Start over")
+  tap_notes(second, "D4@1")
+  expect first.is_enabled("Undo")
+  first.click("Undo")
+  expect numbers(first) == "11.........." and numbers(second).starts_with("1")
+}
+
 test "saved marks that don't fit the puzzle are dropped" {
   tab = open_tab("/")
   marks = [
