@@ -49,14 +49,18 @@ test "throwing a ball that's already there isn't a move, so Redo is kept" {
   expect numbers(tab) == ".........1.1"
 }
 
-test "Undo and Redo go through just the colorings that the player has seen" {
+test "Undo and Redo go through just the colorings that were seen, whatever other puzzles do" {
   set_time_limit(120s)
   var rng = random.new(each(1..=3))
   throws = [(note("E5", 1), note("B4", 3)), (note("C5", 3), note("G4", 6))]
   taps = ["E5@1", "G4@5", "G4@6", "D5@9"]
-  tab = open_tab("/")
+  (tab, elsewhere) = (open_tab("/"), open_tab("/?puzzle=quartet-1"))
   var seen: List<Text> = [numbers(tab)]
-  for _ in 0..12 {
+  for step in 0..12 {
+    if step % 3 == 0 {
+      elsewhere.click(["D4 on beat 1", "Start over"][step / 3 % 2])
+    }
+
     (from, to) = throws[rng.below(throws.size)]
     match rng.below(8) {
       0 => if tab.is_enabled("Start over") { tab.click("Start over") }
@@ -69,6 +73,7 @@ test "Undo and Redo go through just the colorings that the player has seen" {
 
   for (button, colorings) in [("Undo", seen.reversed()), ("Redo", seen)] {
     for coloring in colorings[1..] {
+      tap_notes(elsewhere, "D4@1")
       tab.click(button)
       expect numbers(tab) == coloring
     }
