@@ -11,8 +11,7 @@ import ./puzzle_id { PuzzleId }
 import ./setter
 import ./sound
 
-// Undo would erase another tab's moves, so it starts afresh after them.
-live saved = storage.slot("progress", Progress {}, on.outside_change: @history.clear())
+live saved = storage.slot("progress", Progress {}, on.outside_change: yield_to_another_tab())
 live addressed = PuzzleId.parse(router.query("puzzle") else "")
 
 pub live record = @saved.value
@@ -31,6 +30,7 @@ pub live can_redo = @history.can_redo()
 
 pub var held = Hand {}
 var history = undo.History<Position>.new()
+var last_saved: List<Mark> = []
 
 data Position { marks: List<Mark>, held: Hand }
 
@@ -108,4 +108,10 @@ fn save(marks: [Mark]) {
   open_id = @id
   attempt = Attempt { marks, is_solved: Coloring(@puzzle.sheet, marks: marks).is_solved() }
   @saved.change(it => it.record(open_id, attempt))
+  @last_saved = marks
+}
+
+// Undo would erase another tab's moves in this puzzle, so it starts afresh after them.
+fn yield_to_another_tab() {
+  if @work.marks != @last_saved { @history.clear() }
 }
