@@ -27,6 +27,9 @@ var listener = shortcuts.Listener()
 
 pub fn press(event: KeyEvent) {
   wanted = @listener.press(event, general + @picks) else return
+
+  // Otherwise a key that's held too long would run through the hints, or flip Play and Stop.
+  if event.repeat and wanted is not :undo | :redo { return }
   match wanted {
     :choose(color) => game.choose(color)
     :play_all => playback.toggle(:everyone)
