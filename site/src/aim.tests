@@ -102,3 +102,13 @@ test "a finger can throw a ball, and then tap a note" {
   tab.tap(note("C5", 3))
   expect numbers(tab) == "112.1...1..."
 }
+
+test "a click that slips over the edge of its spot is still a tap" {
+  tab = open_tab("/")
+  edge = tab.bounding_box(note("F4", 5)).width
+  tab.point_at(note("F4", 5), edge - 2.0, 20)
+  tab.pointer_down()
+  tab.point_at(note("F4", 5), edge + 2.0, 20)
+  tab.pointer_up()
+  expect numbers(tab) == "....1......."
+}
