@@ -112,3 +112,30 @@ test "a click that slips over the edge of its spot is still a tap" {
   tab.pointer_up()
   expect numbers(tab) == "....1......."
 }
+
+// The spot is in a smudge, with spots to its right and below it, and clean paper on its other
+// sides.
+test "on a small phone, a finger that rolls any way is a tap, and the shortest drag is a throw" {
+  set_time_limit(120s)
+  tab = open_blank_tab()
+  tab.add_touch_screen()
+  tab.visit("/?puzzle=octet-1")
+  tab.resize(340, 700)
+  spot = note("D5", 6)
+  cell = tab.bounding_box(spot)
+  for way in 0..9 {
+    (across, down) = (F64(way % 3 - 1), F64(way / 3 - 1))
+    x = cell.width / 2.0 + across * (cell.width / 2.0 - 2.0)
+    y = cell.height / 2.0 + down * (cell.height / 2.0 - 2.0)
+    tab.finger_down(spot, x, y)
+    tab.finger_move(spot, x + 5.0 * across, y + 5.0 * down)
+    tab.finger_up()
+    expect tab.texts(spot) == ["1"] and tab.count(css(".note .ball")) == 1
+    tab.click("Undo")
+  }
+
+  tab.finger_down(note("G4", 1), cell.width / 2.0, cell.height / 2.0)
+  tab.finger_move(note("F4", 2), cell.width / 2.0, cell.height / 2.0)
+  tab.finger_up()
+  expect tab.count(css(".note .ball")) == 5
+}
