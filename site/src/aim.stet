@@ -4,8 +4,11 @@ import ./game
 import ./layout { Point }
 import ./trail { Trail }
 
-// `tip` is none until the pointer has left the note on which it was pressed.
-pub data Drag { pointer: Int, from: Spot, tip: Point? = none }
+// A finger rolls a little as it taps. On a small phone, the next spot is about twice this far.
+const slip_pixels = 10.0
+
+// `tip` is none until the pointer has left the note on which it was pressed, by more than a slip.
+pub data Drag { pointer: Int, from: Spot, pressed_at: (F64, F64), tip: Point? = none }
 
 pub var drag: Drag? = none
 var refused: Trail? = none
@@ -29,7 +32,7 @@ fn aimed_by(held: Drag) -> Trail? {
 
 pub fn press(from: Spot, event: PointerEvent) {
   if event.button != 0 { return }
-  @drag = Drag { pointer: event.id, from }
+  @drag = Drag { pointer: event.id, from, pressed_at: (event.client_x, event.client_y) }
   @refused = none
   @has_dragged = false
 }
@@ -39,7 +42,12 @@ pub fn move(event: PointerEvent) {
   held = @drag else return
   if held.pointer != event.id { return }
   tip = Point { x: 100.0 * event.x / event.width, y: 100.0 * event.y / event.height }
-  if layout.nearest_spot(game.puzzle.sheet, tip) != held.from { @has_dragged = true }
+  (across, down) = (event.client_x - held.pressed_at.0, event.client_y - held.pressed_at.1)
+  is_a_slip = (across * across + down * down).sqrt() <= slip_pixels
+  if not is_a_slip and layout.nearest_spot(game.puzzle.sheet, tip) != held.from {
+    @has_dragged = true
+  }
+
   if @has_dragged { @drag = Drag { ..held, tip } }
 }
 

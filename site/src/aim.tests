@@ -130,7 +130,11 @@ test "on a small phone, a finger that rolls any way is a tap, and the shortest d
     tab.finger_down(spot, x, y)
     tab.finger_move(spot, x + 5.0 * across, y + 5.0 * down)
     tab.finger_up()
-    expect tab.texts(spot) == ["1"] and tab.count(css(".note .ball")) == 1
+
+    // If the finger ends on another spot, it's the browser that picks which of the two is clicked.
+    last = note(if across > 0.0 { "E5" } else { "D5" }, if down > 0.0 { 7 } else { 6 })
+    expect tab.count(css(".note .ball")) == 1
+    expect tab.texts(spot) == ["1"] or tab.texts(last) == ["1"]
     tab.click("Undo")
   }
 
