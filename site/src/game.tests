@@ -155,6 +155,13 @@ test "steady balls aren't enough while a note is left over" {
   expect status(tab).starts_with("Every ball is steady, but 1 note has no ball.")
 }
 
+test "when every note is colored and the puzzle isn't solved, the advice says where to look" {
+  tab = open_tab("/")
+  tap_notes(tab, "E5@1 C5@3 B4@3 F4@5 C4@7 G4@6 D4@9 E4@5 A4@7 D5@9")
+  tab.click("Blue ball")
+  expect status(tab) == "Every note has a color, but the red ball isn't steady."
+}
+
 test "a smaller level doesn't keep a color that it hasn't got" {
   tab = open_tab("/?puzzle=octet-1")
   tab.click("Pink ball")
