@@ -1,3 +1,6 @@
+import ./coloring { Color, Mark }
+import ./samples { ball_a, ball_b, ball_c, sample }
+
 const start = Spot { beat: 0, key: 0 }
 
 expect gait(Ball { start, stride: 1, wait: 1 }) == "1 key right every beat"
@@ -15,4 +18,22 @@ expect objection(:same_smudge).starts_with("That ball would land twice in a smud
 test "a hint names a smudge by its first spot, which gives nothing away" {
   smudge = Note { spots: [Spot { beat: 4, key: 3 }, Spot { beat: 4, key: 4 }] }
   expect note_name(smudge) == "the smudge that starts at F4 on beat 5"
+}
+
+test "with every note colored and one of them wrongly, the advice is about a color that's unsteady" {
+  var work = Coloring(sample())
+  for i, ball in [ball_a, ball_b, ball_c] { work.throw(ball, Color.all[i]) }
+
+  colors = Color.all[..4]
+  work.paint(Mark { spot: work.marks[each(0..10)].spot, color: colors[each(0..4)] })
+  if work.is_solved() { return }
+  held = Hand { color: colors[each(0..4)], is_lingering: each(false, true) }
+  said = advice(work, held, colors.size)
+  match work.trail(held.color) {
+    :faulty(fault, _) => expect said.starts_with(objection(fault))
+    :started | :unfinished(_) => expect said.contains("the {held.color.name} ball")
+    :empty | :steady(_) => expect colors.any(color => {
+      work.trail(color) is not :empty | :steady(_) and said.contains("the {color.name} ball")
+    })
+  }
 }
