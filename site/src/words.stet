@@ -1,6 +1,6 @@
 // Puts the game's facts into the words that the player reads.
 import ./ball { Ball, Spot }
-import ./coloring { Coloring }
+import ./coloring { Color, Coloring }
 import ./hand { Hand }
 import ./hints { Hint }
 import ./pitch
@@ -61,6 +61,12 @@ pub fn advice(work: Coloring, held: Hand, balls: Int) -> Text {
     return "Every ball is steady, but {left} no ball. Some ball starts earlier, or follows a false alignment."
   }
 
+  if work.marks.size == work.sheet.notes.size
+      and not needs_work(work, chosen)
+      and Color.all.first_where(color => needs_work(work, color)) is some(color) {
+    return "Every note has a color, but the {color.name} ball isn't steady."
+  }
+
   match work.trail(chosen) {
     :steady(_) if held.is_lingering =>
       "The {chosen.name} ball is steady, but could have more bounces. "
@@ -71,6 +77,8 @@ pub fn advice(work: Coloring, held: Hand, balls: Int) -> Text {
     :faulty(fault, _) => "{objection(fault)} Tap a note again to rub it out."
   }
 }
+
+fn needs_work(work: Coloring, color: Color) -> Bool { work.trail(color) is not :empty | :steady(_) }
 
 pub fn hint(given: Hint, sheet: Sheet, shows_gait: Bool) -> Text {
   match given {

@@ -1,4 +1,4 @@
-import ./coloring { Color, Mark }
+import ./coloring { Mark }
 import ./samples { ball_a, ball_b, ball_c, sample }
 
 const start = Spot { beat: 0, key: 0 }
