@@ -1,6 +1,8 @@
-import test_tabs { open_tab }
+import test_tabs { css, open_tab }
+import ./level { Level }
 import ./playing { Ear, heard, note }
 import ./speaker { Speaker }
+import ./voices { Tone }
 
 with test_tabs, Speaker = Ear {}
 
@@ -12,4 +14,26 @@ test "Tab stops once on the piano, on its way to the notes" {
   expect heard() == [:piano(0)]
   tab.press("tab")
   expect tab.is_focused(note("E5", 1))
+}
+
+test "the arrows reach every piano key, and no other control is kept from Tab" {
+  level = each(Level.all)
+  tab = open_tab("/?puzzle={level.name}-1")
+  tab.press_in("Later puzzle", "tab")
+  for _ in 0..level.keys {
+    for key in ["space", "right"] { tab.press(key) }
+  }
+
+  expect heard() == List.filled_by(level.keys, key => Tone.piano(key))
+  skipped = ["a", "button", "input"].sum(tag => tab.count(css("{tag}[tabindex='-1']")))
+  expect skipped == level.keys - 1
+}
+
+test "the piano keeps its stop when the next puzzle has fewer keys" {
+  tab = open_tab("/?puzzle=octet-1")
+  tab.press_in("C4", "end")
+  expect tab.is_focused("C6")
+  tab.click("Trio")
+  tab.press_in("Later puzzle", "tab")
+  expect tab.is_focused("C4")
 }
