@@ -100,4 +100,4 @@ It's all in site/src.
 
 A puzzle is set afresh from its number, so a change to the setter changes the puzzles under people's saved work and links. catalog.tests has their fingerprints, and fails if any puzzle moves.
 
-The page uses Stet's look, icons, dialog, tooltips, shortcuts and undo. It leaves out tabs, since the levels are links to addresses, and toasts, since advice has to stay in sight while the player thinks.
+The page uses Stet's look, icons, dialog, tooltips, shortcuts, list_keys and undo. It leaves out tabs, since the levels are links to addresses, and toasts, since advice has to stay in sight while the player thinks.

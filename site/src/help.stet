@@ -45,7 +45,8 @@ view Help(on.close) {
     </p>
     <shortcuts.Sheet commands={commands.general}/>
     <p class="muted">
-      "The number keys choose a ball. Tab reaches each note, and Enter colors it."
+      "The number keys choose a ball. Tab reaches each note, and Enter colors it. "
+      "On the piano, the arrows move from key to key."
     </p>
   </dialog.Dialog>
 }

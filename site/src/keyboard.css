@@ -23,6 +23,7 @@
 }
 
 .white:active, .white.struck { background: var(--ball, #cfc4dc); translate: 0 2px; transition: none; }
+.white:focus-visible { outline: 3px solid var(--ink); outline-offset: -5px; background: #cfc4dc; }
 
 .black {
   position: absolute;
