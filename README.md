@@ -9,10 +9,16 @@ A musical logic puzzle. A juggler has sent balls bouncing along a giant keyboard
 There are four levels, from three balls to eight, with 999 puzzles each. The address names the puzzle, and the browser keeps your work.
 
     stet run --watch    # serves it at http://127.0.0.1:8080, with Node 22.15 or later
-    stet test           # takes about a minute, and some of the tests need Chromium
+    stet test           # takes a few minutes, and some of the tests need Chromium
     stet prove
 
 It's written in Stet, whose pages are experimental. It has been tried only in Chromium.
+
+## Open questions
+
+- **Should work outlast a crash of the browser?** Each move is saved at once, but the browser writes to disk later, so a crash can lose the last minute. Stet's `:unsent` storage would keep it, if people's saved work were moved there first.
+- **Should Start over ask first?** It doesn't, since it can be undone. But Undo lasts only until the player reloads or leaves the puzzle, and starting over also takes away a puzzle's "Solved".
+- **Should a drag spare a chosen color that's out of step?** It replaces that color even while another is unused, so one slip can cost the right notes beside it, until Undo.
 
 ## The rules
 
@@ -37,6 +43,8 @@ A tap gives a note to the ball in hand, and a ball that becomes steady is passed
 
 A drag names a ball's first note and its second, and is refused unless that very ball is allowed. If the chosen color's notes fit some other ball, the drag takes an unused color, as long as there is one. Failing that it takes one that's out of step or has a note that the ball plays, and only then the chosen color.
 
+A press that moves 10 pixels or less is a tap. Of the shortcuts, only Undo and Redo repeat while they're held. Undo starts afresh when another tab changes the same puzzle.
+
 ## What's proved
 
 These hold for calls that return. It isn't proved that the code never panics. The proofs are about plain functions, and stop short of the page that calls them.
@@ -55,8 +63,8 @@ That last is checked each time that a puzzle is set: `Puzzle.deduced` refuses a 
 - It never marks clean paper, and never gives a note two colors, or a smudge two notes.
 - A color of two or more notes is out of step just when no allowed ball lands on them all, and steady just when they're exactly an allowed ball's bounces, in whatever order they were tapped. Otherwise the ball that's given is allowed and lands on them all, and no such ball has fewer bounces, or as many and a later start.
 - It counts as solved just when it's the puzzle's answer: every bounce is marked, nothing else is, and two marks have the same color just when one ball made both (answer.stet).
-- A tap changes no note but its own. A throw of an allowed ball makes its color steady, and takes from the other colors only the notes that it plays. While a color is unused, the color that's picked for a throw has no notes off the ball's path, unless they're out of step. A color that isn't out of step, and has notes but none that the ball plays, is picked only if it's the chosen one and every color is like that.
-- After a tap, a ball stays in hand as long as it could have another bounce, and a note that fits the ball in hand goes to it (hand.stet). Which ball comes next is only tested.
+- A tap changes no note but its own. A throw of an allowed ball makes its color steady, and takes from the other colors only the notes that it plays. While a color is unused, the color that's picked for a throw has no notes off the ball's path, unless they're out of step. If any color is unused, out of step or on a note that the ball plays, such a color is picked, and otherwise the chosen one is.
+- After a tap, a ball stays in hand as long as it could have another bounce, and a note that fits the ball in hand goes to it (hand.stet).
 - A throw from one spot to a later one is judged to fit just when the ball that begins with those two is allowed (trail.stet).
 - A coloring that's rebuilt from its marks has the same marks, and recording one puzzle's work leaves every other's alone (progress.stet).
 
@@ -81,6 +89,7 @@ These are tested on samples:
 
 - Which of the true hints is given. On 80 puzzles, every false alignment is called one. On 20, for every set of finished balls, the step is the model's easiest and has its count of rivals.
 - Which fault is named when no ball fits.
+- Which ball comes next, when one is passed on.
 - That a throw completes the color that's already on its path.
 - All that the page draws, says, plays and saves, which includes a hint's words and circles.
 
