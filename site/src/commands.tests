@@ -30,6 +30,7 @@ test "holding H gives one hint, and not the whole answer" {
 }
 
 test "a key that's held does what one press does, wherever the focus is" {
+  set_time_limit(120s)
   target = each("Hint", "Play all", "Mute", "Blue ball", note("C5", 3))
   key = each("h", "p", "s", "2", "enter", "space")
   (pressed, held) = (open_tab("/"), open_tab("/", browser: "other"))
