@@ -1,6 +1,6 @@
 import random
-import test_tabs { css, open_tab }
-import ./playing { Ear, note, numbers, solve_the_trio, tap_notes }
+import test_tabs { css, open_tab, wait }
+import ./playing { Ear, heard, note, numbers, solve_the_trio, status, tap_notes }
 import ./speaker { Speaker }
 
 with test_tabs, Speaker = Ear {}
@@ -24,6 +24,38 @@ test "a solved puzzle is marked, and its level's link passes over it" {
   expect tab.is_visible("Solved")
   tab.click("Trio")
   expect tab.address() == "/?puzzle=trio-2" and not tab.is_visible("Solved")
+}
+
+test "a solved puzzle stays marked after a tap, though the cheering stops" {
+  tab = open_tab("/")
+  solve_the_trio(tab)
+  expect tab.is_visible("Next puzzle") and tab.count(css(".cheering")) == 1
+  tap_notes(tab, "E5@1")
+  expect tab.is_visible("Solved")
+  expect not status(tab).contains("Bravo!") and not tab.is_visible("Next puzzle")
+  expect tab.count(css(".cheering")) == 0
+  tab.click("Hint")
+  expect status(tab).ends_with("belong to the same ball.")
+  tab.click("Later puzzle")
+  expect not tab.is_visible("Solved")
+  tab.click("Trio")
+  expect tab.address() == "/?puzzle=trio-2"
+}
+
+test "a solved puzzle stays marked after starting over, and can be solved again" {
+  tab = open_tab("/")
+  solve_the_trio(tab)
+  tab.click("Start over")
+  tab.reload()
+  expect numbers(tab) == "............" and tab.is_visible("Solved")
+  solve_the_trio(tab)
+  expect status(tab).starts_with("Bravo!") and tab.is_disabled("Hint")
+  tapped = heard().size
+  wait(5s)
+  expect heard()[tapped..] == [
+    :bounce(9, :red), :bounce(6, :red), :bounce(7, :blue), :bounce(2, :gold), :bounce(3, :red),
+    :bounce(4, :blue), :bounce(0, :red), :bounce(5, :gold), :bounce(1, :blue), :bounce(8, :gold),
+  ]
 }
 
 test "Undo brings back the coloring and the ball in hand, even after starting over" {
