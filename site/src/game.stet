@@ -11,7 +11,7 @@ import ./puzzle_id { PuzzleId }
 import ./setter
 import ./sound
 
-live saved = storage.slot("progress", Progress {}, on.outside_change: yield_to_another_tab())
+live saved = storage.slot("progress", Progress(), on.outside_change: yield_to_another_tab())
 live addressed = PuzzleId.parse(router.query("puzzle") else "")
 
 pub live record = @saved.value

@@ -7,10 +7,20 @@ import ./puzzle_id { PuzzleId, puzzles_per_level }
 pub data Attempt { marks: List<Mark> = [], is_solved: Bool = false }
 
 // Puzzles go by their names. `latest` is the one in which the last move was made.
-pub data Progress { attempts: Map<Text, Attempt> = Map(), latest: Text = "" }
+pub type Progress { attempts: Map<Text, Attempt> = Map(), pub readonly latest: Text = "" }
+  // Nothing takes away a puzzle's "Solved".
+  claim every method { keeps_solved(old self, self) }
+
+spec fn keeps_solved(before: Progress, after: Progress) -> Bool {
+  every id: PuzzleId {
+    after.attempt(id).is_solved or not before.attempt(id).is_solved
+  }
+}
 
 Attempt is Json
-Progress is Json
+pub Progress is Json
+
+pub fn Progress.new() -> Progress { Progress {} }
 
 pub fn Progress.attempt(self, id: PuzzleId) -> Attempt { @attempts.get(id.name()) else Attempt {} }
 

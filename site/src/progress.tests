@@ -58,6 +58,60 @@ test "a solved puzzle stays marked after starting over, and can be solved again"
   ]
 }
 
+test "a drag can earn the mark, and another can't take it away" {
+  tab = open_tab("/")
+  tap_notes(tab, "E5@1 B4@3 F4@5 C4@7 C5@3 G4@6 D4@9")
+  tab.drag(note("E4", 5), note("A4", 7))
+  tab.drag(note("E5", 1), note("A4", 5))
+  expect numbers(tab) == "1.23..12.313" and tab.is_visible("Solved")
+}
+
+test "a tab that missed the news of a solved puzzle doesn't take its mark away" {
+  tab = open_tab("/")
+  solved = `{"attempts":{"trio-1":{"marks":[],"is_solved":true}},"latest":"trio-1"}`
+  tab.store(:local, "progress", solved, is_heard: false)
+  tap_notes(tab, "E5@1")
+  tab.reload()
+  expect numbers(tab) == "1..........." and tab.is_visible("Solved")
+}
+
+// The numbers are Trio No. 1's answer, whichever color each ball has.
+fn is_the_answer(shown: Str) -> Bool {
+  (a, b, c) = (shown[0..1], shown[2..3], shown[3..4])
+  Set.of([a, b, c, "."]).size == 4 and shown == "{a}{a}{b}{c}{a}..{b}{a}{c}{b}{c}"
+}
+
+// Play begins a note short of the answer, so that it's often found and often spoiled. The hints
+// throw the balls, since a drag would need Chromium.
+test "in any tab, a puzzle is marked just when its coloring has been the answer" {
+  set_time_limit(120s)
+  var rng = random.new(each(1..=20))
+  tabs = [open_tab("/"), open_tab("/")]
+  tap_notes(tabs[0], "E5@1 B4@3 F4@5 C4@7 C5@3 G4@6 D4@9 E4@5 A4@7")
+  var has_been_the_answer = false
+  for _ in 0..16 {
+    tab = tabs[rng.below(2)]
+    match rng.below(10) {
+      0 => tab.reload()
+      1 => if tab.is_enabled("Start over") { tab.click("Start over") }
+      2 | 3 => tab.press("ctrl+z")
+      4 => tab.press("ctrl+shift+z")
+      5 => tab.press("{1 + rng.below(3)}")
+      6 | 7 => for _ in 0..3 { tab.press("h") }
+      else => tap_notes(tab, "D5@9")
+    }
+
+    is_answer = is_the_answer(numbers(tab))
+    has_been_the_answer = has_been_the_answer or is_answer
+    for each_tab in tabs {
+      expect each_tab.is_visible("Solved") == has_been_the_answer
+      expect each_tab.attribute("Trio", "href")
+        == "?puzzle=trio-{if has_been_the_answer { 2 } else { 1 }}"
+      expect each_tab.is_visible("Next puzzle") == is_answer
+    }
+  }
+}
+
 test "Undo brings back the coloring and the ball in hand, even after starting over" {
   tab = open_tab("/")
   expect tab.is_disabled(each("Undo", "Redo", "Start over"))
