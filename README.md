@@ -17,7 +17,6 @@ It's written in Stet, whose pages are experimental. It has been tried only in Ch
 ## Open questions
 
 - **Should work outlast a crash of the browser?** Each move is saved at once, but the browser writes to disk later, so a crash can lose the last minute. Stet's `:unsent` storage would keep it, if people's saved work were moved there first.
-- **Should Start over ask first?** It doesn't, since it can be undone. But Undo lasts only until the player reloads or leaves the puzzle, and starting over also takes away a puzzle's "Solved".
 - **Should a drag spare a chosen color that's out of step?** It replaces that color even while another is unused, so one slip can cost the right notes beside it, until Undo.
 
 ## The rules
@@ -43,6 +42,8 @@ A tap gives a note to the ball in hand, and a ball that becomes steady is passed
 
 A drag names a ball's first note and its second, and is refused unless that very ball is allowed. If the chosen color's notes fit some other ball, the drag takes an unused color, as long as there is one. Failing that it takes one that's out of step or has a note that the ball plays, and only then the chosen color.
 
+A puzzle is marked "Solved" just when its coloring has been the answer at some time. Nothing that's done on the page takes the mark away, in any tab, and its level's link passes over it. "Bravo!", "Next puzzle", the closing performance and the disabled Hint follow the coloring that's on the page, so a solved puzzle can be played again, with hints. Start over doesn't ask first.
+
 A press that moves 10 pixels or less is a tap. Of the shortcuts, only Undo and Redo repeat while they're held. Undo starts afresh when another tab changes the same puzzle.
 
 ## What's proved
@@ -67,6 +68,7 @@ That last is checked each time that a puzzle is set: `Puzzle.deduced` refuses a 
 - After a tap, a ball stays in hand as long as it could have another bounce, and a note that fits the ball in hand goes to it (hand.stet).
 - A throw from one spot to a later one is judged to fit just when the ball that begins with those two is allowed (trail.stet).
 - A coloring that's rebuilt from its marks has the same marks, and recording one puzzle's work leaves every other's alone (progress.stet).
+- Recording a coloring marks its puzzle solved just when it's the answer or the puzzle was marked already, and no change to the record takes a mark away. A level's link is to its first puzzle with no mark, if there is one (progress.stet). That the page records every move, and draws the badge from that record, is only tested.
 
 **Hints,** for any coloring of any puzzle (hints.stet)
 

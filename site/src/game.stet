@@ -6,7 +6,7 @@ import ./ball { Ball, Spot }
 import ./coloring { Color, Coloring, Mark }
 import ./hand { Hand }
 import ./playback
-import ./progress { Attempt, Progress }
+import ./progress { Progress }
 import ./puzzle_id { PuzzleId }
 import ./setter
 import ./sound
@@ -25,6 +25,7 @@ pub live work =
 
 pub live chosen = @held.color
 pub live is_solved = @work.is_solved()
+pub live has_been_solved = @record.attempt(@id).is_solved
 pub live can_undo = @history.can_undo()
 pub live can_redo = @history.can_redo()
 
@@ -106,8 +107,8 @@ fn go_to(position: Position) {
 
 fn save(marks: [Mark]) {
   open_id = @id
-  attempt = Attempt { marks, is_solved: Coloring(@puzzle.sheet, marks: marks).is_solved() }
-  @saved.change(it => it.record(open_id, attempt))
+  changed = Coloring(@puzzle.sheet, marks: marks)
+  @saved.change(it => it.record(open_id, changed))
   @last_saved = marks
 }
 

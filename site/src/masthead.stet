@@ -16,7 +16,7 @@ pub view Masthead() {
     </nav>
     <nav class="numbers" aria-label="Puzzles">
       <h2>{game.id.title()}</h2>
-      if game.is_solved { <span class="badge success">"Solved"</span> }
+      if game.has_been_solved { <span class="badge success">"Solved"</span> }
       <Neighbor steps={-1} label="Earlier puzzle"><Icon name={icons.chevron_left}/></Neighbor>
       <Neighbor steps={1} label="Later puzzle"><Icon name={icons.chevron_right}/></Neighbor>
     </nav>

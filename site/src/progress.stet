@@ -1,9 +1,10 @@
 // What's kept between visits.
 import json { Json }
-import ./coloring { Mark }
+import ./coloring { Coloring, Mark }
 import ./level { Level }
 import ./puzzle_id { PuzzleId, puzzles_per_level }
 
+// `is_solved` says that the coloring has been the answer at some time, whatever the marks are now.
 pub data Attempt { marks: List<Mark> = [], is_solved: Bool = false }
 
 // Puzzles go by their names. `latest` is the one in which the last move was made.
@@ -24,17 +25,28 @@ pub fn Progress.new() -> Progress { Progress {} }
 
 pub fn Progress.attempt(self, id: PuzzleId) -> Attempt { @attempts.get(id.name()) else Attempt {} }
 
-pub fn Progress.record(edit self, id: PuzzleId, take attempt: Attempt) {
-  claim @attempt(id) == attempt
+pub fn Progress.record(edit self, id: PuzzleId, work: Coloring) {
+  claim @attempt(id).marks == work.marks
+  claim @attempt(id).is_solved == ((old self).attempt(id).is_solved or work.is_solved())
 
   // A move in one puzzle never touches the work that's kept for another.
   claim every other: PuzzleId { other == id or @attempt(other) == (old self).attempt(other) }
 
-  @attempts[id.name()] = attempt
+  is_solved = @attempt(id).is_solved or work.is_solved()
+  @attempts[id.name()] = Attempt { marks: work.marks, is_solved }
   @latest = id.name()
 }
 
 pub fn Progress.first_unsolved(self, level: Level) -> PuzzleId {
+  claim result.level == level
+
+  // It's the first that has never been solved, or else No. 1.
+  claim every id: PuzzleId {
+    if id.level == level and not @attempt(id).is_solved {
+      not @attempt(result).is_solved and result.number <= id.number
+    }
+  }
+
   for number in 1..=puzzles_per_level {
     id = PuzzleId { level, number }
     if not @attempt(id).is_solved { return id }

@@ -1,5 +1,5 @@
 import random
-import test_tabs { css, open_tab, wait }
+import test_tabs { css, open_blank_tab, open_tab, wait }
 import ./playing { Ear, heard, note, numbers, solve_the_trio, status, tap_notes }
 import ./speaker { Speaker }
 
@@ -188,6 +188,24 @@ test "a move in another tab's puzzle doesn't make Start over final" {
   expect numbers(first) == "11.........." and numbers(second).starts_with("1")
 }
 
+test "work that's already saved opens, and what it records as solved stays solved" {
+  tab = open_blank_tab()
+  marks = `[{"spot":{"beat":0,"key":9},"color":"blue"}]`
+  attempts = [
+    `"trio-1":{"marks":` + marks + `,"is_solved":true}`,
+    `"trio-2":{"marks":[],"is_solved":false}`,
+    `"trio-3":{"marks":[],"is_solved":true}`,
+  ]
+  tab.store(:local, "progress", `{"attempts":{` + attempts.join(",") + `},"latest":"trio-1"}`)
+  tab.visit("/")
+  expect numbers(tab) == "2..........." and tab.is_visible("Solved")
+  tab.click("Start over")
+  tab.click("Trio")
+  expect tab.address() == "/?puzzle=trio-2" and not tab.is_visible("Solved")
+  tab.click("Later puzzle")
+  expect tab.is_visible("Solved")
+}
+
 test "saved marks that don't fit the puzzle are dropped" {
   tab = open_tab("/")
   marks = [
@@ -204,4 +222,6 @@ test "the game goes on when nothing can be saved" {
   tab.set_storage_full(true)
   solve_the_trio(tab)
   expect tab.is_visible("Next puzzle")
+  tab.click("Start over")
+  expect tab.is_visible("Solved")
 }
