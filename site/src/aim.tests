@@ -1,5 +1,5 @@
 import test_tabs { BrowserTab, css, open_blank_tab, open_tab }
-import ./playing { note, numbers, status, tap_notes }
+import ./playing { note, numbers, status, summaries, tap_notes }
 
 with test_tabs
 
@@ -66,12 +66,46 @@ test "a throw that lengthens a ball keeps its color, and any other spares a stea
   expect numbers(tab) == "11.21...12.2"
 }
 
-test "a throw spares a color whose notes fit, and replaces one that's out of step" {
-  (tapped, expected) = each(("A4@7 D5@9", "22..2...21.1"), ("G4@6 A4@7", "11..1...1..."))
+test "while a color is unused, a throw spares the chosen one, even if it's out of step" {
+  (tapped, expected) = each(("A4@7 D5@9", "22..2...21.1"), ("G4@6 A4@7", "22..2..121.."))
   tab = open_tab("/")
   tap_notes(tab, tapped)
   throw(tab, note("E5", 1), note("B4", 3))
   expect numbers(tab) == expected
+}
+
+// The first three are one ball's, and the last is a slip.
+const three_right_and_a_slip = "E5@1 B4@3 F4@5 G4@6"
+
+test "a throw takes just its own note from a color that's out of step, which stays in hand" {
+  tab = open_tab("/")
+  tap_notes(tab, three_right_and_a_slip)
+  aim_at(tab, note("C5", 3), note("G4", 6))
+  expect tab.count(css(".color-blue .ring")) == 3
+  tab.pointer_up()
+  expect summaries(tab)
+    == ["3 keys left every 2 beats…", "3 keys left every 3 beats", "Still in the air"]
+  expect numbers(tab) == "112.1..2..2." and tab.attribute("Red ball", "aria-pressed") == "true"
+}
+
+test "a throw that doesn't cross a color that's out of step leaves it all its notes" {
+  tab = open_tab("/")
+  tap_notes(tab, three_right_and_a_slip)
+  throw(tab, note("E4", 5), note("A4", 7))
+  expect summaries(tab) == ["Out of step", "3 keys right every 2 beats", "Still in the air"]
+  expect numbers(tab) == "11.21..1.2.2"
+}
+
+test "with no color unused, a throw replaces the chosen one if it's out of step" {
+  tab = open_tab("/")
+  tap_notes(tab, three_right_and_a_slip)
+  tab.click("Blue ball")
+  tap_notes(tab, "C5@3")
+  tab.click("Gold ball")
+  tap_notes(tab, "D4@9")
+  tab.click("Red ball")
+  throw(tab, note("E4", 5), note("A4", 7))
+  expect summaries(tab) == ["3 keys right every 2 beats", "One bounce so far", "One bounce so far"]
 }
 
 // In each case every color has notes, and the gold ball is in hand.
