@@ -93,6 +93,15 @@ pub fn Coloring.throw(edit self, ball: Ball, color: Color) {
     }
   }
 
+  // Unless the color had notes off the path, no note changes but those that the ball plays.
+  claim if is_on_path(old self, color, ball) {
+    every mark: Mark {
+      if @sheet.note_at(mark.spot) is some(note) and not @sheet.played_by(ball).has(note) {
+        @marks.has(mark) == (old @marks).has(mark)
+      }
+    }
+  }
+
   @marks.retain(mark => mark.color != color)
   bounces = ball.bounces(@sheet.grid)
   for i, spot in bounces {
@@ -165,6 +174,13 @@ pub spec fn is_unused(work: Coloring, color: Color) -> Bool {
   every mark in work.marks { mark.color != color }
 }
 
+// The ball lands on every note that the color has, if it has any.
+spec fn is_on_path(work: Coloring, color: Color, ball: Ball) -> Bool {
+  every mark in work.marks {
+    mark.color != color or ball.bounces(work.sheet.grid).has(mark.spot)
+  }
+}
+
 // The color has no notes that could all be right along with this ball.
 pub spec fn is_spare(work: Coloring, color: Color, ball: Ball) -> Bool {
   work.trail(color) is :empty | :faulty(_, _) or any mark in work.marks {
@@ -177,20 +193,27 @@ pub spec fn is_spare(work: Coloring, color: Color, ball: Ball) -> Bool {
 // A throw completes the color that's already on its path, if there is one.
 pub fn Coloring.color_for(self, ball: Ball, colors: [Color], chosen: Color) -> Color {
   claim result == chosen or colors.has(result)
-  claim if any color in colors { is_unused(self, color) } {
-    every mark in @marks {
-      if mark.color == result and not ball.bounces(@sheet.grid).has(mark.spot) {
-        every other: Ball { not could_play(self, other, result) }
-      }
-    }
+  claim if any color in colors { not is_unused(self, color) and is_on_path(self, color, ball) } {
+    not is_unused(self, result) and is_on_path(self, result, ball)
+  } else if is_unused(self, chosen) {
+    result == chosen
+  } else if colors.first_where(color => is_unused(self, color)) is some(first) {
+    result == first
   }
+
+  // While a color is unused, no work is replaced, however wrong it may be.
+  claim if any color in colors { is_unused(self, color) } { is_on_path(self, result, ball) }
 
   // Work that might be right is only replaced if it's the chosen color's, and no color is spare.
   claim is_spare(self, result, ball)
     or (result == chosen and every color in colors { not is_spare(self, color, ball) })
 
   bounces = ball.bounces(@sheet.grid)
-  for color in colors {
+  for i, color in colors {
+    invariant every earlier in colors[..i] {
+      is_unused(self, earlier) or not is_on_path(self, earlier, ball)
+    }
+
     spots = @spots_of(color)
     if not spots.is_empty() and spots.all(spot => bounces.has(spot)) { return color }
   }
