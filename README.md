@@ -17,7 +17,6 @@ It's written in Stet, whose pages are experimental. It has been tried only in Ch
 ## Open questions
 
 - **Should work outlast a crash of the browser?** Each move is saved at once, but the browser writes to disk later, so a crash can lose the last minute. Stet's `:unsent` storage would keep it, if people's saved work were moved there first.
-- **Should a drag spare a chosen color that's out of step?** It replaces that color even while another is unused, so one slip can cost the right notes beside it, until Undo.
 
 ## The rules
 
@@ -40,7 +39,7 @@ A color with two or more notes is judged by the sheet alone, never by the answer
 
 A tap gives a note to the ball in hand, and a ball that becomes steady is passed on for the next. But a ball's last three notes are steady too, so one that could have more bounces stays in hand for another tap. That note joins it if it fits, and otherwise begins the next ball.
 
-A drag names a ball's first note and its second, and is refused unless that very ball is allowed. If the chosen color's notes fit some other ball, the drag takes an unused color, as long as there is one. Failing that it takes one that's out of step or has a note that the ball plays, and only then the chosen color.
+A drag names a ball's first note and its second, and is refused unless that very ball is allowed. It completes a color whose notes are all on its path. Failing that it takes an unused color: the chosen one if that's unused, and else the first. So while a color is unused, a drag changes no note but those that its ball plays, even in a color that's out of step. With none unused, it replaces one that's out of step or has a note that the ball plays, trying the chosen color first, and if there's no such color, the chosen one. "Show me" throws by the same rule.
 
 A puzzle is marked "Solved" just when its coloring has been the answer at some time. Nothing that's done on the page takes the mark away, in any tab, and its level's link passes over it. "Bravo!", "Next puzzle", the closing performance and the disabled Hint follow the coloring that's on the page, so a solved puzzle can be played again, with hints. Start over doesn't ask first.
 
@@ -64,7 +63,8 @@ That last is checked each time that a puzzle is set: `Puzzle.deduced` refuses a 
 - It never marks clean paper, and never gives a note two colors, or a smudge two notes.
 - A color of two or more notes is out of step just when no allowed ball lands on them all, and steady just when they're exactly an allowed ball's bounces, in whatever order they were tapped. Otherwise the ball that's given is allowed and lands on them all, and no such ball has fewer bounces, or as many and a later start.
 - It counts as solved just when it's the puzzle's answer: every bounce is marked, nothing else is, and two marks have the same color just when one ball made both (answer.stet).
-- A tap changes no note but its own. A throw of an allowed ball makes its color steady, and takes from the other colors only the notes that it plays. While a color is unused, the color that's picked for a throw has no notes off the ball's path, unless they're out of step. If any color is unused, out of step or on a note that the ball plays, such a color is picked, and otherwise the chosen one is.
+- A tap changes no note but its own. A throw of an allowed ball makes its color steady, and takes from the other colors only the notes that it plays.
+- A throw is given a color whose notes are all on its path, or failing that the chosen color if it's unused, or else the first unused one. While a color is unused, a throw in the color that it's given changes no note but those that its ball plays. If any color is unused, out of step or on a note that the ball plays, such a color is given, and otherwise the chosen one is.
 - After a tap, a ball stays in hand as long as it could have another bounce, and a note that fits the ball in hand goes to it (hand.stet).
 - A throw from one spot to a later one is judged to fit just when the ball that begins with those two is allowed (trail.stet).
 - A coloring that's rebuilt from its marks has the same marks, and recording one puzzle's work leaves every other's alone (progress.stet).
@@ -92,7 +92,7 @@ These are tested on samples:
 - Which of the true hints is given. On 80 puzzles, every false alignment is called one. On 20, for every set of finished balls, the step is the model's easiest and has its count of rivals.
 - Which fault is named when no ball fits.
 - Which ball comes next, when one is passed on.
-- That a throw completes the color that's already on its path.
+- That a drag and "Show me" throw in the color that's given, and which color that is when none is unused and several could be replaced.
 - All that the page draws, says, plays and saves, which includes a hint's words and circles.
 
 The tests check which tones are asked for and when, and not how they sound.

@@ -26,6 +26,15 @@ test "a hint circles a note, then tells its ball's stride, and then colors it" {
   expect numbers(tab) == "..21...2..2." and tab.count(css(".circled")) == 0
 }
 
+test "Show me takes the chosen color if that's unused, as a drag does" {
+  tab = open_tab("/")
+  tap_notes(tab, "E4@5")
+  tab.click("Gold ball")
+  for label in ["Hint", "Tell me more", "Show me"] { tab.click(label) }
+
+  expect numbers(tab) == "..31...3..3."
+}
+
 test "a hint exposes a false alignment, and goes when that's undone" {
   tab = open_tab("/")
   tap_notes(tab, "E5@1 A4@5 D4@9")

@@ -218,7 +218,7 @@ pub fn Coloring.color_for(self, ball: Ball, colors: [Color], chosen: Color) -> C
     if not spots.is_empty() and spots.all(spot => bounces.has(spot)) { return color }
   }
 
-  if @trail(chosen) is :empty | :faulty(_, _) { return chosen }
+  if @trail(chosen) is :empty { return chosen }
   if colors.first_where(color => @trail(color) is :empty) is some(unused) { return unused }
   if @is_ruled_out(chosen, ball) { return chosen }
   colors.first_where(color => @is_ruled_out(color, ball)) else chosen
