@@ -37,7 +37,7 @@ A color with two or more notes is judged by the sheet alone, never by the answer
 - It's **steady** if its spots are exactly one allowed ball's bounces.
 - Otherwise it's **unfinished**. The page draws the fitting ball with the fewest bounces, and on a tie the one that starts latest.
 
-A tap gives a note to the ball in hand, and a ball that becomes steady is passed on for the next. But a ball's last three notes are steady too, so one that could have more bounces stays in hand for another tap. That note joins it if it fits, and otherwise begins the next ball.
+A tap gives a note to the ball in hand, and a ball that becomes steady is passed on for the next: the first unused color, or else the first that isn't steady. But a ball's last three notes are steady too, so one that could have more bounces stays in hand for another tap. That note joins it if it fits, and otherwise begins the next ball.
 
 A drag names a ball's first note and its second, and is refused unless that very ball is allowed. It completes a color whose notes are all on its path. Failing that it takes an unused color: the chosen one if that's unused, and else the first. So while a color is unused, a drag changes no note but those that its ball plays, even in a color that's out of step. With none unused, it replaces one that's out of step or has a note that the ball plays, trying the chosen color first, and if there's no such color, the chosen one. "Show me" throws by the same rule.
 
@@ -65,6 +65,7 @@ That last is checked each time that a puzzle is set: `Puzzle.deduced` refuses a 
 - It counts as solved just when it's the puzzle's answer: every bounce is marked, nothing else is, and two marks have the same color just when one ball made both (answer.stet).
 - A tap changes no note but its own. A throw of an allowed ball makes its color steady, and takes from the other colors only the notes that it plays.
 - A throw is given a color whose notes are all on its path, or failing that the chosen color if it's unused, or else the first unused one. While a color is unused, a throw in the color that it's given changes no note but those that its ball plays. If any color is unused, out of step or on a note that the ball plays, such a color is given, and otherwise the chosen one is.
+- A steady ball that's passed on gives way to an unused color, if there is one (hand.stet).
 - After a tap, a ball stays in hand as long as it could have another bounce, and a note that fits the ball in hand goes to it (hand.stet).
 - A throw from one spot to a later one is judged to fit just when the ball that begins with those two is allowed (trail.stet).
 - A coloring that's rebuilt from its marks has the same marks, and recording one puzzle's work leaves every other's alone (progress.stet).
@@ -91,7 +92,7 @@ These are tested on samples:
 
 - Which of the true hints is given. On 80 puzzles, every false alignment is called one. On 20, for every set of finished balls, the step is the model's easiest and has its count of rivals.
 - Which fault is named when no ball fits.
-- Which ball comes next, when one is passed on.
+- Which ball comes next, when one is passed on and no color is unused.
 - That a drag and "Show me" throw in the color that's given, and which color that is when none is unused and several could be replaced.
 - All that the page draws, says, plays and saves, which includes a hint's words and circles.
 

@@ -233,6 +233,10 @@ fn Coloring.is_ruled_out(self, color: Color, ball: Ball) -> Bool {
 }
 
 pub fn Coloring.free_color(self, colors: [Color]) -> Color? {
+  claim if colors.first_where(color => is_unused(self, color)) is some(first) { result == first }
+  claim (result is none) == every color in colors { @trail(color) is :steady(_) }
+  claim if result is some(color) { colors.has(color) and @trail(color) is not :steady(_) }
+
   unused = colors.first_where(color => @trail(color) is :empty)
   unsteady = colors.first_where(color => @trail(color) is not :steady(_))
   unused else unsteady

@@ -18,6 +18,18 @@ test "a puzzle is solved by tapping, and each finished ball hands over to the ne
   expect tab.texts(css("h2")) == ["Trio No. 2"] and tab.count(css(".note .ball")) == 0
 }
 
+test "a finished ball passes on to an unused color, before one that was begun earlier" {
+  tab = open_tab("/")
+  tap_notes(tab, "E5@1")
+  tab.click("Blue ball")
+  tap_notes(tab, "C5@3 G4@6 D4@9 E4@5")
+  expect summaries(tab) == ["One bounce so far", "3 keys left every 3 beats", "One bounce so far"]
+
+  // With none unused, it passes on to one that isn't steady.
+  tap_notes(tab, "A4@7 D5@9")
+  expect tab.attribute("Red ball", "aria-pressed") == "true"
+}
+
 test "a ball that's tapped from the bottom up has one color" {
   tab = open_tab("/")
   tap_notes(tab, "C4@7 F4@5 B4@3 E5@1")

@@ -1,7 +1,7 @@
 // The ball that the player holds, and when it's passed on for the next.
 import ./ball { Ball, Spot }
 import ./candidates
-import ./coloring { Color, Coloring, could_play, is_complete }
+import ./coloring { Color, Coloring, could_play, is_complete, is_unused }
 
 // A ball's last three notes are a steady ball too. So a ball that taps have made steady lingers
 // if it could have more bounces, and the next tap shows whether the player is done with it.
@@ -45,6 +45,11 @@ pub fn after_tap(color: Color, work: Coloring, colors: [Color]) -> Hand {
 
 // A steady ball gives way to one that isn't, if there is one.
 pub fn pass_on(color: Color, work: Coloring, colors: [Color]) -> Hand {
+  // While a color is unused, the next tap can't spoil a ball that was begun earlier.
+  claim if any other in colors { is_unused(work, other) } {
+    if work.trail(color) is :steady(_) { is_unused(work, result.color) }
+  }
+
   Hand {
     color: if work.trail(color) is :steady(_) { work.free_color(colors) else color } else { color },
   }
