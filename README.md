@@ -8,8 +8,8 @@ A musical logic puzzle. A juggler has sent balls bouncing along a giant keyboard
 
 There are four levels, from three balls to eight, with 999 puzzles each. The address names the puzzle, and the browser keeps your work.
 
-    stet run --watch    # serves it at http://127.0.0.1:8080, with Node 22.15 or later
-    stet test           # takes a few minutes, and some of the tests need Chromium
+    stet run --watch       # serves it at http://127.0.0.1:8080, with Node 22.15 or later
+    stet test --scripts    # takes a few minutes, and some of the tests need Chromium
     stet prove
 
 It's written in Stet, whose pages are experimental. It has been tried only in Chromium.
@@ -96,7 +96,7 @@ These are tested on samples:
 - That a drag and "Show me" throw in the color that's given, and which color that is when none is unused and several could be replaced.
 - All that the page draws, says, plays and saves, which includes a hint's words and circles.
 
-The tests check which tones are asked for and when, and not how they sound.
+The page's tests check which tones are asked for and when. site/test/sound.sh, which needs `--scripts`, records one of them from the real synthesizer in Chromium: the red ball's A4 is silent for its delay, and then strongest at 440 Hz. No test listens to the other instruments, or wakes a sound that a phone has suspended.
 
 ## The code
 

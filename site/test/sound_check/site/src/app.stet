@@ -1,0 +1,24 @@
+// Plays one tone on the game's synthesizer, and downloads what would have reached the speakers.
+// sound.sh runs this page, and supplies speaker.stet.
+import browser
+import json
+import site
+import ./speaker { Speaker, Synthesizer }
+
+const config = site.Config { permissions: [:code_in_public_folder] }
+const a4 = 5
+
+with Speaker = Synthesizer {}
+
+view Page() {
+  <button on.click={await record()}>"Play the red ball's A4 in half a second"</button>
+}
+
+fn record() {
+  recorder = await JsValue.any_import("/recorder.js")
+  Speaker.play(:bounce(a4, :red), 0.5)
+  rendering = recorder.any_call("render", []) else panic("the recorder gave nothing")
+  sound = (await rendering.any_result())?.as<AudioBuffer>() else panic("that isn't a sound")
+  samples = sound.get_channel_data(0).list().map(sample => F64(sample))
+  Files.download(File([json.encode(samples)], "samples.json"))
+}
