@@ -14,10 +14,6 @@ There are four levels, from three balls to eight, with 999 puzzles each. The add
 
 It's written in Stet, whose pages are experimental. It has been tried only in Chromium.
 
-## Open questions
-
-- **Should work outlast a crash of the browser?** Each move is saved at once, but the browser writes to disk later, so a crash can lose the last minute. Stet's `:unsent` storage would keep it, if people's saved work were moved there first.
-
 ## The rules
 
 1. Every note belongs to exactly one ball.
@@ -43,7 +39,13 @@ A drag names a ball's first note and its second, and is refused unless that very
 
 A puzzle is marked "Solved" just when its coloring has been the answer at some time. Nothing that's done on the page takes the mark away, in any tab, and its level's link passes over it. "Bravo!", "Next puzzle", the closing performance and the disabled Hint follow the coloring that's on the page, so a solved puzzle can be played again, with hints. Start over doesn't ask first.
 
-A press that moves 10 pixels or less is a tap. Of the shortcuts, only Undo and Redo repeat while they're held. Undo starts afresh when another tab changes the same puzzle.
+A press that moves 10 pixels or less is a tap. Of the shortcuts, only Undo and Redo repeat while they're held. Undo starts afresh on a reload, on leaving the puzzle, and when another tab changes the same puzzle.
+
+## Limits
+
+- A crash of the browser can lose the last moves. Each is saved at once, but the browser writes to disk later.
+- A save that can't be read is set aside, under the key "progress.unread", and play starts afresh.
+- When a ball that could be longer is in hand, a note that fits it joins it, even if it's another ball's. Choosing the next color first avoids that.
 
 ## What's proved
 

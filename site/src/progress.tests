@@ -217,6 +217,17 @@ test "saved marks that don't fit the puzzle are dropped" {
   expect numbers(tab) == "2..........."
 }
 
+test "a save that can't be read is set aside, and play starts afresh" {
+  tab = open_blank_tab()
+  damaged = `{"attempts":{"trio-1":{"marks":[`
+  tab.store(:local, "progress", damaged)
+  tab.visit("/")
+  expect numbers(tab) == "............"
+  tap_notes(tab, "E5@1")
+  tab.reload()
+  expect numbers(tab) == "1..........." and tab.stored(:local, "progress.unread") == damaged
+}
+
 test "the game goes on when nothing can be saved" {
   tab = open_tab("/")
   tab.set_storage_full(true)
