@@ -71,7 +71,7 @@ That last is checked each time that a puzzle is set: `Puzzle.deduced` refuses a 
 - After a tap, a ball stays in hand as long as it could have another bounce, and a note that fits the ball in hand goes to it (hand.stet).
 - A throw from one spot to a later one is judged to fit just when the ball that begins with those two is allowed (trail.stet).
 - A coloring that's rebuilt from its marks has the same marks, and recording one puzzle's work leaves every other's alone (progress.stet).
-- Recording a coloring marks its puzzle solved just when it's the answer or the puzzle was marked already, and no change to the record takes a mark away. A level's link is to its first puzzle with no mark, if there is one (progress.stet). That the page records every move, and draws the badge from that record, is only tested.
+- Recording a coloring marks its puzzle solved just when it's the answer or the puzzle was marked already, and no change to the record takes a mark away. The puzzle that's found for a level's link is its first with no mark, if there is one (progress.stet). That the page records every move, and draws the badge and the links from that record, is only tested.
 
 **Hints,** for any coloring of any puzzle (hints.stet)
 
@@ -102,7 +102,7 @@ The page's tests check which tones are asked for and when. site/test/sound.sh, w
 
 ## The code
 
-It's all in site/src.
+It's all in site/src, apart from the sound check in site/test.
 
 | Part | Files |
 |-|-|
