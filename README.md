@@ -3,8 +3,9 @@
 A musical logic puzzle. A juggler has sent balls bouncing along a giant keyboard, and their notes are dots on a paper roll, with keys across and beats down. A few are smudged. Work out which ball played which note.
 
 - **Drag** from a ball's first note to its second to color all of it, or **tap** its notes one by one, in any order. A tap in a smudge restores the hidden note there.
+- **Cross out** a ball that you've ruled out, so that you don't try it again.
 - **Listen** to one ball or to all of them. Each has its own instrument, which the page synthesizes.
-- **Hint** points out a mistake, or else the next deduction, a little at a time.
+- **Hint** points out a mistake, or else the next deduction, a little at a time, with each false alignment that it rules out.
 
 There are four levels, from three balls to eight, with 999 puzzles each. The address names the puzzle, and the browser keeps your work.
 
@@ -31,11 +32,21 @@ A color with two or more notes is judged by the sheet alone, never by the answer
 
 - It's **out of step** only if no allowed ball lands on all of its spots. That ball may start before them, or bounce between them. The page then says what's wrong with the ball that would start on the earliest spot, and step by the shortest gap.
 - It's **steady** if its spots are exactly one allowed ball's bounces.
-- Otherwise it's **unfinished**. The page draws the fitting ball with the fewest bounces, and on a tie the one that starts latest.
+- Otherwise it's **unfinished**. Of the fitting balls that aren't crossed out, the page draws the one with the fewest bounces, and on a tie the one that starts latest.
 
 A tap gives a note to the ball in hand, and a ball that becomes steady is passed on for the next: the first unused color, or else the first that isn't steady. But a ball's last three notes are steady too, so one that could have more bounces stays in hand for another tap. That note joins it if it fits, and otherwise begins the next ball.
 
-A drag names a ball's first note and its second, and is refused unless that very ball is allowed. It completes a color whose notes are all on its path. Failing that it takes an unused color: the chosen one if that's unused, and else the first. So while a color is unused, a drag changes no note but those that its ball plays, even in a color that's out of step. With none unused, it replaces one that's out of step or has a note that the ball plays, trying the chosen color first, and if there's no such color, the chosen one. "Show me" throws by the same rule.
+A drag names a ball's first note and its second, and is refused unless that very ball is allowed, and isn't crossed out. It completes a color whose notes are all on its path. Failing that it takes an unused color: the chosen one if that's unused, and else the first. So while a color is unused, a drag changes no note but those that its ball plays, even in a color that's out of step. With none unused, it replaces one that's out of step or has a note that the ball plays, trying the chosen color first, and if there's no such color, the chosen one. "Show me" throws by the same rule.
+
+"Cross out" empties a steady color, puts it in hand, and crosses out that exact ball, true or not. Its tail, or a longer ball on its line, is another ball. Crossed-out balls are drawn faintly, and listed in reading order (beat, then key) of their first bounces, and then of their second. "Restore" takes one off the list, and colors nothing. Both are moves, and Start over clears the list too.
+
+Taps are never refused. A color reads "Crossed out" if it's exactly a crossed-out ball, or if it's unfinished and every ball that fits is crossed out, in which case none is drawn for it. It then has no "Cross out" button, and the advice says why: for the ball in hand, or else for the first such color. Crossing out has no say in what's steady or out of step, which ball is in hand after a tap, or whether the puzzle is solved.
+
+A hint gives the first of these that there is, unless the puzzle is solved:
+
+1. A mistake in the coloring.
+2. The first listed ball that's in the answer.
+3. A step, with the crossed-out balls treated as gone. "Tell me more" shows each of its rivals in the list's order, with the first note in reading order that it would strand, and then the true ball's gait. "Cross it out" crosses out the rival that's shown, and changes no color. Like any move, it ends the hint.
 
 A puzzle is marked "Solved" just when its coloring has been the answer at some time. Nothing that's done on the page takes the mark away, in any tab, and its level's link passes over it. "Bravo!", "Next puzzle", the closing performance and the disabled Hint follow the coloring that's on the page, so a solved puzzle can be played again, with hints. Start over doesn't ask first.
 
