@@ -18,6 +18,16 @@ pub type Wait = Int where it >= 1
 
 // A ball first lands on `start`, and then moves `stride` keys to the right every `wait` beats.
 pub data Ball { start: Spot, stride: Int, wait: Wait }
+Ball is Json
+
+// Sorting by this puts balls in reading order of their first bounces, and then of their second.
+pub fn Ball.reading_order(self) -> (Int, Int, Int, Int) { (@start.beat, @start.key, @wait, @stride) }
+
+// The first ball's first bounce is read before the other's, or on a tie its second is.
+pub spec fn is_listed_before(a: Ball, b: Ball) -> Bool {
+  (a.start.beat, a.start.key, a.start.beat + a.wait, a.start.key + a.stride)
+    < (b.start.beat, b.start.key, b.start.beat + b.wait, b.start.key + b.stride)
+}
 
 // The ball whose first two bounces these are.
 pub fn Ball.through(first: Spot, second: Spot) -> Ball? {

@@ -1,6 +1,6 @@
 // The player's work on a sheet.
 import json { Json }
-import ./ball { Ball, Spot, time_settles_the_order }
+import ./ball { Ball, Spot, is_listed_before, time_settles_the_order }
 import ./sheet { Sheet, is_solution }
 import ./trail { Trail }
 
@@ -24,8 +24,18 @@ pub data Mark { spot: Spot, color: Color }
 Color is Json
 Mark is Json
 
-pub type Coloring { pub readonly sheet: Sheet, pub readonly marks: List<Mark> }
+pub type Coloring {
+  pub readonly sheet: Sheet,
+  pub readonly marks: List<Mark>,
+  pub readonly crossed_out: List<Ball>,
+}
   claim are_legal(@sheet, @marks)
+  claim every ball in @crossed_out { @sheet.allows(ball) }
+
+  // The list is in reading order, and so has no ball twice.
+  claim every j, later in @crossed_out {
+    every earlier in @crossed_out[..j] { is_listed_before(earlier, later) }
+  }
 
 // Clean paper is never colored, and no note has two marks, even if it's a smudge.
 pub spec fn are_legal(sheet: Sheet, marks: [Mark]) -> Bool {
@@ -34,15 +44,20 @@ pub spec fn are_legal(sheet: Sheet, marks: [Mark]) -> Bool {
   }
 }
 
-// Saved marks may have been tampered with, so they're painted again one by one.
-pub fn Coloring.new(take sheet: Sheet, marks: [Mark] = []) -> Coloring {
+// Saved work may have been tampered with, so it's done again a mark and a ball at a time.
+pub fn Coloring.new(take sheet: Sheet, marks: [Mark] = [], crossed_out: [Ball] = []) -> Coloring {
   claim identical(result.sheet, sheet)
   claim every mark in result.marks { marks.has(mark) }
 
   // Work that was saved comes back as it was.
   claim if are_legal(sheet, marks) { result.marks == marks }
+  claim every ball: Ball {
+    result.crossed_out.has(ball) == (crossed_out.has(ball) and sheet.allows(ball))
+  }
 
-  var coloring = Coloring { sheet, marks: [] }
+  var coloring = Coloring { sheet, marks: [], crossed_out: [] }
+  for ball in crossed_out { coloring.cross_out(ball) }
+
   for i, mark in marks {
     invariant if are_legal(coloring.sheet, marks) { coloring.marks == marks[..i] }
 
@@ -54,7 +69,7 @@ pub fn Coloring.new(take sheet: Sheet, marks: [Mark] = []) -> Coloring {
 
 // Painting takes the note from any other ball, and moves a smudge's note to this spot.
 pub fn Coloring.paint(edit self, mark: Mark) {
-  claim identical(@sheet, old @sheet)
+  claim identical(@sheet, old @sheet) and @crossed_out == old @crossed_out
   claim @marks.has(mark) == (@sheet.note_at(mark.spot) is not none)
   claim every other in old @marks {
     @marks.has(other) or @sheet.note_at(other.spot) == @sheet.note_at(mark.spot)
@@ -67,7 +82,7 @@ pub fn Coloring.paint(edit self, mark: Mark) {
 }
 
 pub fn Coloring.toggle(edit self, mark: Mark) {
-  claim identical(@sheet, old @sheet)
+  claim identical(@sheet, old @sheet) and @crossed_out == old @crossed_out
   claim @marks.has(mark) == (@sheet.note_at(mark.spot) is not none and not (old @marks).has(mark))
 
   // A tap changes no other note.
@@ -82,7 +97,7 @@ pub fn Coloring.toggle(edit self, mark: Mark) {
 
 // Gives the color all of this ball's bounces, in place of whatever it had.
 pub fn Coloring.throw(edit self, ball: Ball, color: Color) {
-  claim identical(@sheet, old @sheet)
+  claim identical(@sheet, old @sheet) and @crossed_out == old @crossed_out
   claim if @sheet.allows(ball) { is_complete(self, ball, color) }
 
   // The other colors gain nothing, and lose only the notes that this ball plays.
@@ -102,7 +117,7 @@ pub fn Coloring.throw(edit self, ball: Ball, color: Color) {
     }
   }
 
-  @marks.retain(mark => mark.color != color)
+  @rub_out(color)
   bounces = ball.bounces(@sheet.grid)
   for i, spot in bounces {
     invariant if @sheet.allows(ball) {
@@ -111,6 +126,36 @@ pub fn Coloring.throw(edit self, ball: Ball, color: Color) {
 
     @paint(Mark { spot, color })
   }
+}
+
+pub fn Coloring.rub_out(edit self, color: Color) {
+  claim identical(@sheet, old @sheet) and @crossed_out == old @crossed_out
+  claim every mark: Mark {
+    @marks.has(mark) == ((old @marks).has(mark) and mark.color != color)
+  }
+
+  @marks.retain(mark => mark.color != color)
+}
+
+// It's just this ball that's crossed out, and not its tail, or a longer ball on its line.
+pub fn Coloring.cross_out(edit self, ball: Ball) {
+  claim identical(@sheet, old @sheet) and @marks == old @marks
+  claim every other: Ball {
+    @crossed_out.has(other)
+      == ((old @crossed_out).has(other) or (other == ball and @sheet.allows(ball)))
+  }
+
+  if @crossed_out.has(ball) or not @sheet.allows(ball) { return }
+  @crossed_out = (@crossed_out + [ball]).sorted_by(it => it.reading_order())
+}
+
+pub fn Coloring.restore(edit self, ball: Ball) {
+  claim identical(@sheet, old @sheet) and @marks == old @marks
+  claim every other: Ball {
+    @crossed_out.has(other) == ((old @crossed_out).has(other) and other != ball)
+  }
+
+  @crossed_out.retain(other => other != ball)
 }
 
 pub fn Coloring.mark_on(self, note: Int) -> Mark? {

@@ -36,3 +36,19 @@ test "the sheet is solved only once the gap is restored in the right place" {
   expect coloring.is_solved()
   expect coloring.steady_balls() == [ball_b, ball_c, ball_a]
 }
+
+test "crossed-out balls are listed once each, by their first bounces and then their second" {
+  (tail_a, tail_decoy) = (Ball { ..ball_a, start: at(1, 2) }, Ball { ..decoy, start: at(2, 4) })
+  var coloring = Coloring(sample())
+  for ball in [ball_c, ball_b, tail_decoy, decoy, ball_b, tail_a] { coloring.cross_out(ball) }
+
+  expect coloring.crossed_out == [tail_a, decoy, ball_b, tail_decoy, ball_c]
+  coloring.restore(decoy)
+  coloring.restore(ball_a)
+  expect coloring.crossed_out == [tail_a, ball_b, tail_decoy, ball_c]
+}
+
+test "a ball that the sheet doesn't allow is never listed" (ball: Ball) {
+  listed = Coloring(sample(), crossed_out: [ball, decoy]).crossed_out
+  expect listed == [decoy] or sample().allows(ball)
+}

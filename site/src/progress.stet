@@ -1,11 +1,12 @@
 // What's kept between visits.
 import json { Json }
+import ./ball { Ball }
 import ./coloring { Coloring, Mark }
 import ./level { Level }
 import ./puzzle_id { PuzzleId, puzzles_per_level }
 
 // `is_solved` says that the coloring has been the answer at some time, whatever the marks are now.
-pub data Attempt { marks: List<Mark> = [], is_solved: Bool = false }
+pub data Attempt { marks: List<Mark> = [], crossed_out: List<Ball> = [], is_solved: Bool = false }
 
 // Puzzles go by their names. `latest` is the one in which the last move was made.
 pub type Progress { attempts: Map<Text, Attempt> = Map(), pub readonly latest: Text = "" }
@@ -26,14 +27,14 @@ pub fn Progress.new() -> Progress { Progress {} }
 pub fn Progress.attempt(self, id: PuzzleId) -> Attempt { @attempts.get(id.name()) else Attempt {} }
 
 pub fn Progress.record(edit self, id: PuzzleId, work: Coloring) {
-  claim @attempt(id).marks == work.marks
+  claim @attempt(id).marks == work.marks and @attempt(id).crossed_out == work.crossed_out
   claim @attempt(id).is_solved == ((old self).attempt(id).is_solved or work.is_solved())
 
   // A move in one puzzle never touches the work that's kept for another.
   claim every other: PuzzleId { other == id or @attempt(other) == (old self).attempt(other) }
 
   is_solved = @attempt(id).is_solved or work.is_solved()
-  @attempts[id.name()] = Attempt { marks: work.marks, is_solved }
+  @attempts[id.name()] = Attempt { marks: work.marks, crossed_out: work.crossed_out, is_solved }
   @latest = id.name()
 }
 
