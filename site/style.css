@@ -43,3 +43,21 @@ dialog { border-color: var(--line); background: var(--panel); }
   color: var(--night);
   font: 700 calc(var(--dot) * 0.52) / 1 var(--font-sans);
 }
+
+/* These are the small buttons that cross a ball out, and restore it. */
+.pill {
+  flex: none;
+  min-height: 28px;
+  padding: 0 10px;
+  border-color: var(--line);
+  border-radius: 99px;
+  background: none;
+  color: var(--paper);
+  font-size: 0.78rem;
+}
+
+.pill:hover { background: var(--line); }
+
+@media (max-width: 860px) {
+  .pill { min-height: 34px; }
+}

@@ -1,6 +1,7 @@
 // The panel beside the roll, with the page's advice and its controls.
 import ./aim
 import ./coach
+import ./crossed_out { CrossedOutList }
 import ./game
 import ./help { Rules }
 import ./toolbar { ListeningTools, SolvingTools }
@@ -13,6 +14,7 @@ pub view Desk() {
     <SolvingTools/>
     <ListeningTools/>
     <Tray/>
+    <CrossedOutList/>
     <Rules/>
   </div>
 }

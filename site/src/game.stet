@@ -20,20 +20,30 @@ pub live puzzle = setter.set(@id.level, @id.number)
 pub live grid = @id.level.grid()
 pub live colors = Color.all.filter(color => color.number() <= @id.level.balls)
 
-pub live work =
-  Coloring(@puzzle.sheet, marks: @record.attempt(@id).marks.filter(mark => @colors.has(mark.color)))
+live attempt = @record.attempt(@id)
+
+pub live work = Coloring(
+  @puzzle.sheet,
+  marks: @attempt.marks.filter(mark => @colors.has(mark.color)),
+  crossed_out: @attempt.crossed_out,
+)
 
 pub live chosen = @held.color
 pub live is_solved = @work.is_solved()
-pub live has_been_solved = @record.attempt(@id).is_solved
+pub live has_been_solved = @attempt.is_solved
+pub live can_clear = not @work.marks.is_empty() or not @work.crossed_out.is_empty()
 pub live can_undo = @history.can_undo()
 pub live can_redo = @history.can_redo()
 
 pub var held = Hand {}
 var history = undo.History<Position>.new()
-var last_saved: List<Mark> = []
+var last_saved = Position {}
 
-data Position { marks: List<Mark>, held: Hand }
+data Position { marks: List<Mark> = [], crossed_out: List<Ball> = [], held: Hand = Hand {} }
+
+fn Position.of(work: Coloring, held: Hand) -> Position {
+  Position { marks: work.marks, crossed_out: work.crossed_out, held }
+}
 
 task begin_puzzle {
   restart on @id
@@ -56,7 +66,7 @@ pub fn tap(spot: Spot) {
   mark = Mark { spot, color: @held.color_for_tap(@work, spot, @colors) }
   changed.toggle(mark)
   sound.play(if changed.marks.has(mark) { :bounce(spot.key, mark.color) } else { :piano(spot.key) })
-  make_move(Position { marks: changed.marks, held: hand.after_tap(mark.color, changed, @colors) })
+  make_move(Position.of(changed, hand.after_tap(mark.color, changed, @colors)))
   show_off(mark.color)
 }
 
@@ -64,7 +74,7 @@ pub fn throw(ball: Ball) {
   var changed = copy @work
   color = color_for(ball)
   changed.throw(ball, color)
-  make_move(Position { marks: changed.marks, held: hand.pass_on(@chosen, changed, @colors) })
+  make_move(Position.of(changed, hand.pass_on(@chosen, changed, @colors)))
   show_off(color)
 }
 
@@ -72,7 +82,21 @@ pub fn color_for(ball: Ball) -> Color {
   @work.color_for(ball, @colors, @held.color_for_another_ball(@work, @colors))
 }
 
-pub fn clear() { make_move(Position { marks: [], held: Hand {} }) }
+pub fn cross_out_color(color: Color) {
+  :steady(ball) = @work.trail(color) else return
+  var changed = copy @work
+  changed.rub_out(color)
+  changed.cross_out(ball)
+  make_move(Position.of(changed, Hand { color }))
+}
+
+pub fn restore(ball: Ball) {
+  var changed = copy @work
+  changed.restore(ball)
+  make_move(Position.of(changed, @held))
+}
+
+pub fn clear() { make_move(Position {}) }
 
 pub fn undo_move() {
   var position = current_position()
@@ -85,7 +109,7 @@ pub fn redo_move() {
 }
 
 fn make_move(position: Position) {
-  if Set.of(position.marks) == Set.of(@work.marks) { return }
+  if Set.of(position.marks) == Set.of(@work.marks) and position.crossed_out == @work.crossed_out { return }
   @history.record(current_position())
   go_to(position)
 }
@@ -98,21 +122,21 @@ fn show_off(color: Color) {
   }
 }
 
-fn current_position() -> Position { Position { marks: @work.marks, held: @held } }
+fn current_position() -> Position { Position.of(@work, @held) }
 
 fn go_to(position: Position) {
-  save(position.marks)
+  save(position)
   @held = position.held
 }
 
-fn save(marks: [Mark]) {
+fn save(position: Position) {
   open_id = @id
-  changed = Coloring(@puzzle.sheet, marks: marks)
+  changed = Coloring(@puzzle.sheet, marks: position.marks, crossed_out: position.crossed_out)
   @saved.change(it => it.record(open_id, changed))
-  @last_saved = marks
+  @last_saved = position
 }
 
 // Undo would erase another tab's moves in this puzzle, so it starts afresh after them.
 fn yield_to_another_tab() {
-  if @work.marks != @last_saved { @history.clear() }
+  if @work.marks != @last_saved.marks or @work.crossed_out != @last_saved.crossed_out { @history.clear() }
 }

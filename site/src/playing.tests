@@ -33,6 +33,21 @@ pub fn status(tab: BrowserTab) -> Text { tab.texts(css(".prompter p")).join("") 
 
 pub fn summaries(tab: BrowserTab) -> List<Text> { tab.texts(css(".summary")) }
 
+pub fn entries(tab: BrowserTab) -> List<Text> { tab.texts(css(".crossed-out li span")) }
+
+// Drags between two notes that are written as in "E5@1 B4@3".
+pub fn drag_notes(tab: BrowserTab, notes: Str) {
+  ends = notes.split(' ').list().map(word => word.replace("@", " on beat "))
+  tab.drag(ends[0], ends[1])
+}
+
+// This needs no Chromium, as a drag would. The red ball has to be unused.
+pub fn cross_out_by_taps(tab: BrowserTab, notes: Str) {
+  tab.click("Red ball")
+  tap_notes(tab, notes)
+  tab.click("Cross out the red ball")
+}
+
 // The number on each spot that can be colored, in reading order, or "." if it has none.
 pub fn numbers(tab: BrowserTab) -> Text {
   tab.texts(css(".note")).map(text => if text.is_empty() { "." } else { text }).join("")

@@ -5,7 +5,7 @@ import ./coach
 import ./game
 import ./layout
 import ./playback
-import ./trail_view { AimView, TrailView }
+import ./trail_view { AimView, CrossedOutLines, TrailView }
 import ./words
 
 pub view Roll() {
@@ -19,6 +19,7 @@ pub view Roll() {
       on.pointercancel={aim.cancel()}
     >
       <Rulings/>
+      <CrossedOutLines/>
       if playback.part is not none { <Playhead/> }
       for index, note in game.puzzle.sheet.notes key (game.id, index) {
         if note.is_smudge() {

@@ -44,7 +44,7 @@ pub view SolvingTools() {
     <Tool label="Redo" disabled={not game.can_redo} on.click={game.redo_move()}>
       <Icon name={icons.redo_2}/>
     </Tool>
-    <Tool label="Start over" disabled={game.work.marks.is_empty()} on.click={game.clear()}>
+    <Tool label="Start over" disabled={not game.can_clear} on.click={game.clear()}>
       <Icon name={icons.eraser}/>
     </Tool>
   </div>

@@ -1,6 +1,6 @@
 // A ball's line across the roll, with a ring wherever it has yet to land.
 import ./aim
-import ./ball { Spot }
+import ./ball { Ball, Spot }
 import ./coloring { Color }
 import ./game
 import ./layout
@@ -20,6 +20,18 @@ pub view TrailView(trail: Trail, color: Color) {
       for spot in landings key spot { <Landing spot={spot}/> }
     }
   </svg>
+}
+
+pub view CrossedOutLines() {
+  <svg class="trail" aria-hidden="true">
+    for ball in game.work.crossed_out key ball { <CrossedOutLine ball={ball}/> }
+  </svg>
+}
+
+view CrossedOutLine(ball: Ball) {
+  last = ball.bounces(game.grid).last() else return
+
+  <Line class="faint" from={ball.start} to={last}/>
 }
 
 view Line(from: Spot, to: Spot, ...line) {

@@ -27,3 +27,9 @@ li:has(.choose[aria-pressed="true"]) {
   .tray { grid-template-columns: 1fr 1fr; }
   .choose { gap: 6px; min-height: 42px; font-size: 0.78rem; line-height: 1.15; }
 }
+
+/* Half of a phone's width has no room for a ball's gait beside its two buttons. */
+@media (max-width: 540px) {
+  .tray { grid-template-columns: 1fr; }
+  .choose { gap: 8px; min-height: 40px; font-size: 0.82rem; }
+}

@@ -17,6 +17,7 @@ view BallRow(color: Color) {
 
   <li class="color-{color.name}" class.faulty={@trail is :faulty(_, _)}>
     <button
+      id="choose-{color.name}"
       class="plain choose"
       aria-label="{color.title} ball"
       aria-describedby="summary-{color.name}"
@@ -29,6 +30,11 @@ view BallRow(color: Color) {
       </span>
       if @trail is :faulty(_, _) { <Icon name={icons.triangle_alert}/> }
     </button>
+    if @trail is :steady(_) {
+      <button class="pill" aria-label="Cross out the {color.name} ball" on.click={cross_out(color)}>
+        "Cross out"
+      </button>
+    }
     <button
       class="ghost icon solo"
       aria-label="Hear the {color.name} ball alone"
@@ -41,3 +47,11 @@ view BallRow(color: Color) {
     </button>
   </li>
 }
+
+// The button goes once it's pressed, so the focus moves to the ball that's now in hand.
+fn cross_out(color: Color) {
+  game.cross_out_color(color)
+  focus_ball_in_hand()
+}
+
+pub fn focus_ball_in_hand() { Window.focus("choose-{game.chosen.name}") }

@@ -21,6 +21,8 @@ pub fn gait(ball: Ball) -> Text {
   if ball.wait == 1 { "{stride} every beat" } else { "{stride} every {ball.wait} beats" }
 }
 
+pub fn ball_name(ball: Ball) -> Text { "From {place(ball.start)}, {gait(ball).lower_ascii()}" }
+
 pub fn summary(trail: Trail) -> Text {
   match trail {
     :empty => "Still in the air"

@@ -1,0 +1,117 @@
+import test_tabs { BrowserTab, css, open_blank_tab, open_tab }
+import ./playing { Ear, cross_out_by_taps, drag_notes, entries, numbers, summaries, tap_notes }
+import ./speaker { Speaker }
+
+with test_tabs, Speaker = Ear {}
+
+// These are in Trio No. 1.
+const decoy = "From E5 on beat 1, 4 keys left every 4 beats"
+const true_ball = "From E5 on beat 1, 3 keys left every 2 beats"
+const tail = "From B4 on beat 3, 3 keys left every 2 beats"
+
+fn cross_out_three(tab: BrowserTab) {
+  for notes in ["B4@3 F4@5 C4@7", "E5@1 A4@5 D4@9", "E5@1 B4@3 F4@5 C4@7"] {
+    cross_out_by_taps(tab, notes)
+  }
+}
+
+test "crossing out empties just that color, puts it in hand, and lists and draws its ball" {
+  tab = open_tab("/")
+  tap_notes(tab, "E4@5 A4@7 D5@9 E5@1 A4@5")
+  expect not tab.is_visible("Cross out the blue ball") and tab.count(css(".faint")) == 0
+  tap_notes(tab, "D4@9 C5@3")
+  tab.click("Cross out the blue ball")
+  expect numbers(tab) == "..31.....1.1" and tab.attribute("Blue ball", "aria-pressed") == "true"
+  expect entries(tab) == [decoy] and tab.texts(css("h3[aria-live]")) == ["1 ball crossed out"]
+  expect tab.count(css(".faint[x1='95%'][y1^='5.55'][x2='15%'][y2^='94.4']")) == 1
+
+  // The line comes before every note and smudge, so they're drawn over it.
+  expect tab.count(css(".rulings + svg .faint")) == 1
+}
+
+test "the list is in reading order, and Restore removes just its own entry" {
+  tab = open_tab("/")
+  cross_out_three(tab)
+  expect entries(tab) == [true_ball, decoy, tail] and tab.count(css(".faint")) == 3
+  tab.click("Gold ball")
+  tap_notes(tab, "C5@3")
+  tab.click("Restore: {true_ball}")
+  expect entries(tab) == [decoy, tail] and tab.count(css(".faint")) == 2
+  expect numbers(tab) == "..3........." and tab.attribute("Gold ball", "aria-pressed") == "true"
+  tab.click("Undo")
+  expect entries(tab) == [true_ball, decoy, tail]
+}
+
+test "crossing out is a move of its own puzzle, which Start over clears and Undo brings back" {
+  tab = open_tab("/")
+  drag_notes(tab, "E5@1 A4@5")
+  tab.click("Cross out the red ball")
+  tab.click("Undo")
+  expect summaries(tab)[0] == "4 keys left every 4 beats" and entries(tab).is_empty()
+  tab.click("Redo")
+  tab.click("Start over")
+  expect entries(tab).is_empty() and tab.is_disabled("Start over")
+  tab.click("Undo")
+  expect entries(tab) == [decoy]
+  tab.click("Later puzzle")
+  expect entries(tab).is_empty() and tab.count(css(".faint")) == 0
+  tab.click("Earlier puzzle")
+  tab.click("Restore: {decoy}")
+  expect entries(tab).is_empty() and numbers(tab) == "............"
+  drag_notes(tab, "E5@1 A4@5")
+  expect numbers(tab) == "1.....1...1."
+}
+
+test "two tabs share the list, and neither can undo the other's change to it" {
+  (first, second) = (open_tab("/"), open_tab("/"))
+  cross_out_three(first)
+  expect entries(second) == [true_ball, decoy, tail] and first.is_enabled("Undo")
+  second.click("Restore: {decoy}")
+  expect entries(first) == [true_ball, tail] and first.is_disabled("Undo")
+  tap_notes(open_tab("/?puzzle=quartet-1"), "D4@1")
+  second.click("Undo")
+  first.reload()
+  expect entries(first) == [true_ball, decoy, tail]
+}
+
+test "saved balls that don't fit the puzzle are dropped, and the rest are put in order" {
+  tab = open_blank_tab()
+  balls = [
+    `{"start":{"beat":2,"key":6},"stride":-3,"wait":2}`,
+    `{"start":{"beat":0,"key":9},"stride":-2,"wait":2}`,
+    `{"start":{"beat":0,"key":9},"stride":-4,"wait":4}`,
+    `{"start":{"beat":0,"key":9},"stride":-9007199254740991,"wait":9007199254740991}`,
+    `{"start":{"beat":2,"key":6},"stride":-3,"wait":2}`,
+  ]
+  tab.store(:local, "progress", `{"attempts":{"trio-1":{"crossed_out":[` + balls.join(",") + `]}}}`)
+  tab.visit("/")
+  expect entries(tab) == [decoy, tail]
+}
+
+test "the keys can cross out and restore, and the focus is never lost" {
+  tab = open_tab("/")
+  cross_out_three(tab)
+  tap_notes(tab, "E4@5 A4@7 D5@9")
+  tab.press_in("Red ball", "tab")
+  expect tab.is_focused("Cross out the red ball")
+  tab.press("enter")
+  expect tab.is_focused("Red ball") and entries(tab).size == 4
+  tab.press("ctrl+z")
+  tab.press_in("Restore: {decoy}", "enter")
+  expect tab.is_focused("Restore: {tail}")
+  tab.press("space")
+  expect tab.is_focused("Restore: {true_ball}")
+  tab.press("enter")
+  expect tab.is_focused("Blue ball") and entries(tab).is_empty()
+}
+
+test "holding Enter on Restore removes one entry, though the focus moves to the next" {
+  tab = open_tab("/")
+  cross_out_three(tab)
+  tab.focus("Restore: {true_ball}")
+  tab.key_down("enter")
+  for _ in 0..5 { tab.key_repeat("enter") }
+
+  tab.key_up("enter")
+  expect entries(tab) == [decoy, tail]
+}
