@@ -27,7 +27,7 @@ fn aimed_by(held: Drag) -> Trail? {
   to = try layout.nearest_spot(game.puzzle.sheet, try held.tip)
   if to == held.from { return none }
   ends = [held.from, to].sorted_by(spot => spot.beat)
-  trail.judge_throw(game.puzzle.sheet, ends[0], ends[1])
+  trail.judge_throw(game.puzzle.sheet, ends[0], ends[1], game.work.crossed_out)
 }
 
 pub fn press(from: Spot, event: PointerEvent) {

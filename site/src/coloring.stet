@@ -179,6 +179,8 @@ pub fn Coloring.trail(self, color: Color) -> Trail {
   }
 
   claim if result is :unfinished(ball) | :steady(ball) { could_play(self, ball, color) }
+  claim if result is :unfinished(ball) { not @crossed_out.has(ball) }
+  claim if result is :dead_end { is_dead_end(self, color) }
   claim (result is :empty) == is_unused(self, color)
   claim (result is :empty | :started) == (@marks.count(mark => mark.color == color) < 2)
   claim every ball: Ball { (result == :steady(ball)) == is_complete(self, ball, color) }
@@ -187,7 +189,7 @@ pub fn Coloring.trail(self, color: Color) -> Trail {
   claim if result is :unfinished(ball) {
     every other: Ball {
       (own, others) = (ball.bounces(@sheet.grid).size, other.bounces(@sheet.grid).size)
-      if could_play(self, other, color) {
+      if could_play(self, other, color) and not @crossed_out.has(other) {
         own < others or (own == others and ball.start.beat >= other.start.beat)
       }
     }
@@ -200,7 +202,25 @@ pub fn Coloring.trail(self, color: Color) -> Trail {
     time_settles_the_order(ball, @sheet.grid, spots)
   }
 
-  trail.judge(@sheet, spots)
+  trail.judge(@sheet, spots, @crossed_out)
+}
+
+pub fn Coloring.is_crossed_out(self, color: Color) -> Bool {
+  spec is_exact = any ball in @crossed_out { is_complete(self, ball, color) }
+  claim result
+    == (is_exact or (@marks.count(mark => mark.color == color) >= 2 and is_dead_end(self, color)))
+
+  match @trail(color) {
+    :steady(ball) => @crossed_out.has(ball)
+    :dead_end => true
+    else => false
+  }
+}
+
+// Some ball could play the color's notes, but every one that could is crossed out.
+pub spec fn is_dead_end(work: Coloring, color: Color) -> Bool {
+  (any ball in work.crossed_out { could_play(work, ball, color) })
+    and every ball: Ball { work.crossed_out.has(ball) or not could_play(work, ball, color) }
 }
 
 // The color is on all of an allowed ball's bounces, and on nothing else.

@@ -1,5 +1,7 @@
 import test_tabs { BrowserTab, css, open_blank_tab, open_tab }
-import ./playing { Ear, cross_out_by_taps, drag_notes, entries, numbers, summaries, tap_notes }
+import ./playing {
+  Ear, cross_out_by_taps, drag_notes, entries, numbers, rings, status, summaries, tap_notes,
+}
 import ./speaker { Speaker }
 
 with test_tabs, Speaker = Ear {}
@@ -114,4 +116,66 @@ test "holding Enter on Restore removes one entry, though the focus moves to the 
 
   tab.key_up("enter")
   expect entries(tab) == [decoy, tail]
+}
+
+test "a drag that names a crossed-out ball is refused, even after a reload" {
+  tab = open_tab("/?puzzle=quartet-1")
+  drag_notes(tab, "D4@1 A4@3")
+  tab.click("Cross out the red ball")
+  expect summaries(tab) == List.filled(4, "Still in the air")
+  expect tab.attribute("Red ball", "aria-pressed") == "true"
+  expect entries(tab) == ["From D4 on beat 1, 4 keys right every 2 beats"]
+  tab.reload()
+  drag_notes(tab, "D4@1 A4@3")
+  expect status(tab) == "You crossed that ball out." and tab.count(css(".note .ball")) == 0
+}
+
+test "an unfinished color is drawn as a ball that isn't crossed out, and taps are never refused" {
+  tab = open_tab("/?puzzle=quartet-1")
+  tap_notes(tab, "D4@1 A4@3")
+  expect summaries(tab)[0] == "4 keys right every 2 beats…"
+  cross_out_by_taps(tab, "E5@5")
+  tap_notes(tab, "D4@1 A4@3")
+  expect summaries(tab)[0] == "2 keys right every beat…"
+  expect rings(tab, level: :quartet) == "D4@1 F4@2 A4@3 C5@4 E5@5"
+  tap_notes(tab, "E5@5")
+  expect summaries(tab)[0] == "Crossed out" and not tab.is_visible("Cross out the red ball")
+  expect status(tab).starts_with("The red ball is one that you crossed out. ")
+  tap_notes(tab, "F4@2 C5@4")
+  expect summaries(tab)[0] == "2 keys right every beat" and tab.is_visible("Cross out the red ball")
+}
+
+test "a color that only crossed-out balls fit says so, and the advice says why, in hand or not" {
+  tab = open_tab("/")
+  cross_out_by_taps(tab, "E5@1 A4@5 D4@9")
+  tap_notes(tab, "E5@1")
+  expect summaries(tab)[0] == "One bounce so far"
+  tap_notes(tab, "A4@5")
+  expect summaries(tab)[0] == "Crossed out" and rings(tab) == ""
+  expect not tab.is_visible("Cross out the red ball")
+  expect status(tab)
+    == "You crossed out every ball that fits the red notes. Restore one, or tap a note again to rub it out."
+  tap_notes(tab, "D4@9")
+  expect summaries(tab)[0] == "Crossed out" and tab.attribute("Blue ball", "aria-pressed") == "true"
+  expect status(tab) == "The red ball is one that you crossed out. 7 notes have no ball yet."
+  tab.click("Restore: {decoy}")
+  expect summaries(tab)[0] == "4 keys left every 4 beats"
+  expect status(tab) == "7 notes have no ball yet."
+}
+
+test "of two crossed-out colors, the advice is about the one in hand" {
+  tab = open_tab("/")
+  for notes in ["E4@5 A4@7 D5@9", "E5@1 A4@5 D4@9"] { cross_out_by_taps(tab, notes) }
+
+  tap_notes(tab, "E4@5 A4@7 D5@9 E5@1 A4@5")
+  expect status(tab).starts_with("You crossed out every ball that fits the blue notes.")
+}
+
+test "a tail stays in hand for another tap, though the longer ball is crossed out" {
+  tab = open_tab("/")
+  cross_out_by_taps(tab, "E5@1 B4@3 F4@5 C4@7")
+  tap_notes(tab, "B4@3 F4@5 C4@7")
+  expect summaries(tab)[0] == "3 keys left every 2 beats"
+  tap_notes(tab, "E5@1")
+  expect numbers(tab) == "11..1...1..." and summaries(tab)[0] == "Crossed out"
 }

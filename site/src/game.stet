@@ -109,7 +109,10 @@ pub fn redo_move() {
 }
 
 fn make_move(position: Position) {
-  if Set.of(position.marks) == Set.of(@work.marks) and position.crossed_out == @work.crossed_out { return }
+  if Set.of(position.marks) == Set.of(@work.marks) and position.crossed_out == @work.crossed_out {
+    return
+  }
+
   @history.record(current_position())
   go_to(position)
 }
@@ -138,5 +141,7 @@ fn save(position: Position) {
 
 // Undo would erase another tab's moves in this puzzle, so it starts afresh after them.
 fn yield_to_another_tab() {
-  if @work.marks != @last_saved.marks or @work.crossed_out != @last_saved.crossed_out { @history.clear() }
+  if @work.marks != @last_saved.marks or @work.crossed_out != @last_saved.crossed_out {
+    @history.clear()
+  }
 }

@@ -2,9 +2,10 @@
 import ./ball { Ball, Spot, are_in_line, bounces_are_in_line, min_bounces }
 import ./sheet { Sheet }
 
-pub type Fault = same_beat | uneven | too_short | clean_paper(Spot) | same_smudge
+pub type Fault = same_beat | uneven | too_short | clean_paper(Spot) | same_smudge | crossed_out
 
-pub type Trail = empty | started | unfinished(Ball) | steady(Ball) | faulty(Fault, Ball?)
+// A dead end is unfinished too, but every ball that fits it has been crossed out.
+pub type Trail = empty | started | unfinished(Ball) | dead_end | steady(Ball) | faulty(Fault, Ball?)
 
 // The sheet allows this ball, and it lands on all of these spots, wherever else it may land.
 spec fn fits(sheet: Sheet, ball: Ball, spots: [Spot]) -> Bool {
@@ -12,11 +13,16 @@ spec fn fits(sheet: Sheet, ball: Ball, spots: [Spot]) -> Bool {
 }
 
 // `spots` has to be in order of time.
-pub fn judge(sheet: Sheet, spots: [Spot]) -> Trail {
+pub fn judge(sheet: Sheet, spots: [Spot], crossed_out: [Ball] = []) -> Trail {
   claim (result is :empty) == spots.is_empty()
   claim (result is :empty | :started) == (spots.size < 2)
   claim if result is :steady(ball) { sheet.allows(ball) and ball.bounces(sheet.grid) == spots }
-  claim if result is :unfinished(ball) { fits(sheet, ball, spots) }
+  claim if result is :unfinished(ball) { fits(sheet, ball, spots) and not crossed_out.has(ball) }
+  claim if result is :dead_end {
+    (any ball in crossed_out { fits(sheet, ball, spots) })
+      and every ball: Ball { crossed_out.has(ball) or not fits(sheet, ball, spots) }
+  }
+
   claim every ball: Ball {
     if fits(sheet, ball, spots) { result is not :faulty(_, _) }
   }
@@ -29,7 +35,7 @@ pub fn judge(sheet: Sheet, spots: [Spot]) -> Trail {
   claim if result is :unfinished(ball) {
     every other: Ball {
       (own, others) = (ball.bounces(sheet.grid).size, other.bounces(sheet.grid).size)
-      if fits(sheet, other, spots) {
+      if fits(sheet, other, spots) and not crossed_out.has(other) {
         own < others or (own == others and ball.start.beat >= other.start.beat)
       }
     }
@@ -39,17 +45,21 @@ pub fn judge(sheet: Sheet, spots: [Spot]) -> Trail {
   if spots.size == 1 { return :started }
   balls = fitting_balls(sheet, spots)
   if balls.first_where(it => it.bounces(sheet.grid) == spots) is some(ball) { return :steady(ball) }
-  shown = balls.min_by(ball => (ball.bounces(sheet.grid).size, -ball.start.beat))
-  if shown is some(ball) { :unfinished(ball) } else { explain_misfit(sheet, spots) }
+  if balls.is_empty() { return explain_misfit(sheet, spots) }
+  left = balls.filter(ball => not crossed_out.has(ball))
+  shown = left.min_by(ball => (ball.bounces(sheet.grid).size, -ball.start.beat))
+  if shown is some(ball) { :unfinished(ball) } else { :dead_end }
 }
 
 // A throw names a ball's first bounce and its second, so no other ball will do.
-pub fn judge_throw(sheet: Sheet, first: Spot, second: Spot) -> Trail {
+pub fn judge_throw(sheet: Sheet, first: Spot, second: Spot, crossed_out: [Ball] = []) -> Trail {
   claim every ball: Ball {
-    (result == :unfinished(ball)) == (sheet.allows(ball) and Ball.through(first, second) == ball)
+    (result == :unfinished(ball))
+      == (sheet.allows(ball) and Ball.through(first, second) == ball and not crossed_out.has(ball))
   }
 
   ball = Ball.through(first, second) else return :faulty(:same_beat, none)
+  if crossed_out.has(ball) { return :faulty(:crossed_out, ball) }
   if sheet.allows(ball) { return :unfinished(ball) }
   :faulty(why_refused(sheet, ball.bounces(sheet.grid)), ball)
 }
@@ -122,7 +132,7 @@ pub fn Trail.ball(self) -> Ball? {
   match self {
     :unfinished(ball) | :steady(ball) => ball
     :faulty(_, ball) => ball
-    :empty | :started => none
+    :empty | :started | :dead_end => none
   }
 }
 

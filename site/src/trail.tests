@@ -42,36 +42,47 @@ test "the landings stop at the first one on clean paper" {
   expect trail.landings(sample()) == [at(2, 4), at(3, 4), at(4, 4)]
 }
 
-fn expect_the_verdict(sheet: Sheet, routes: [Route], spots: [Spot]) {
-  trail = judge(sheet, spots)
+fn expect_the_verdict(sheet: Sheet, routes: [Route], spots: [Spot], crossed_out: [Ball]) {
+  trail = judge(sheet, spots, crossed_out)
   fitting = routes.filter(route => spots.all(spot => route.landings.has(spot)))
-  fewest = fitting.map(route => route.landings.size).min() else {
-    expect trail is :faulty(_, _)
+  if fitting.first_where(route => route.landings.size == spots.size) is some(exact) {
+    expect trail == :steady(exact.ball)
     return
   }
 
-  shown = fitting.filter(route => route.landings.size == fewest).max_by(it => it.ball.start.beat)
-  ball = shown?.ball else panic("some route has the fewest")
-  expect trail == if fewest == spots.size { :steady(ball) } else { :unfinished(ball) }
+  left = fitting.filter(route => not crossed_out.has(route.ball))
+  fewest = left.map(route => route.landings.size).min() else {
+    expect if fitting.is_empty() { trail is :faulty(_, _) } else { trail is :dead_end }
+    return
+  }
+
+  shown = left.filter(route => route.landings.size == fewest).max_by(it => it.ball.start.beat)
+  expect trail == :unfinished(shown?.ball else panic("some route has the fewest"))
 }
 
 // Tries every pair of spots, and every choice of a ball's bounces, with and without a stray note.
+// Each is tried with no ball crossed out, and with about half of them.
 fn expect_the_verdicts(sheet: Sheet, seed: Int) {
   var rng = random.new(seed)
   routes = allowed_routes(sheet)
   all = sheet.notes.flat_map(note => note.spots).sorted_by(spot => spot.beat)
+  var choices = List<List<Spot>>()
   for i, first in all {
-    for second in all[i + 1..] { expect_the_verdict(sheet, routes, [first, second]) }
+    for second in all[i + 1..] { choices.push([first, second]) }
   }
 
   for route in routes {
     for spots in choices_from(route.landings).filter(choice => choice.size >= 2) {
-      expect_the_verdict(sheet, routes, spots)
+      choices.push(spots)
       stray = all[rng.below(all.size)]
-      if not spots.has(stray) {
-        expect_the_verdict(sheet, routes, (spots + [stray]).sorted_by(spot => spot.beat))
-      }
+      if not spots.has(stray) { choices.push((spots + [stray]).sorted_by(spot => spot.beat)) }
     }
+  }
+
+  half = routes.map(route => route.ball).filter(_ => rng.below(2) == 0)
+  for spots in choices {
+    expect_the_verdict(sheet, routes, spots, [])
+    expect_the_verdict(sheet, routes, spots, half)
   }
 }
 

@@ -26,11 +26,11 @@ view BallRow(color: Color) {
     >
       <span class="ball">"{color.number()}"</span>
       <span id="summary-{color.name}" class="summary" class.muted={@trail is :empty}>
-        {words.summary(@trail)}
+        {words.summary(game.work, color)}
       </span>
       if @trail is :faulty(_, _) { <Icon name={icons.triangle_alert}/> }
     </button>
-    if @trail is :steady(_) {
+    if @trail is :steady(_) and not game.work.is_crossed_out(color) {
       <button class="pill" aria-label="Cross out the {color.name} ball" on.click={cross_out(color)}>
         "Cross out"
       </button>

@@ -23,12 +23,13 @@ pub fn gait(ball: Ball) -> Text {
 
 pub fn ball_name(ball: Ball) -> Text { "From {place(ball.start)}, {gait(ball).lower_ascii()}" }
 
-pub fn summary(trail: Trail) -> Text {
-  match trail {
+pub fn summary(work: Coloring, color: Color) -> Text {
+  match work.trail(color) {
     :empty => "Still in the air"
     :started => "One bounce so far"
     :unfinished(ball) => "{gait(ball)}…"
-    :steady(ball) => gait(ball)
+    :steady(ball) if not work.is_crossed_out(color) => gait(ball)
+    :steady(_) | :dead_end => "Crossed out"
     :faulty(_, _) => "Out of step"
   }
 }
@@ -40,6 +41,7 @@ pub fn objection(fault: Fault) -> Text {
     :too_short => "That ball would leave the grid after two bounces, and it needs three."
     :clean_paper(spot) => "That ball would land on {place(spot)}, where there's no note."
     :same_smudge => "That ball would land twice in a smudge, which hides just one note."
+    :crossed_out => "You crossed that ball out."
   }
 }
 
@@ -47,12 +49,25 @@ pub fn verdict(aimed: Trail) -> Text {
   match aimed {
     :faulty(fault, _) => objection(fault)
     :unfinished(ball) | :steady(ball) => "{gait(ball)}. That fits, so let go to throw it."
-    :empty | :started => ""
+    :empty | :started | :dead_end => ""
   }
 }
 
-// What to do next in a puzzle that isn't solved yet.
+// What to do next in a puzzle that isn't solved yet. A crossed-out color is explained even if it
+// isn't in hand, since the tap that makes a ball steady may pass it on.
 pub fn advice(work: Coloring, held: Hand, balls: Int) -> Text {
+  next = next_move(work, held, balls)
+  crossed_out = Color.all.filter(it => work.is_crossed_out(it))
+  first = crossed_out.first() else return next
+  color = if crossed_out.has(held.color) { held.color } else { first }
+  if work.trail(color) is :dead_end {
+    "You crossed out every ball that fits the {color.name} notes. {next}"
+  } else {
+    "The {color.name} ball is one that you crossed out. {next}"
+  }
+}
+
+fn next_move(work: Coloring, held: Hand, balls: Int) -> Text {
   chosen = held.color
   left = (work.sheet.notes.size - work.marks.size).with_noun("note has", "notes have")
   if work.marks.is_empty() {
@@ -76,6 +91,7 @@ pub fn advice(work: Coloring, held: Hand, balls: Int) -> Text {
     :empty | :steady(_) => "{left} no ball yet."
     :started => "Now tap the {chosen.name} ball's next bounce."
     :unfinished(_) => "That fits. Tap the rings to finish the {chosen.name} ball."
+    :dead_end => "Restore one, or tap a note again to rub it out."
     :faulty(fault, _) => "{objection(fault)} Tap a note again to rub it out."
   }
 }

@@ -34,7 +34,7 @@ test "with every note colored and one of them wrongly, the advice is about a col
   said = advice(work, held, colors.size)
   match work.trail(held.color) {
     :faulty(fault, _) => expect said.starts_with(objection(fault))
-    :started | :unfinished(_) => expect said.contains("the {held.color.name} ball")
+    :started | :unfinished(_) | :dead_end => expect said.contains("the {held.color.name} ball")
     :empty | :steady(_) => expect colors.any(color => {
       work.trail(color) is not :empty | :steady(_) and said.contains("the {color.name} ball")
     })
