@@ -11,6 +11,7 @@
   --ink: #2c2235;
   --brass: #f0c46a;
   --alarm: #d0263a;
+  --hint: #7b3fc4;
   /* The paper has this margin on each side of the grid, and the keys line up with the grid. */
   --margin: clamp(18px, 4vw, 34px);
 }

@@ -1,6 +1,6 @@
 import test_tabs { BrowserTab, css, open_tab }
 import ./level { Level }
-import ./playing { Ear, note, numbers, status, tap_notes }
+import ./playing { Ear, drag_notes, entries, note, numbers, rings, status, summaries, tap_notes }
 import ./speaker { Speaker }
 
 with test_tabs, Speaker = Ear {}
@@ -101,4 +101,41 @@ test "a hint doesn't follow the player to a smaller puzzle" {
   tab.click("Trio")
   expect status(tab).starts_with("3 balls played") and tab.count(css(".note")) == 12
   expect tab.count(css(".circled")) == 0
+}
+
+test "a hint draws a true ball that's crossed out, which doesn't keep the puzzle from being solved" {
+  tab = open_tab("/")
+  drag_notes(tab, "E5@1 B4@3")
+  tab.click("Cross out the red ball")
+  tap_notes(tab, "G4@5")
+  tab.click("Hint")
+  expect status(tab) == "This smudge's note isn't G4 on beat 5."
+  tap_notes(tab, "G4@5")
+  for _ in 0..2 { tab.click("Hint") }
+
+  expect status(tab) == "From E5 on beat 1, 3 keys left every 2 beats: that ball was really thrown."
+  expect rings(tab) == "E5@1 B4@3 F4@5 C4@7" and tab.count(css(".color-hint .path")) == 1
+  tap_notes(tab, "E5@1 B4@3")
+  expect summaries(tab)[0] == "Crossed out" and rings(tab) == ""
+  tap_notes(tab, "F4@5 C4@7 C5@3 G4@6 D4@9 E4@5 A4@7 D5@9")
+  expect status(tab).starts_with("Bravo!") and tab.is_visible("Solved")
+  tab.press("h")
+  expect status(tab).starts_with("Bravo!") and entries(tab).size == 1
+}
+
+test "a true ball's tail is another ball, and crossing it out is no mistake" {
+  tab = open_tab("/")
+  for notes in ["B4@3 F4@5", "E5@1 A4@5"] {
+    drag_notes(tab, notes)
+    tab.click("Cross out the red ball")
+  }
+
+  expect entries(tab) == [
+    "From E5 on beat 1, 4 keys left every 4 beats",
+    "From B4 on beat 3, 3 keys left every 2 beats",
+  ]
+  drag_notes(tab, "E5@1 B4@3")
+  expect numbers(tab) == "11..1...1..."
+  tab.click("Hint")
+  expect status(tab) == "Only one ball can still play C5 on beat 3. Can you find it?"
 }

@@ -1,4 +1,5 @@
-// Works out the most useful thing to tell a player who's stuck. A mistake comes before a new step.
+// Works out the most useful thing to tell a player who's stuck. A mistake in the coloring comes
+// first, then a true ball that's been crossed out, and then a new step.
 import ./answer {
   are_right, finding_all_solves, is_played, no_spot_is_shared, one_ball_plays,
   only_a_smudge_has_unplayed_spots, solved_means_the_answer,
@@ -9,13 +10,14 @@ import ./coloring { Color, Coloring, Mark, is_complete }
 import ./deduction { keeps_every_solution }
 import ./puzzle { Puzzle, is_the_answer }
 import ./sheet { Sheet }
-import ./walkthrough { Step, is_accurate }
+import ./walkthrough { Step, are_not_among, is_accurate }
 
 pub type Hint =
   | false_alignment(color: Color, stranded: Int)
   | misplaced(Spot)
   | different_balls(Spot, Spot)
   | same_ball(Spot, Spot)
+  | really_thrown(Ball)
   | step(Step)
 
 // What each hint tells the player, set against the puzzle's answer.
@@ -36,8 +38,9 @@ pub spec fn is_true(hint: Hint, puzzle: Puzzle, work: Coloring) -> Bool {
         color != other and are_marked(work.marks, a, color, b, other)
       }
     }
+    :really_thrown(ball) => work.crossed_out.first_where(it => puzzle.balls.has(it)) == ball
     :step(step) => puzzle.balls.has(step.ball) and any found: List<Ball> {
-      are_found(puzzle, work, found) and is_accurate(puzzle.sheet, found, step)
+      are_found(puzzle, work, found) and is_accurate(puzzle.sheet, found, work.crossed_out, step)
     }
   }
 }
@@ -75,21 +78,33 @@ pub fn find(puzzle: Puzzle, work: Coloring) -> Hint? {
   claim if result is some(hint) { is_true(hint, puzzle, work) }
   claim (result is none) == work.is_solved()
 
-  // Right work is never faulted, and wrong work always is.
-  claim (result is none | some(:step(_))) == are_right(puzzle, work.marks)
+  // A right coloring is never faulted, and a wrong one always is.
+  claim (result is none | some(:really_thrown(_) | :step(_))) == are_right(puzzle, work.marks)
+
+  // There's a step just when the player has made no mistake of either kind, and isn't done.
+  claim (result is some(:step(_)))
+    == (are_right(puzzle, work.marks)
+      and are_not_among(work.crossed_out, puzzle.balls)
+      and not work.is_solved())
 
   proof solved_means_the_answer(puzzle, work)
-  false_alignment(puzzle, work) else wrong_mark(puzzle, work) else next_step(puzzle, work)
+  if (false_alignment(puzzle, work) else wrong_mark(puzzle, work)) is some(mistake) {
+    return mistake
+  }
+
+  ball =
+    work.crossed_out.first_where(it => puzzle.balls.has(it)) else return next_step(puzzle, work)
+  if work.is_solved() { none } else { :really_thrown(ball) }
 }
 
 fn next_step(puzzle: Puzzle, work: Coloring) -> Hint? {
-  proved require work.sheet == puzzle.sheet
+  proved require work.sheet == puzzle.sheet and are_not_among(work.crossed_out, puzzle.balls)
   claim if result is some(hint) { hint is :step(_) and is_true(hint, puzzle, work) }
   claim (result is none) == work.is_solved()
 
   found = work.steady_balls().filter(ball => puzzle.balls.has(ball))
   prove are_found(puzzle, work, found)
-  step = puzzle.next_step(found) else {
+  step = puzzle.next_step(found, work.crossed_out) else {
     proof finding_all_solves(puzzle, work)
     return none
   }
@@ -107,11 +122,18 @@ pub fn Hint.circled(self, sheet: Sheet) -> List<List<Spot>> {
     :false_alignment(_, note) | :step(Step { note, .. }) => [sheet.notes[note].spots]
     :misplaced(spot) => [[spot]]
     :different_balls(a, b) | :same_ball(a, b) => [[a], [b]]
+    :really_thrown(_) => []
   }
 }
 
+pub fn Hint.drawn(self) -> Ball? {
+  if self is :really_thrown(ball) { ball } else { none }
+}
+
 spec fn is_a_mistake(hint: Hint, puzzle: Puzzle, work: Coloring) -> Bool {
-  hint is not :step(_) and is_true(hint, puzzle, work) and not are_right(puzzle, work.marks)
+  hint is not :really_thrown(_) | :step(_)
+    and is_true(hint, puzzle, work)
+    and not are_right(puzzle, work.marks)
 }
 
 // The tail of a true ball isn't a mistake, since it only lacks its first bounces.

@@ -6,8 +6,8 @@ import ./model {
 import ./samples { at, ball_a, ball_b, ball_c, decoy, sample }
 import ./setter
 
-fn hint_after(balls: [Ball], marks: [Mark] = []) -> Hint? {
-  var work = Coloring(sample(), marks: marks)
+fn hint_after(balls: [Ball], marks: [Mark] = [], crossed_out: [Ball] = []) -> Hint? {
+  var work = Coloring(sample(), marks, crossed_out)
   for i, ball in balls { work.throw(ball, Color.all[i]) }
 
   find(Puzzle.deduced(sample()) else panic("the sample can be deduced"), work)
@@ -41,6 +41,14 @@ test "a false alignment comes before any other mistake" {
   expect hint_after([decoy], marks: stray) == :false_alignment(:red, 0)
 }
 
+test "the first true ball that's crossed out comes after a mistake, and not once it's solved" {
+  crossed_out = [ball_c, decoy, ball_b, Ball { ..ball_a, start: at(1, 2) }]
+  expect hint_after([], crossed_out: crossed_out) == :really_thrown(ball_b)
+  expect hint_after([ball_b], crossed_out: crossed_out) == :really_thrown(ball_b)
+  expect hint_after([decoy], crossed_out: crossed_out) == :false_alignment(:red, 0)
+  expect hint_after([ball_a, ball_b, ball_c], crossed_out: crossed_out) is none
+}
+
 test "every false alignment of a real puzzle is called one" {
   set_time_limit(120s)
   puzzle = setter.set(each(Level.all), each(1..=20))
@@ -57,11 +65,13 @@ test "every false alignment of a real puzzle is called one" {
   }
 }
 
-test "whichever balls are found, the step is the model's easiest, and counts its rivals" {
+test "whichever balls are found or crossed out, the step is the model's easiest, and counts its rivals" {
   set_time_limit(120s)
   number = each(1..=5)
   puzzle = setter.set(each(Level.all), number)
-  routes = allowed_routes(puzzle.sheet)
+  all_routes = allowed_routes(puzzle.sheet)
+  false_balls = all_routes.map(route => route.ball).filter(ball => not puzzle.balls.has(ball))
+  is_crossing_out = each(false, true)
   var rng = random.new(number)
 
   // Each bit of `finished` stands for a ball. The others have some of their notes colored.
@@ -76,6 +86,9 @@ test "whichever balls are found, the step is the model's easiest, and counts its
     }
 
     rng.shuffle(edit marks)
+    crossed_out =
+      rng.sample(false_balls, if is_crossing_out { 1 + rng.below(false_balls.size) } else { 0 })
+    routes = all_routes.filter(route => not crossed_out.has(route.ball))
     note = easiest_note(routes, left) else panic("the model is stuck")
     step = Step {
       note,
@@ -83,6 +96,6 @@ test "whichever balls are found, the step is the model's easiest, and counts its
       rivals: players(routes, note, left).size - 1,
     }
 
-    expect find(puzzle, Coloring(puzzle.sheet, marks)) == :step(step)
+    expect find(puzzle, Coloring(puzzle.sheet, marks, crossed_out)) == :step(step)
   }
 }

@@ -6,7 +6,7 @@ import ./sheet {
   solutions_follow_the_rules,
 }
 import ./walkthrough {
-  Step, are_among, follow_one_another, forced_balls_are_true, has_a_way_through, is_accurate,
+  Step, are_among, are_not_among, follow_one_another, forced_balls_are_true, has_a_way_through, is_accurate,
   is_forced, some_ball_is_forced,
 }
 
@@ -24,28 +24,29 @@ pub fn Puzzle.deduced(take sheet: Sheet) -> Puzzle? {
   Puzzle { sheet, balls }
 }
 
-// Someone who has found some of the answer's balls, in any order, can always deduce another.
-pub fn Puzzle.next_step(self, found: [Ball]) -> Step? {
-  proved require are_among(found, @balls)
+// Someone who has found some of the answer's balls, in any order, can always deduce another, so
+// long as they've crossed out none of the answer's.
+pub fn Puzzle.next_step(self, found: [Ball], crossed_out: [Ball]) -> Step? {
+  proved require are_among(found, @balls) and are_not_among(crossed_out, @balls)
   claim if result is none { are_among(@balls, found) }
   claim if result is some(step) {
-    is_accurate(@sheet, found, step) and @balls.has(step.ball) and not found.has(step.ball)
+    is_accurate(@sheet, found, crossed_out, step) and @balls.has(step.ball) and not found.has(step.ball)
   }
 
-  step = walkthrough.next_step(@sheet, found) else {
+  step = walkthrough.next_step(@sheet, found, crossed_out) else {
     prove every order: List<Ball> {
       if is_solution(@sheet, order) and follow_one_another(@sheet, order) {
         are_among(@balls, found)
       }
     } by {
       is_the_answer(self, order)
-      if not are_among(order, found) { some_ball_is_forced(@sheet, order, found) }
+      if not are_among(order, found) { some_ball_is_forced(@sheet, order, found, crossed_out) }
     }
 
     return none
   }
 
-  proof forced_balls_are_true(@sheet, @balls, found, step.note, step.ball)
+  proof forced_balls_are_true(@sheet, @balls, found, crossed_out, step.note, step.ball)
   step
 }
 

@@ -35,6 +35,7 @@ pub view Roll() {
       }
       <AimView/>
       if coach.hint is some(hint) {
+        if hint.drawn() is some(ball) { <TrailView trail={:unfinished(ball)} color={none}/> }
         for i, spots in hint.circled(game.puzzle.sheet) key i {
           <Patch spots={spots} class="circled"/>
         }

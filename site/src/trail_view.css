@@ -8,6 +8,7 @@
   pointer-events: none;
 }
 
+.color-hint { stroke: var(--hint); }
 .path { stroke-width: 2.5; stroke-dasharray: 6 7; }
 .steady .path { stroke: var(--ball); stroke-width: 5; stroke-dasharray: none; opacity: 0.8; }
 .faint { stroke: var(--ink); stroke-width: 1.5; stroke-dasharray: 4 4; opacity: 0.3; }

@@ -6,12 +6,14 @@ import ./game
 import ./layout
 import ./trail { Trail }
 
-pub view TrailView(trail: Trail, color: Color) {
+// A hint's ball has no color, and is drawn like the hint's circles.
+pub view TrailView(trail: Trail, color: Color?) {
   landings = trail.landings(game.puzzle.sheet)
   first = landings.first() else return
   last = landings.last() else return
+  tint = if color is some(own) { own.name } else { "hint" }
 
-  <svg class="trail color-{color.name}" class.steady={trail is :steady(_)} aria-hidden="true">
+  <svg class="trail color-{tint}" class.steady={trail is :steady(_)} aria-hidden="true">
     <Line class="path" from={first} to={last}/>
     if trail.ball() is some(ball) and not game.grid.has(ball.after(last)) {
       <Line class="exit" from={last} to={ball.after(last)}/>

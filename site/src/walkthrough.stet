@@ -15,47 +15,66 @@ pub spec fn are_among(found: [Ball], balls: [Ball]) -> Bool {
   every ball in found { balls.has(ball) }
 }
 
+pub spec fn are_not_among(crossed_out: [Ball], balls: [Ball]) -> Bool {
+  every ball in crossed_out { not balls.has(ball) }
+}
+
 pub spec fn is_taken(sheet: Sheet, found: [Ball], note: Int) -> Bool {
   any ball in found { sheet.played_by(ball).has(note) }
 }
 
-// The ball is one of those found, or needs none of their notes.
-pub spec fn is_open(sheet: Sheet, found: [Ball], ball: Ball) -> Bool {
+// The ball isn't crossed out, and is one of those found, or needs none of their notes.
+pub spec fn is_open(sheet: Sheet, found: [Ball], crossed_out: [Ball], ball: Ball) -> Bool {
   sheet.allows(ball)
+    and not crossed_out.has(ball)
     and (found.has(ball)
       or every note in sheet.played_by(ball) { not is_taken(sheet, found, note) })
 }
 
 // With this ball, the note would still have an open ball to play it.
-pub spec fn spares(sheet: Sheet, found: [Ball], ball: Ball, note: Int) -> Bool {
+pub spec fn spares(
+  sheet: Sheet,
+  found: [Ball],
+  crossed_out: [Ball],
+  ball: Ball,
+  note: Int,
+) -> Bool {
   sheet.played_by(ball).has(note) or any other: Ball {
-    is_open(sheet, found, other)
+    is_open(sheet, found, crossed_out, other)
       and sheet.played_by(other).has(note)
       and every shared_note in sheet.played_by(other) { not sheet.played_by(ball).has(shared_note) }
   }
 }
 
-pub spec fn is_safe(sheet: Sheet, found: [Ball], ball: Ball) -> Bool {
-  is_open(sheet, found, ball)
-    and every note in 0..sheet.notes.size { spares(sheet, found, ball, note) }
+pub spec fn is_safe(sheet: Sheet, found: [Ball], crossed_out: [Ball], ball: Ball) -> Bool {
+  is_open(sheet, found, crossed_out, ball)
+    and every note in 0..sheet.notes.size { spares(sheet, found, crossed_out, ball, note) }
 }
 
 // No ball that's been found plays the note, and this is the only safe ball that does.
-pub spec fn is_forced(sheet: Sheet, found: [Ball], note: Int, ball: Ball) -> Bool {
+pub spec fn is_forced(
+  sheet: Sheet,
+  found: [Ball],
+  crossed_out: [Ball],
+  note: Int,
+  ball: Ball,
+) -> Bool {
   not is_taken(sheet, found, note)
     and sheet.played_by(ball).has(note)
-    and is_safe(sheet, found, ball)
+    and is_safe(sheet, found, crossed_out, ball)
     and every other: Ball {
-      if is_safe(sheet, found, other) and sheet.played_by(other).has(note) { other == ball }
+      if is_safe(sheet, found, crossed_out, other) and sheet.played_by(other).has(note) {
+        other == ball
+      }
     }
 }
 
 // The step's ball is forced, and if it has no rivals, no other ball could even play the note.
-pub spec fn is_accurate(sheet: Sheet, found: [Ball], step: Step) -> Bool {
-  is_forced(sheet, found, step.note, step.ball)
+pub spec fn is_accurate(sheet: Sheet, found: [Ball], crossed_out: [Ball], step: Step) -> Bool {
+  is_forced(sheet, found, crossed_out, step.note, step.ball)
     and if step.rivals == 0 {
       every other: Ball {
-        if is_open(sheet, found, other) and sheet.played_by(other).has(step.note) {
+        if is_open(sheet, found, crossed_out, other) and sheet.played_by(other).has(step.note) {
           other == step.ball
         }
       }
@@ -71,20 +90,20 @@ pub spec fn has_a_way_through(sheet: Sheet) -> Bool {
 
 pub spec fn follow_one_another(sheet: Sheet, order: [Ball]) -> Bool {
   every i, ball in order {
-    any note in 0..sheet.notes.size { is_forced(sheet, order[..i], note, ball) }
+    any note in 0..sheet.notes.size { is_forced(sheet, order[..i], [], note, ball) }
   }
 }
 
-// The easiest step for someone who has found these balls.
-pub fn next_step(sheet: Sheet, found: [Ball]) -> Step? {
-  claim if result is some(step) { is_accurate(sheet, found, step) }
+// The easiest step for someone who has found these balls, and crossed those out.
+pub fn next_step(sheet: Sheet, found: [Ball], crossed_out: [Ball]) -> Step? {
+  claim if result is some(step) { is_accurate(sheet, found, crossed_out, step) }
   claim if result is none {
     every note in 0..sheet.notes.size {
-      every ball: Ball { not is_forced(sheet, found, note, ball) }
+      every ball: Ball { not is_forced(sheet, found, crossed_out, note, ball) }
     }
   }
 
-  easiest_step(sheet, candidates.find(sheet), found)
+  easiest_step(sheet, candidates.find(sheet), found, crossed_out)
 }
 
 // How many false alignments have to be seen through by looking ahead. It's none if that isn't
@@ -97,7 +116,7 @@ pub fn effort(sheet: Sheet) -> Int? {
   while not sheet.is_solved_by(found) {
     invariant follow_one_another(sheet, found)
 
-    step = try easiest_step(sheet, all, found)
+    step = try easiest_step(sheet, all, found, [])
     found.push(step.ball)
     rivals += step.rivals
   }
@@ -105,48 +124,59 @@ pub fn effort(sheet: Sheet) -> Int? {
   rivals
 }
 
-fn easiest_step(sheet: Sheet, all: [Candidate], found: [Ball]) -> Step? {
+fn easiest_step(sheet: Sheet, all: [Candidate], found: [Ball], crossed_out: [Ball]) -> Step? {
   proved require are_all(sheet, all)
-  claim if result is some(step) { is_accurate(sheet, found, step) }
+  claim if result is some(step) { is_accurate(sheet, found, crossed_out, step) }
   claim if result is none {
     every note in 0..sheet.notes.size {
-      every ball: Ball { not is_forced(sheet, found, note, ball) }
+      every ball: Ball { not is_forced(sheet, found, crossed_out, note, ball) }
     }
   }
 
   taken = found.flat_map(ball => sheet.played_by(ball))
-  open = all.filter(it => found.has(it.ball) or not it.notes.any(note => taken.has(note)))
+  open = all.filter(it => {
+    not crossed_out.has(it.ball)
+      and (found.has(it.ball) or not it.notes.any(note => taken.has(note)))
+  })
+
   survivors = deduction.narrow(sheet, open)
 
   // The three lists hold just the notes that are taken, the open balls, and the safe ones.
   prove every note: Int { taken.has(note) == is_taken(sheet, found, note) }
   prove are_accurate(sheet, open)
-  prove every ball: Ball { includes(open, ball) == is_open(sheet, found, ball) }
-  prove every candidate in open {
-    every note in 0..sheet.notes.size {
-      strands(candidate, note, open) != spares(sheet, found, candidate.ball, note)
-    }
-  } by {
-    strands_unless_spared(sheet, found, open, candidate, note)
+  prove every ball: Ball {
+    includes(open, ball) == is_open(sheet, found, crossed_out, ball)
   }
 
-  prove every ball: Ball { includes(survivors, ball) == is_safe(sheet, found, ball) }
+  prove every candidate in open {
+    every note in 0..sheet.notes.size {
+      strands(candidate, note, open) != spares(sheet, found, crossed_out, candidate.ball, note)
+    }
+  } by {
+    strands_unless_spared(sheet, found, crossed_out, open, candidate, note)
+  }
+
+  prove every ball: Ball {
+    includes(survivors, ball) == is_safe(sheet, found, crossed_out, ball)
+  }
 
   var steps = List<Step>()
   for note in 0..sheet.notes.size {
-    invariant every step in steps { is_accurate(sheet, found, step) }
+    invariant every step in steps { is_accurate(sheet, found, crossed_out, step) }
     invariant if steps.is_empty() {
       every done in 0..note {
-        every ball: Ball { not is_forced(sheet, found, done, ball) }
+        every ball: Ball { not is_forced(sheet, found, crossed_out, done, ball) }
       }
     }
 
     if taken.has(note) { continue }
     only = only_player(survivors, note) else continue
-    prove is_forced(sheet, found, note, only)
+    prove is_forced(sheet, found, crossed_out, note, only)
     spec players = open.filter(it => it.notes.has(note))
     prove every ball: Ball {
-      if is_open(sheet, found, ball) and sheet.played_by(ball).has(note) { includes(players, ball) }
+      if is_open(sheet, found, crossed_out, ball) and sheet.played_by(ball).has(note) {
+        includes(players, ball)
+      }
     }
 
     prove if players.size == 1 { players[0].ball == only }

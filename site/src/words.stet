@@ -105,6 +105,7 @@ pub fn hint(given: Hint, sheet: Sheet, shows_gait: Bool) -> Text {
     :misplaced(spot) => "This smudge's note isn't {place(spot)}."
     :different_balls(a, b) => "{place(a)} and {place(b)} belong to different balls."
     :same_ball(a, b) => "{place(a)} and {place(b)} belong to the same ball."
+    :really_thrown(ball) => "{ball_name(ball)}: that ball was really thrown."
     :step(step) => lead(step, note_name(sheet.notes[step.note]), shows_gait)
   }
 }

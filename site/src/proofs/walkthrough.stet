@@ -4,74 +4,94 @@ part of walkthrough
 proof fn strands_unless_spared(
   sheet: Sheet,
   found: [Ball],
+  crossed_out: [Ball],
   open: [Candidate],
   candidate: Candidate,
   note: Int,
 ) {
   require are_accurate(sheet, open) and open.has(candidate)
-  require every ball: Ball { includes(open, ball) == is_open(sheet, found, ball) }
-  claim strands(candidate, note, open) != spares(sheet, found, candidate.ball, note)
+  require every ball: Ball {
+    includes(open, ball) == is_open(sheet, found, crossed_out, ball)
+  }
+
+  claim strands(candidate, note, open) != spares(sheet, found, crossed_out, candidate.ball, note)
 }
 
-proof fn true_balls_are_safe(sheet: Sheet, answer: [Ball], found: [Ball], ball: Ball) {
+proof fn true_balls_are_safe(
+  sheet: Sheet,
+  answer: [Ball],
+  found: [Ball],
+  crossed_out: [Ball],
+  ball: Ball,
+) {
   require is_solution(sheet, answer) and are_among(found, answer) and answer.has(ball)
-  claim is_safe(sheet, found, ball)
+  require are_not_among(crossed_out, answer)
+  claim is_safe(sheet, found, crossed_out, ball)
 
   no_note_is_shared_or_left_out(sheet, answer)
-  prove every other in answer { is_open(sheet, found, other) }
+  prove every other in answer { is_open(sheet, found, crossed_out, other) }
 }
 
 pub proof fn forced_balls_are_true(
   sheet: Sheet,
   answer: [Ball],
   found: [Ball],
+  crossed_out: [Ball],
   note: Int,
   ball: Ball,
 ) {
-  require is_solution(sheet, answer) and are_among(found, answer)
-  require is_forced(sheet, found, note, ball)
+  require is_solution(sheet, answer)
+    and are_among(found, answer)
+    and are_not_among(crossed_out, answer)
+  require is_forced(sheet, found, crossed_out, note, ball)
   claim answer.has(ball)
 
   no_note_is_shared_or_left_out(sheet, answer)
   if answer.first_where(it => sheet.played_by(it).has(note)) is some(owner) {
-    true_balls_are_safe(sheet, answer, found, owner)
+    true_balls_are_safe(sheet, answer, found, crossed_out, owner)
   }
 }
 
-// Finding more true balls only rules more out.
+// Finding more true balls, or crossing out false ones, only rules more out.
 proof fn stays_forced(
   sheet: Sheet,
   answer: [Ball],
   fewer: [Ball],
   found: [Ball],
+  crossed_out: [Ball],
   note: Int,
   ball: Ball,
 ) {
   require is_solution(sheet, answer) and are_among(fewer, found) and are_among(found, answer)
-  require is_forced(sheet, fewer, note, ball) and answer.has(ball) and not found.has(ball)
-  claim is_forced(sheet, found, note, ball)
+  require are_not_among(crossed_out, answer)
+  require is_forced(sheet, fewer, [], note, ball) and answer.has(ball) and not found.has(ball)
+  claim is_forced(sheet, found, crossed_out, note, ball)
 
   no_note_is_shared_or_left_out(sheet, answer)
-  true_balls_are_safe(sheet, answer, found, ball)
+  true_balls_are_safe(sheet, answer, found, crossed_out, ball)
   prove not is_taken(sheet, found, note)
   prove every other: Ball {
-    if is_open(sheet, found, other) { is_open(sheet, fewer, other) }
+    if is_open(sheet, found, crossed_out, other) { is_open(sheet, fewer, [], other) }
   }
 }
 
 // Whichever of the balls have been found, the first in `order` that's missing is forced.
-pub proof fn some_ball_is_forced(sheet: Sheet, order: [Ball], found: [Ball]) {
+pub proof fn some_ball_is_forced(sheet: Sheet, order: [Ball], found: [Ball], crossed_out: [Ball]) {
   require is_solution(sheet, order) and follow_one_another(sheet, order)
-  require are_among(found, order) and not are_among(order, found)
+  require are_among(found, order)
+    and not are_among(order, found)
+    and are_not_among(crossed_out, order)
   claim any note in 0..sheet.notes.size {
-    any ball: Ball { is_forced(sheet, found, note, ball) }
+    any ball: Ball { is_forced(sheet, found, crossed_out, note, ball) }
   }
 
   if order.find_where(ball => not found.has(ball)) is some(i) {
     prove every note in 0..sheet.notes.size {
-      if is_forced(sheet, order[..i], note, order[i]) { is_forced(sheet, found, note, order[i]) }
+      if is_forced(sheet, order[..i], [], note, order[i]) {
+        is_forced(sheet, found, crossed_out, note, order[i])
+      }
     } by {
-      stays_forced(sheet, order, order[..i], found, note, order[i])
+      stays_forced(sheet, order, order[..i], found, crossed_out, note, order[i])
     }
   }
 }
