@@ -72,6 +72,10 @@ fn expect_the_rules(puzzle: Puzzle, level: Level) {
   expect sheet.notes.count(it => it.spots.size is 3 | 4) == smudges
   expect sheet.notes.count(it => it.spots.size != 1) == smudges
 
+  // A hint takes the first stranded note on the sheet to be the first in reading order.
+  expect sheet.notes.all(it => it.spots == it.spots.sorted_by(spot => (spot.beat, spot.key)))
+  expect sheet.notes == sheet.notes.sorted_by(it => (it.spots[0].beat, it.spots[0].key))
+
   // A false alignment takes its notes from more than one ball.
   routes = allowed_routes(sheet)
   expect routes.any(route => answer.count(own => own.notes.any(it => route.notes.has(it))) > 1)

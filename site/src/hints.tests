@@ -1,10 +1,12 @@
 import random
 import ./level { Level }
 import ./model {
-  all_notes, allowed_routes, easiest_note, notes_after, players, route_of, safe_players,
+  all_notes, allowed_routes, easiest_note, first_stranded, in_list_order, notes_after, players,
+  route_of, safe_players,
 }
 import ./samples { at, ball_a, ball_b, ball_c, decoy, sample }
 import ./setter
+import ./walkthrough { Rival }
 
 fn hint_after(balls: [Ball], marks: [Mark] = [], crossed_out: [Ball] = []) -> Hint? {
   var work = Coloring(sample(), marks, crossed_out)
@@ -19,7 +21,7 @@ test "a false alignment is shown by the note that it strands" {
 
 test "the tail of a true ball leads on to its first bounce" {
   expect hint_after([Ball { ..ball_a, start: at(1, 2) }])
-    == :step(Step { note: 0, ball: ball_a, rivals: 0 })
+    == :step(Step { note: 0, ball: ball_a, rivals: [] })
 }
 
 test "wrong marks are pointed out" {
@@ -65,9 +67,9 @@ test "every false alignment of a real puzzle is called one" {
   }
 }
 
-test "whichever balls are found or crossed out, the step is the model's easiest, and counts its rivals" {
+test "whichever balls are found or crossed out, the step is the model's easiest, with its rivals" {
   set_time_limit(120s)
-  number = each(1..=5)
+  number = each(1, 2, 3, 4, 5, 60)
   puzzle = setter.set(each(Level.all), number)
   all_routes = allowed_routes(puzzle.sheet)
   false_balls = all_routes.map(route => route.ball).filter(ball => not puzzle.balls.has(ball))
@@ -90,12 +92,14 @@ test "whichever balls are found or crossed out, the step is the model's easiest,
       rng.sample(false_balls, if is_crossing_out { 1 + rng.below(false_balls.size) } else { 0 })
     routes = all_routes.filter(route => not crossed_out.has(route.ball))
     note = easiest_note(routes, left) else panic("the model is stuck")
-    step = Step {
-      note,
-      ball: safe_players(routes, note, left)[0].ball,
-      rivals: players(routes, note, left).size - 1,
-    }
+    ball = safe_players(routes, note, left)[0].ball
+    others = players(routes, note, left).filter(route => route.ball != ball)
+    rivals = in_list_order(puzzle.sheet, others).map(route => Rival {
+      ball: route.ball,
+      stranded: first_stranded(puzzle.sheet, routes, route, left) else panic("a rival isn't safe"),
+    })
 
+    step = Step { note, ball, rivals }
     expect find(puzzle, Coloring(puzzle.sheet, marks, crossed_out)) == :step(step)
   }
 }

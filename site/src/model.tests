@@ -58,6 +58,20 @@ pub fn safe_players(routes: [Route], note: Int, left: [Int]) -> List<Route> {
   })
 }
 
+// Of the notes that this route would leave with no player, the one whose first spot is read first.
+pub fn first_stranded(sheet: Sheet, routes: [Route], route: Route, left: [Int]) -> Int? {
+  rest = notes_after(route, left)
+  rest
+    .filter(note => players(routes, note, rest).is_empty())
+    .min_by(note => sheet.notes[note].spots.map(spot => place_in_reading(sheet, spot)).sorted())
+}
+
+pub fn in_list_order(sheet: Sheet, routes: [Route]) -> List<Route> {
+  routes.sorted_by(route => route.landings[..2].map(spot => place_in_reading(sheet, spot)))
+}
+
+fn place_in_reading(sheet: Sheet, spot: Spot) -> Int { spot.beat * sheet.grid.keys + spot.key }
+
 // Of the notes that have just one safe player, this is the first with the fewest players.
 pub fn easiest_note(routes: [Route], left: [Int]) -> Int? {
   left

@@ -1,15 +1,16 @@
 // Deduction at a person's pace, which finds one ball at a time and looks only one move ahead. The
 // setter measures difficulty by it, and the hints follow it.
-import ./ball { Ball }
+import ./ball { Ball, is_listed_before }
 import ./candidates { Candidate, are_accurate, are_all, includes }
-import ./deduction { strands }
+import ./deduction { stranded_by, strands }
 import ./sheet { Sheet, is_solution, no_note_is_shared_or_left_out }
 
 part proofs/walkthrough
 
 // `ball` has to be the one that plays `note`, since each of the note's other alignments, which
-// `rivals` counts, would strand some note.
-pub data Step { note: Int, ball: Ball, rivals: Int }
+// are its `rivals`, would strand some note.
+pub data Step { note: Int, ball: Ball, rivals: List<Rival> }
+pub data Rival { ball: Ball, stranded: Int }
 
 pub spec fn are_among(found: [Ball], balls: [Ball]) -> Bool {
   every ball in found { balls.has(ball) }
@@ -69,16 +70,30 @@ pub spec fn is_forced(
     }
 }
 
-// The step's ball is forced, and if it has no rivals, no other ball could even play the note.
+// The step's ball is forced, and its rivals are all the other balls that could play the note.
 pub spec fn is_accurate(sheet: Sheet, found: [Ball], crossed_out: [Ball], step: Step) -> Bool {
   is_forced(sheet, found, crossed_out, step.note, step.ball)
-    and if step.rivals == 0 {
-      every other: Ball {
-        if is_open(sheet, found, crossed_out, other) and sheet.played_by(other).has(step.note) {
-          other == step.ball
-        }
-      }
+    and are_in_order(step.rivals)
+    and (every rival in step.rivals { is_refuted(sheet, found, crossed_out, rival) })
+    and every other: Ball {
+      (any rival in step.rivals { rival.ball == other })
+        == (other != step.ball
+          and is_open(sheet, found, crossed_out, other)
+          and sheet.played_by(other).has(step.note))
     }
+}
+
+// The rival strands its note, and none that comes before it on the sheet.
+pub spec fn is_refuted(sheet: Sheet, found: [Ball], crossed_out: [Ball], rival: Rival) -> Bool {
+  0 <= rival.stranded < sheet.notes.size
+    and not spares(sheet, found, crossed_out, rival.ball, rival.stranded)
+    and every note in 0..rival.stranded { spares(sheet, found, crossed_out, rival.ball, note) }
+}
+
+pub spec fn are_in_order(rivals: [Rival]) -> Bool {
+  every j, later in rivals {
+    every earlier in rivals[..j] { not is_listed_before(later.ball, earlier.ball) }
+  }
 }
 
 // Some solution's balls can be found one at a time, each forced by those before it.
@@ -118,7 +133,7 @@ pub fn effort(sheet: Sheet) -> Int? {
 
     step = try easiest_step(sheet, all, found, [])
     found.push(step.ball)
-    rivals += step.rivals
+    rivals += step.rivals.size
   }
 
   rivals
@@ -160,10 +175,10 @@ fn easiest_step(sheet: Sheet, all: [Candidate], found: [Ball], crossed_out: [Bal
     includes(survivors, ball) == is_safe(sheet, found, crossed_out, ball)
   }
 
-  var steps = List<Step>()
+  var forced = List<(Int, Ball)>()
   for note in 0..sheet.notes.size {
-    invariant every step in steps { is_accurate(sheet, found, crossed_out, step) }
-    invariant if steps.is_empty() {
+    invariant every pair in forced { is_forced(sheet, found, crossed_out, pair.0, pair.1) }
+    invariant if forced.is_empty() {
       every done in 0..note {
         every ball: Ball { not is_forced(sheet, found, crossed_out, done, ball) }
       }
@@ -172,18 +187,29 @@ fn easiest_step(sheet: Sheet, all: [Candidate], found: [Ball], crossed_out: [Bal
     if taken.has(note) { continue }
     only = only_player(survivors, note) else continue
     prove is_forced(sheet, found, crossed_out, note, only)
-    spec players = open.filter(it => it.notes.has(note))
-    prove every ball: Ball {
-      if is_open(sheet, found, crossed_out, ball) and sheet.played_by(ball).has(note) {
-        includes(players, ball)
-      }
-    }
-
-    prove if players.size == 1 { players[0].ball == only }
-    steps.push(Step { note, ball: only, rivals: open.count(it => it.notes.has(note)) - 1 })
+    forced.push((note, only))
   }
 
-  steps.min_by(step => step.rivals)
+  (note, ball) = try forced.min_by(pair => open.count(it => it.notes.has(pair.0)))
+  Step { note, ball, rivals: rivals_for(note, sheet, open) }
+}
+
+// The open balls that play this note, and would strand another.
+fn rivals_for(note: Int, sheet: Sheet, open: [Candidate]) -> List<Rival> {
+  claim every rival: Rival {
+    result.has(rival) == any it in open {
+      it.ball == rival.ball
+        and it.notes.has(note)
+        and stranded_by(it, sheet, open) == rival.stranded
+    }
+  }
+
+  claim are_in_order(result)
+
+  open
+    .filter(it => it.notes.has(note))
+    .filter_map(it => Rival { ball: it.ball, stranded: try stranded_by(it, sheet, open) })
+    .sorted_by(rival => rival.ball.reading_order())
 }
 
 // This is none if no ball plays the note, or several do.

@@ -2,9 +2,9 @@ import ./ball { Grid }
 import ./samples { at, ball_a, ball_b, ball_c, sample, sheet_of }
 
 test "each step points to a note that only one ball can still play" {
-  expect next_step(sample(), [], []) == Step { note: 0, ball: ball_a, rivals: 0 }
-  expect next_step(sample(), [ball_a], []) == Step { note: 2, ball: ball_b, rivals: 0 }
-  expect next_step(sample(), [ball_a, ball_b], []) == Step { note: 4, ball: ball_c, rivals: 0 }
+  expect next_step(sample(), [], []) == Step { note: 0, ball: ball_a, rivals: [] }
+  expect next_step(sample(), [ball_a], []) == Step { note: 2, ball: ball_b, rivals: [] }
+  expect next_step(sample(), [ball_a, ball_b], []) == Step { note: 4, ball: ball_c, rivals: [] }
   expect next_step(sample(), [ball_a, ball_b, ball_c], []) is none
   expect effort(sample()) == 0
 }

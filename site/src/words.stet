@@ -112,11 +112,11 @@ pub fn hint(given: Hint, sheet: Sheet, shows_gait: Bool) -> Text {
 
 fn lead(step: Step, note: Str, shows_gait: Bool) -> Text {
   if shows_gait { return "The ball that plays {note} goes {gait(step.ball)}." }
-  if step.rivals == 0 {
+  if step.rivals.is_empty() {
     return "Only one ball can still play {note}. Can you find it?"
   }
 
-  "{step.rivals + 1} balls could play {note}, but all except one would leave another note with no ball."
+  "{step.rivals.size + 1} balls could play {note}, but all except one would leave another note with no ball."
 }
 
 fn note_name(note: Note) -> Text {

@@ -1,5 +1,6 @@
 import ./coloring { Mark }
 import ./samples { ball_a, ball_b, ball_c, sample }
+import ./walkthrough { Rival }
 
 const start = Spot { beat: 0, key: 0 }
 
@@ -10,7 +11,8 @@ expect ball_name(Ball { start, stride: 0, wait: 2 })
   == "From C4 on beat 1, on the spot every 2 beats"
 
 test "a hint counts the true ball along with its rivals" {
-  step = Step { note: 0, ball: Ball { start, stride: 1, wait: 1 }, rivals: 2 }
+  rivals = [ball_b, ball_c].map(ball => Rival { ball, stranded: 1 })
+  step = Step { note: 0, ball: ball_a, rivals }
   expect lead(step, "it", false).starts_with("3 balls could play it, but all except one")
 }
 
