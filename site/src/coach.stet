@@ -1,14 +1,16 @@
-// Gives a hint out a little at a time: where to look, then how the ball moves, then the ball
-// itself.
+// Gives a hint out a little at a time: where to look, then each ball that it can't be, then how the
+// ball moves, then the ball itself.
 import ./aim
 import ./game
-import ./hints { Hint }
+import ./hints { Detail, Hint }
 
 pub var hint: Hint? = none
-pub var shows_gait = false
+var presses: Size = 0
+
+pub live detail: Detail = if @hint is some(hint) { hint.detail(@presses) } else { :opening }
 
 pub live button_label = match @hint {
-  some(:step(_)) => if @shows_gait { "Show me" } else { "Tell me more" }
+  some(:step(_)) => if @detail is :gait { "Show me" } else { "Tell me more" }
   else => "Hint"
 }
 
@@ -16,13 +18,13 @@ task forget_after_a_move {
   restart on game.work
 
   @hint = none
-  @shows_gait = false
+  @presses = 0
 }
 
 pub fn ask() {
   aim.cancel()
   match @hint {
-    some(:step(step)) => if @shows_gait { game.throw(step.ball) } else { @shows_gait = true }
+    some(:step(step)) => if @detail is :gait { game.throw(step.ball) } else { @presses += 1 }
     else => @hint = hints.find(game.puzzle, game.work)
   }
 }

@@ -89,7 +89,11 @@ test "the hints alone lead through a puzzle of any level" {
   level = each(Level.all)
   tab = open_tab("/?puzzle={level.name}-2")
   for _ in 0..level.balls {
-    for label in ["Hint", "Tell me more", "Show me"] { tab.click(label) }
+    tab.click("Hint")
+    players = status(tab).cut(' ').0.to_int() else 1
+    for _ in 0..players { tab.click("Tell me more") }
+
+    tab.click("Show me")
   }
 
   expect tab.is_visible("Solved") and tab.is_disabled("Hint")
@@ -138,4 +142,82 @@ test "a true ball's tail is another ball, and crossing it out is no mistake" {
   expect numbers(tab) == "11..1...1..."
   tab.click("Hint")
   expect status(tab) == "Only one ball can still play C5 on beat 3. Can you find it?"
+}
+
+test "a hint shows each rival and the note that it strands, and then the gait" {
+  tab = open_tab("/?puzzle=octet-60")
+  tab.click("Hint")
+  expect status(tab)
+    == "3 balls could play C6 on beat 1, but all except one would leave another note with no ball."
+  expect rings(tab, level: :octet) == "" and not tab.is_visible("Cross it out")
+  tab.click("Tell me more")
+  expect status(tab)
+    == "From C6 on beat 1, 6 keys left every 4 beats: that would leave A4 on beat 7 with no ball."
+  expect rings(tab, level: :octet) == "C6@1 D5@5 E4@9" and surrounds(tab, first_loop, note("A4", 7))
+  tab.click("Tell me more")
+  expect status(tab)
+    == "From C6 on beat 1, 7 keys left every 6 beats: that would leave G4 on beat 7 with no ball."
+  expect rings(tab, level: :octet) == "C6@1 C5@7 C4@13"
+    and surrounds(tab, first_loop, note("G4", 7))
+  expect tab.count(css(".circled")) == 1 and tab.is_visible("Cross it out")
+  tab.click("Tell me more")
+  expect status(tab) == "The ball that plays C6 on beat 1 goes 3 keys left every 2 beats."
+  expect rings(tab, level: :octet) == "" and surrounds(tab, first_loop, note("C6", 1))
+  expect not tab.is_visible("Cross it out")
+  tab.click("Show me")
+  expect summaries(tab)[0] == "3 keys left every 2 beats" and entries(tab).is_empty()
+}
+
+test "a rival can be crossed out, which ends the hint, and the next hint leaves it out" {
+  tab = open_tab("/?puzzle=quartet-1")
+  for label in ["Hint", "Tell me more"] { tab.click(label) }
+
+  expect status(tab)
+    == "From D4 on beat 1, 4 keys right every 2 beats: that would leave F4 on beat 2 with no ball."
+  expect rings(tab, level: :quartet) == "D4@1 A4@3 E5@5"
+    and tab.count(css(".color-hint .path")) == 1
+  expect surrounds(tab, first_loop, note("F4", 2))
+  tab.click("Cross it out")
+  expect entries(tab) == ["From D4 on beat 1, 4 keys right every 2 beats"]
+  expect tab.count(css(".circled")) == 0 and rings(tab, level: :quartet) == ""
+  tab.click("Hint")
+  expect status(tab) == "Only one ball can still play D4 on beat 1. Can you find it?"
+}
+
+test "Cross it out takes the rival that's shown, by keys too, and changes no color" {
+  tab = open_tab("/?puzzle=octet-60")
+  tab.click("Teal ball")
+  tap_notes(tab, "C6@1")
+  before = numbers(tab)
+  for _ in 0..3 { tab.press_in(css(".hint"), "enter") }
+
+  tab.press("shift+tab")
+  expect tab.is_focused("Cross it out")
+  tab.press("enter")
+  expect entries(tab) == ["From C6 on beat 1, 7 keys left every 6 beats"] and tab.is_focused("Hint")
+  expect numbers(tab) == before and tab.attribute("Teal ball", "aria-pressed") == "true"
+  tab.press("enter")
+  expect status(tab).starts_with("2 balls could play C6 on beat 1")
+  tab.click("Undo")
+  expect entries(tab).is_empty() and numbers(tab) == before and tab.is_visible("Hint")
+}
+
+test "another tab's change to the list ends a hint" {
+  (first, second) = (open_tab("/?puzzle=quartet-1"), open_tab("/?puzzle=quartet-1"))
+  for tab in [first, second] {
+    for label in ["Hint", "Tell me more"] { tab.click(label) }
+  }
+
+  second.click("Cross it out")
+  expect not first.is_visible("Cross it out") and first.is_visible("Hint")
+}
+
+test "Cross it out is never beside the words about a refused drag" {
+  tab = open_tab("/?puzzle=quartet-1")
+  for label in ["Hint", "Tell me more"] { tab.click(label) }
+
+  drag_notes(tab, "A4@3 E5@5")
+  expect status(tab).starts_with("That ball would leave") and not tab.is_visible("Cross it out")
+  tab.press("escape")
+  expect status(tab).starts_with("From D4 on beat 1") and tab.is_visible("Cross it out")
 }

@@ -90,6 +90,12 @@ pub fn cross_out_color(color: Color) {
   make_move(Position.of(changed, Hand { color }))
 }
 
+pub fn cross_out(ball: Ball) {
+  var changed = copy @work
+  changed.cross_out(ball)
+  make_move(Position.of(changed, @held))
+}
+
 pub fn restore(ball: Ball) {
   var changed = copy @work
   changed.restore(ball)

@@ -10,7 +10,7 @@ import ./coloring { Color, Coloring, Mark, is_complete }
 import ./deduction { keeps_every_solution }
 import ./puzzle { Puzzle, is_the_answer }
 import ./sheet { Sheet }
-import ./walkthrough { Step, are_not_among, is_accurate }
+import ./walkthrough { Rival, Step, are_not_among, is_accurate }
 
 pub type Hint =
   | false_alignment(color: Color, stranded: Int)
@@ -116,8 +116,27 @@ fn next_step(puzzle: Puzzle, work: Coloring) -> Hint? {
   :step(step)
 }
 
+// The part of a hint that's being told. Only a step has more than its opening.
+pub type Detail = opening | rival(Rival) | gait
+
+// `presses` counts the times that the player has asked to be told more.
+pub fn Hint.detail(self, presses: Size) -> Detail {
+  claim (result is :opening) == (presses == 0 or self is not :step(_))
+
+  // Each rival has a press of its own, and the gait waits until they've all been shown.
+  claim if self is :step(step) {
+    (result is :gait) == (presses > step.rivals.size)
+      and every i, rival in step.rivals { presses != i + 1 or result == :rival(rival) }
+  }
+
+  :step(step) = self else return :opening
+  if presses == 0 { return :opening }
+  if step.rivals.get(presses - 1) is some(rival) { :rival(rival) } else { :gait }
+}
+
 // Each list of spots gets one loop drawn round it.
-pub fn Hint.circled(self, sheet: Sheet) -> List<List<Spot>> {
+pub fn Hint.circled(self, sheet: Sheet, detail: Detail) -> List<List<Spot>> {
+  if detail is :rival(rival) { return [sheet.notes[rival.stranded].spots] }
   match self {
     :false_alignment(_, note) | :step(Step { note, .. }) => [sheet.notes[note].spots]
     :misplaced(spot) => [[spot]]
@@ -126,7 +145,8 @@ pub fn Hint.circled(self, sheet: Sheet) -> List<List<Spot>> {
   }
 }
 
-pub fn Hint.drawn(self) -> Ball? {
+pub fn Hint.drawn(self, detail: Detail) -> Ball? {
+  if detail is :rival(rival) { return rival.ball }
   if self is :really_thrown(ball) { ball } else { none }
 }
 

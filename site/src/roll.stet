@@ -35,8 +35,8 @@ pub view Roll() {
       }
       <AimView/>
       if coach.hint is some(hint) {
-        if hint.drawn() is some(ball) { <TrailView trail={:unfinished(ball)} color={none}/> }
-        for i, spots in hint.circled(game.puzzle.sheet) key i {
+        if hint.drawn(coach.detail) is some(ball) { <TrailView trail={:unfinished(ball)} color={none}/> }
+        for i, spots in hint.circled(game.puzzle.sheet, coach.detail) key i {
           <Patch spots={spots} class="circled"/>
         }
       }

@@ -34,7 +34,7 @@ pub view ListeningTools() {
 
 pub view SolvingTools() {
   <div class="toolbar">
-    <button class="hint" disabled={game.is_solved} on.click={coach.ask()}>
+    <button id="hint" class="hint" disabled={game.is_solved} on.click={coach.ask()}>
       <Icon name={icons.lightbulb}/>
       {coach.button_label}
     </button>

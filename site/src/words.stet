@@ -2,7 +2,7 @@
 import ./ball { Ball, Spot }
 import ./coloring { Color, Coloring }
 import ./hand { Hand }
-import ./hints { Hint }
+import ./hints { Detail, Hint }
 import ./pitch
 import ./sheet { Note, Sheet }
 import ./trail { Fault, Trail }
@@ -98,7 +98,7 @@ fn next_move(work: Coloring, held: Hand, balls: Int) -> Text {
 
 fn needs_work(work: Coloring, color: Color) -> Bool { work.trail(color) is not :empty | :steady(_) }
 
-pub fn hint(given: Hint, sheet: Sheet, shows_gait: Bool) -> Text {
+pub fn hint(given: Hint, sheet: Sheet, detail: Detail) -> Text {
   match given {
     :false_alignment(color, note) => "The {color.name} ball follows a false alignment. "
       + "Keep it, and in the end no ball is left for {note_name(sheet.notes[note])}."
@@ -106,12 +106,21 @@ pub fn hint(given: Hint, sheet: Sheet, shows_gait: Bool) -> Text {
     :different_balls(a, b) => "{place(a)} and {place(b)} belong to different balls."
     :same_ball(a, b) => "{place(a)} and {place(b)} belong to the same ball."
     :really_thrown(ball) => "{ball_name(ball)}: that ball was really thrown."
-    :step(step) => lead(step, note_name(sheet.notes[step.note]), shows_gait)
+    :step(step) => step_detail(step, sheet, detail)
   }
 }
 
-fn lead(step: Step, note: Str, shows_gait: Bool) -> Text {
-  if shows_gait { return "The ball that plays {note} goes {gait(step.ball)}." }
+fn step_detail(step: Step, sheet: Sheet, detail: Detail) -> Text {
+  note = note_name(sheet.notes[step.note])
+  match detail {
+    :opening => lead(step, note)
+    :rival(rival) => "{ball_name(rival.ball)}: "
+      + "that would leave {note_name(sheet.notes[rival.stranded])} with no ball."
+    :gait => "The ball that plays {note} goes {gait(step.ball)}."
+  }
+}
+
+fn lead(step: Step, note: Str) -> Text {
   if step.rivals.is_empty() {
     return "Only one ball can still play {note}. Can you find it?"
   }

@@ -13,7 +13,7 @@ expect ball_name(Ball { start, stride: 0, wait: 2 })
 test "a hint counts the true ball along with its rivals" {
   rivals = [ball_b, ball_c].map(ball => Rival { ball, stranded: 1 })
   step = Step { note: 0, ball: ball_a, rivals }
-  expect lead(step, "it", false).starts_with("3 balls could play it, but all except one")
+  expect lead(step, "it").starts_with("3 balls could play it, but all except one")
 }
 
 expect objection(:same_beat) == "A ball can't land twice on one beat."
@@ -23,6 +23,12 @@ expect objection(:same_smudge).starts_with("That ball would land twice in a smud
 test "a hint names a smudge by its first spot, which gives nothing away" {
   smudge = Note { spots: [Spot { beat: 4, key: 3 }, Spot { beat: 4, key: 4 }] }
   expect note_name(smudge) == "the smudge that starts at F4 on beat 5"
+}
+
+test "a rival is named by its own first spot, and a smudge that it strands by the smudge's" {
+  rival = Rival { ball: Ball { start: Spot { beat: 4, key: 1 }, stride: 2, wait: 1 }, stranded: 9 }
+  expect hint(:step(Step { note: 0, ball: ball_a, rivals: [rival] }), sample(), :rival(rival))
+    == "From D4 on beat 5, 2 keys right every beat: that would leave the smudge that starts at C4 on beat 5 with no ball."
 }
 
 test "with every note colored and one of them wrongly, the advice is about a color that's unsteady" {
