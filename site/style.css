@@ -11,7 +11,6 @@
   --ink: #2c2235;
   --brass: #f0c46a;
   --alarm: #d0263a;
-  --hint: #7b3fc4;
   /* The paper has this margin on each side of the grid, and the keys line up with the grid. */
   --margin: clamp(18px, 4vw, 34px);
 }
@@ -50,14 +49,13 @@ dialog { border-color: var(--line); background: var(--panel); }
   flex: none;
   min-height: 28px;
   padding: 0 10px;
-  border-color: var(--line);
   border-radius: 99px;
-  background: none;
+  background: var(--line);
   color: var(--paper);
   font-size: 0.78rem;
 }
 
-.pill:hover { background: var(--line); }
+.pill:hover { background: #5b4379; }
 
 @media (max-width: 860px) {
   .pill { min-height: 34px; }

@@ -221,3 +221,15 @@ test "Cross it out is never beside the words about a refused drag" {
   tab.press("escape")
   expect status(tab).starts_with("From D4 on beat 1") and tab.is_visible("Cross it out")
 }
+
+// This puzzle's first rival strands a smudge, which makes for the longest of a hint's words.
+test "the controls stay where they are while a rival is shown" {
+  set_time_limit(120s)
+  tab = open_tab("/?puzzle=octet-124")
+  tab.resize(each(340, 390, 1280), 900)
+  tab.click("Hint")
+  height = tab.bounding_box(css(".prompter")).height
+  tab.click("Tell me more")
+  expect status(tab).contains("the smudge that starts at")
+  expect tab.bounding_box(css(".prompter")).height == height
+}

@@ -15,4 +15,5 @@ h3 { margin: 4px 0 -4px 12px; color: var(--brass); font-size: 1rem; }
 
 li { display: flex; align-items: center; gap: 8px; min-height: 2.7rem; padding: 3px 6px 3px 12px; }
 li + li { border-top: 1px solid var(--panel); }
-span { flex: 1; color: var(--muted-foreground); font-size: 0.82rem; line-height: 1.2; }
+.name { flex: 1; color: var(--muted-foreground); font-size: 0.82rem; line-height: 1.2; }
+.gait { display: inline-block; }

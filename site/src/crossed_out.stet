@@ -15,7 +15,7 @@ pub view CrossedOutList() {
     <ul class="crossed-out" aria-label="Crossed-out balls">
       for i, ball in @balls key ball {
         <li>
-          <span>{words.ball_name(ball)}</span>
+          <Name ball={ball}/>
           <button
             id="restore-{i}"
             class="pill"
@@ -28,6 +28,14 @@ pub view CrossedOutList() {
       }
     </ul>
   }
+}
+
+// On a narrow screen, the name breaks after its comma.
+view Name(ball: Ball) {
+  name = words.ball_name(ball)
+  (start, some(gait)) = name.cut_text(", ") else panic("a ball's name has a comma")
+
+  <span class="name">"{start}, " <span class="gait">{gait}</span></span>
 }
 
 // The focus moves to the nearest entry that's left, or else back to the tray.

@@ -1,7 +1,13 @@
+import json
 import test_tabs { BrowserTab, css, open_blank_tab, open_tab }
+import ./coloring { Color, Coloring }
+import ./model { allowed_routes }
 import ./playing {
   Ear, cross_out_by_taps, drag_notes, entries, numbers, rings, status, summaries, tap_notes,
 }
+import ./progress { Progress }
+import ./puzzle_id { PuzzleId }
+import ./setter
 import ./speaker { Speaker }
 
 with test_tabs, Speaker = Ear {}
@@ -178,4 +184,35 @@ test "a tail stays in hand for another tap, though the longer ball is crossed ou
   expect summaries(tab)[0] == "3 keys left every 2 beats"
   tap_notes(tab, "E5@1")
   expect numbers(tab) == "11..1...1..." and summaries(tab)[0] == "Crossed out"
+}
+
+// Every false ball is crossed out, and this many true ones are thrown.
+fn open_a_long_list(thrown: Int) -> BrowserTab {
+  id = PuzzleId { level: :octet, number: 77 }
+  puzzle = setter.set(id.level, id.number)
+  allowed = allowed_routes(puzzle.sheet).map(route => route.ball)
+  var work = Coloring(puzzle.sheet, crossed_out: allowed.filter(it => not puzzle.balls.has(it)))
+  for i, ball in puzzle.balls[..thrown] { work.throw(ball, Color.all[i]) }
+
+  var record = Progress()
+  record.record(id, work)
+  tab = open_blank_tab()
+  tab.store(:local, "progress", json.encode(record))
+  tab.visit("/")
+  tab
+}
+
+test "eight steady balls and a long list fit a phone, and the last entry can be restored" {
+  set_time_limit(120s)
+  tab = open_a_long_list(8)
+  tab.resize(each(340, 560), 700)
+  expect entries(tab).size == 69 and tab.count(css(".tray .pill")) == 8
+  for part in ["html", ".tray li", ".crossed-out"] {
+    expect not tab.overflows_horizontally(css(part))
+  }
+
+  expect tab.bounding_boxes(css(".tray li")).all(row => row.height < 45.0)
+  expect tab.bounding_box(css(".crossed-out")).height < 300.0
+  tab.click(css(".crossed-out li:last-child button"))
+  expect entries(tab).size == 68
 }

@@ -19,6 +19,6 @@
 
 @media (max-width: 860px) {
   .desk { gap: 8px; }
-  .prompter { min-height: 5rem; padding: 6px 12px; }
+  .prompter { gap: 8px; min-height: 5.7rem; padding: 6px 12px; }
   .prompter p { font-size: 0.85rem; }
 }

@@ -40,6 +40,11 @@ view Help(on.close) {
       "There's one solution, and you never have to guess."
     </p>
     <p>
+      <b>"Cross out"</b> " a steady ball that you've ruled out. It stays as a faint line, "
+      "and can't be thrown until you restore it from the list. "
+      "A hint shows why each false ball fails, and lets you cross that out too."
+    </p>
+    <p>
       <b>"Listen"</b> " to each ball on its own instrument. Uncolored notes are the piano's, "
       "and a thud marks where a smudge begins."
     </p>

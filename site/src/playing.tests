@@ -33,7 +33,7 @@ pub fn status(tab: BrowserTab) -> Text { tab.texts(css(".prompter p")).join("") 
 
 pub fn summaries(tab: BrowserTab) -> List<Text> { tab.texts(css(".summary")) }
 
-pub fn entries(tab: BrowserTab) -> List<Text> { tab.texts(css(".crossed-out li span")) }
+pub fn entries(tab: BrowserTab) -> List<Text> { tab.texts(css(".crossed-out .name")) }
 
 // Drags between two notes that are written as in "E5@1 B4@3".
 pub fn drag_notes(tab: BrowserTab, notes: Str) {

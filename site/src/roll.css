@@ -46,7 +46,7 @@
 .circled {
   position: absolute;
   border-radius: 24px;
-  outline: 3px dashed var(--hint);
+  outline: 3px dashed #7b3fc4;
   outline-offset: 1px;
   background: #ab84f540;
 }

@@ -8,10 +8,9 @@
   pointer-events: none;
 }
 
-.color-hint { stroke: var(--hint); }
+.color-hint { stroke: var(--ink); }
 .path { stroke-width: 2.5; stroke-dasharray: 6 7; }
 .steady .path { stroke: var(--ball); stroke-width: 5; stroke-dasharray: none; opacity: 0.8; }
-.faint { stroke: var(--ink); stroke-width: 1.5; stroke-dasharray: 4 4; opacity: 0.3; }
 .exit { stroke-width: 3; stroke-dasharray: 0 8; opacity: 0.7; }
 .ring { r: calc(var(--dot) * 0.54); fill: none; stroke-width: 3; }
 
@@ -24,3 +23,7 @@
   text-anchor: middle;
   dominant-baseline: central;
 }
+
+/* They fade as a group, so that lines which overlap are no darker than one. */
+.crossed-out-lines { opacity: 0.3; }
+.faint { stroke: var(--ink); stroke-width: 1.5; stroke-dasharray: 4 4; }

@@ -6,7 +6,7 @@ import ./game
 import ./layout
 import ./trail { Trail }
 
-// A hint's ball has no color, and is drawn like the hint's circles.
+// A hint's ball has no color, and is drawn in ink.
 pub view TrailView(trail: Trail, color: Color?) {
   landings = trail.landings(game.puzzle.sheet)
   first = landings.first() else return
@@ -25,7 +25,7 @@ pub view TrailView(trail: Trail, color: Color?) {
 }
 
 pub view CrossedOutLines() {
-  <svg class="trail" aria-hidden="true">
+  <svg class="trail crossed-out-lines" aria-hidden="true">
     for ball in game.work.crossed_out key ball { <CrossedOutLine ball={ball}/> }
   </svg>
 }
