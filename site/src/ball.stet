@@ -21,7 +21,9 @@ pub data Ball { start: Spot, stride: Int, wait: Wait }
 Ball is Json
 
 // Sorting by this puts balls in reading order of their first bounces, and then of their second.
-pub fn Ball.reading_order(self) -> (Int, Int, Int, Int) { (@start.beat, @start.key, @wait, @stride) }
+pub fn Ball.reading_order(self) -> (Int, Int, Int, Int) {
+  (@start.beat, @start.key, @wait, @stride)
+}
 
 // The first ball's first bounce is read before the other's, or on a tie its second is.
 pub spec fn is_listed_before(a: Ball, b: Ball) -> Bool {

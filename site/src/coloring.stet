@@ -120,6 +120,7 @@ pub fn Coloring.throw(edit self, ball: Ball, color: Color) {
   @rub_out(color)
   bounces = ball.bounces(@sheet.grid)
   for i, spot in bounces {
+    invariant every mark in @marks { mark.color != color or bounces.has(mark.spot) }
     invariant if @sheet.allows(ball) {
       every done in bounces[..i] { @marks.has(Mark { spot: done, color }) }
     }
@@ -219,8 +220,9 @@ pub fn Coloring.is_crossed_out(self, color: Color) -> Bool {
 
 // Some ball could play the color's notes, but every one that could is crossed out.
 pub spec fn is_dead_end(work: Coloring, color: Color) -> Bool {
-  (any ball in work.crossed_out { could_play(work, ball, color) })
-    and every ball: Ball { work.crossed_out.has(ball) or not could_play(work, ball, color) }
+  (any ball in work.crossed_out { could_play(work, ball, color) }) and every ball: Ball {
+    work.crossed_out.has(ball) or not could_play(work, ball, color)
+  }
 }
 
 // The color is on all of an allowed ball's bounces, and on nothing else.

@@ -11,7 +11,8 @@ pub fn strands(candidate: Candidate, note: Int, open: [Candidate]) -> Bool {
 
 pub fn stranded_by(candidate: Candidate, sheet: Sheet, open: [Candidate]) -> Int? {
   claim if result is some(note) {
-    0 <= note < sheet.notes.size and strands(candidate, note, open)
+    0 <= note < sheet.notes.size
+      and strands(candidate, note, open)
       and every earlier in 0..note { not strands(candidate, earlier, open) }
   }
 

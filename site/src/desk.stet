@@ -35,7 +35,9 @@ view Prompter() {
       }
     </p>
     if aim.preview is none and coach.detail is :rival(rival) {
-      <button class="pill" aria-describedby="advice" on.click={cross_out(rival.ball)}>"Cross it out"</button>
+      <button class="pill" aria-describedby="advice" on.click={cross_out(rival.ball)}>
+        "Cross it out"
+      </button>
     }
     if game.is_solved and game.id.plus(1) is some(next) {
       <a class="button" href="?puzzle={next.name()}">"Next puzzle"</a>

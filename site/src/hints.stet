@@ -9,8 +9,8 @@ import ./candidates { are_accurate, includes }
 import ./coloring { Color, Coloring, Mark, is_complete }
 import ./deduction { keeps_every_solution }
 import ./puzzle { Puzzle, is_the_answer }
-import ./sheet { Sheet }
-import ./walkthrough { Rival, Step, are_not_among, is_accurate }
+import ./sheet { Sheet, no_note_is_shared_or_left_out }
+import ./walkthrough { Rival, Step, are_not_among, is_accurate, is_open, is_refuted }
 
 pub type Hint =
   | false_alignment(color: Color, stranded: Int)
@@ -72,6 +72,37 @@ pub spec fn are_found(puzzle: Puzzle, work: Coloring, found: [Ball]) -> Bool {
   }
 }
 
+// The rival doesn't play its note, and any ball that could is crossed out, or shares a note with
+// the rival or with a true ball that the player has finished.
+pub spec fn really_strands(puzzle: Puzzle, work: Coloring, rival: Rival) -> Bool {
+  sheet = puzzle.sheet
+  0 <= rival.stranded < sheet.notes.size
+    and not sheet.played_by(rival.ball).has(rival.stranded)
+    and every other: Ball {
+      if sheet.allows(other) and sheet.played_by(other).has(rival.stranded) {
+        work.crossed_out.has(other)
+          or share_a_note(sheet, other, rival.ball)
+          or crosses_a_finished_ball(puzzle, work, other)
+      }
+    }
+}
+
+pub spec fn has_false_rivals(puzzle: Puzzle, work: Coloring, step: Step) -> Bool {
+  every rival in step.rivals {
+    really_strands(puzzle, work, rival) and not puzzle.balls.has(rival.ball)
+  }
+}
+
+spec fn crosses_a_finished_ball(puzzle: Puzzle, work: Coloring, ball: Ball) -> Bool {
+  any own in puzzle.balls {
+    share_a_note(puzzle.sheet, ball, own) and any color: Color { is_complete(work, own, color) }
+  }
+}
+
+spec fn share_a_note(sheet: Sheet, a: Ball, b: Ball) -> Bool {
+  any note in sheet.played_by(a) { sheet.played_by(b).has(note) }
+}
+
 // The coloring has to be of this puzzle's sheet.
 pub fn find(puzzle: Puzzle, work: Coloring) -> Hint? {
   require work.sheet == puzzle.sheet
@@ -87,6 +118,9 @@ pub fn find(puzzle: Puzzle, work: Coloring) -> Hint? {
       and are_not_among(work.crossed_out, puzzle.balls)
       and not work.is_solved())
 
+  // The player can check each rival, and is never led to cross out a true ball.
+  claim if result is some(:step(step)) { has_false_rivals(puzzle, work, step) }
+
   proof solved_means_the_answer(puzzle, work)
   if (false_alignment(puzzle, work) else wrong_mark(puzzle, work)) is some(mistake) {
     return mistake
@@ -100,6 +134,7 @@ pub fn find(puzzle: Puzzle, work: Coloring) -> Hint? {
 fn next_step(puzzle: Puzzle, work: Coloring) -> Hint? {
   proved require work.sheet == puzzle.sheet and are_not_among(work.crossed_out, puzzle.balls)
   claim if result is some(hint) { hint is :step(_) and is_true(hint, puzzle, work) }
+  claim if result is some(:step(step)) { has_false_rivals(puzzle, work, step) }
   claim (result is none) == work.is_solved()
 
   found = work.steady_balls().filter(ball => puzzle.balls.has(ball))
@@ -113,7 +148,41 @@ fn next_step(puzzle: Puzzle, work: Coloring) -> Hint? {
     if work.is_solved() { is_the_answer(puzzle, work.steady_balls()) }
   }
 
+  prove every rival in step.rivals { really_strands(puzzle, work, rival) } by {
+    refuted_rivals_strand(puzzle, work, found, rival)
+  }
+
+  prove every rival in step.rivals { not puzzle.balls.has(rival.ball) } by {
+    no_note_is_shared_or_left_out(puzzle.sheet, puzzle.balls)
+  }
+
   :step(step)
+}
+
+proof fn refuted_rivals_strand(puzzle: Puzzle, work: Coloring, found: [Ball], rival: Rival) {
+  require are_found(puzzle, work, found)
+    and is_refuted(puzzle.sheet, found, work.crossed_out, rival)
+  claim really_strands(puzzle, work, rival)
+
+  sheet = puzzle.sheet
+  prove every other: Ball {
+    if sheet.allows(other)
+        and not work.crossed_out.has(other)
+        and not is_open(sheet, found, work.crossed_out, other) {
+      crosses_a_finished_ball(puzzle, work, other)
+    }
+  } by {
+    if found.first_where(own => share_a_note(sheet, other, own)) is some(own) {
+      prove puzzle.balls.has(own) and any color: Color { is_complete(work, own, color) }
+    }
+  }
+
+  prove every other: Ball {
+    if is_open(sheet, found, work.crossed_out, other)
+        and sheet.played_by(other).has(rival.stranded) {
+      share_a_note(sheet, other, rival.ball)
+    }
+  }
 }
 
 // The part of a hint that's being told. Only a step has more than its opening.

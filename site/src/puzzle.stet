@@ -6,8 +6,8 @@ import ./sheet {
   solutions_follow_the_rules,
 }
 import ./walkthrough {
-  Step, are_among, are_not_among, follow_one_another, forced_balls_are_true, has_a_way_through, is_accurate,
-  is_forced, some_ball_is_forced,
+  Step, are_among, are_not_among, follow_one_another, forced_balls_are_true, has_a_way_through,
+  is_accurate, is_forced, some_ball_is_forced,
 }
 
 pub type Puzzle { pub readonly sheet: Sheet, pub readonly balls: List<Ball> }
@@ -30,7 +30,9 @@ pub fn Puzzle.next_step(self, found: [Ball], crossed_out: [Ball]) -> Step? {
   proved require are_among(found, @balls) and are_not_among(crossed_out, @balls)
   claim if result is none { are_among(@balls, found) }
   claim if result is some(step) {
-    is_accurate(@sheet, found, crossed_out, step) and @balls.has(step.ball) and not found.has(step.ball)
+    is_accurate(@sheet, found, crossed_out, step)
+      and @balls.has(step.ball)
+      and not found.has(step.ball)
   }
 
   step = walkthrough.next_step(@sheet, found, crossed_out) else {

@@ -35,7 +35,9 @@ pub view Roll() {
       }
       <AimView/>
       if coach.hint is some(hint) {
-        if hint.drawn(coach.detail) is some(ball) { <TrailView trail={:unfinished(ball)} color={none}/> }
+        if hint.drawn(coach.detail) is some(ball) {
+          <TrailView trail={:unfinished(ball)} color={none}/>
+        }
         for i, spots in hint.circled(game.puzzle.sheet, coach.detail) key i {
           <Patch spots={spots} class="circled"/>
         }

@@ -191,25 +191,29 @@ fn easiest_step(sheet: Sheet, all: [Candidate], found: [Ball], crossed_out: [Bal
   }
 
   (note, ball) = try forced.min_by(pair => open.count(it => it.notes.has(pair.0)))
-  Step { note, ball, rivals: rivals_for(note, sheet, open) }
+  rivals = rivals_for(note, sheet, open)
+  proof rivals_are_the_others(sheet, found, crossed_out, open, Step { note, ball, rivals })
+  Step { note, ball, rivals }
 }
 
 // The open balls that play this note, and would strand another.
 fn rivals_for(note: Int, sheet: Sheet, open: [Candidate]) -> List<Rival> {
-  claim every rival: Rival {
-    result.has(rival) == any it in open {
-      it.ball == rival.ball
-        and it.notes.has(note)
-        and stranded_by(it, sheet, open) == rival.stranded
-    }
-  }
-
-  claim are_in_order(result)
+  claim are_rivals_for(note, sheet, open, result) and are_in_order(result)
 
   open
     .filter(it => it.notes.has(note))
     .filter_map(it => Rival { ball: it.ball, stranded: try stranded_by(it, sheet, open) })
     .sorted_by(rival => rival.ball.reading_order())
+}
+
+spec fn are_rivals_for(note: Int, sheet: Sheet, open: [Candidate], rivals: [Rival]) -> Bool {
+  every rival: Rival {
+    rivals.has(rival) == any it in open {
+      it.ball == rival.ball
+        and it.notes.has(note)
+        and stranded_by(it, sheet, open) == rival.stranded
+    }
+  }
 }
 
 // This is none if no ball plays the note, or several do.

@@ -17,6 +17,43 @@ proof fn strands_unless_spared(
   claim strands(candidate, note, open) != spares(sheet, found, crossed_out, candidate.ball, note)
 }
 
+// The forced ball is the note's only safe one, so it's just the others that strand a note.
+proof fn rivals_are_the_others(
+  sheet: Sheet,
+  found: [Ball],
+  crossed_out: [Ball],
+  open: [Candidate],
+  step: Step,
+) {
+  require are_accurate(sheet, open)
+  require every ball: Ball {
+    includes(open, ball) == is_open(sheet, found, crossed_out, ball)
+  }
+
+  require is_forced(sheet, found, crossed_out, step.note, step.ball)
+  require are_rivals_for(step.note, sheet, open, step.rivals) and are_in_order(step.rivals)
+  claim is_accurate(sheet, found, crossed_out, step)
+
+  prove every candidate in open {
+    every note in 0..sheet.notes.size {
+      strands(candidate, note, open) != spares(sheet, found, crossed_out, candidate.ball, note)
+    }
+  } by {
+    strands_unless_spared(sheet, found, crossed_out, open, candidate, note)
+  }
+
+  prove every rival in step.rivals { is_refuted(sheet, found, crossed_out, rival) }
+  prove every it in open {
+    if it.notes.has(step.note) and it.ball != step.ball {
+      any rival in step.rivals { rival.ball == it.ball }
+    }
+  } by {
+    if it.notes.has(step.note) and stranded_by(it, sheet, open) is some(stranded) {
+      prove step.rivals.has(Rival { ball: it.ball, stranded })
+    }
+  }
+}
+
 proof fn true_balls_are_safe(
   sheet: Sheet,
   answer: [Ball],
