@@ -58,11 +58,7 @@ pub fn Coloring.new(take sheet: Sheet, marks: [Mark] = [], crossed_out: [Ball] =
   var coloring = Coloring { sheet, marks: [], crossed_out: [] }
   for ball in crossed_out { coloring.cross_out(ball) }
 
-  for i, mark in marks {
-    invariant if are_legal(coloring.sheet, marks) { coloring.marks == marks[..i] }
-
-    coloring.paint(mark)
-  }
+  for mark in marks { coloring.paint(mark) }
 
   coloring
 }

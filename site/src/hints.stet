@@ -164,6 +164,7 @@ proof fn refuted_rivals_strand(puzzle: Puzzle, work: Coloring, found: [Ball], ri
     and is_refuted(puzzle.sheet, found, work.crossed_out, rival)
   claim really_strands(puzzle, work, rival)
 
+  // No open ball could play the note along with the rival. This is why the rest aren't open.
   sheet = puzzle.sheet
   prove every other: Ball {
     if sheet.allows(other)
@@ -174,13 +175,6 @@ proof fn refuted_rivals_strand(puzzle: Puzzle, work: Coloring, found: [Ball], ri
   } by {
     if found.first_where(own => share_a_note(sheet, other, own)) is some(own) {
       prove puzzle.balls.has(own) and any color: Color { is_complete(work, own, color) }
-    }
-  }
-
-  prove every other: Ball {
-    if is_open(sheet, found, work.crossed_out, other)
-        and sheet.played_by(other).has(rival.stranded) {
-      share_a_note(sheet, other, rival.ball)
     }
   }
 }

@@ -106,7 +106,6 @@ proof fn stays_forced(
 
   no_note_is_shared_or_left_out(sheet, answer)
   true_balls_are_safe(sheet, answer, found, crossed_out, ball)
-  prove not is_taken(sheet, found, note)
   prove every other: Ball {
     if is_open(sheet, found, crossed_out, other) { is_open(sheet, fewer, [], other) }
   }
