@@ -233,3 +233,23 @@ test "the controls stay where they are while a rival is shown" {
   expect status(tab).contains("the smudge that starts at")
   expect tab.bounding_box(css(".prompter")).height == height
 }
+
+test "crossing out every rival that's shown still leads through a puzzle" {
+  set_time_limit(120s)
+  tab = open_tab("/?puzzle={each("quartet-1", "octet-60", "octet-124")}")
+  var crossed_out = 0
+  for _ in 0..60 {
+    if tab.is_visible("Cross it out") {
+      said = status(tab)
+      rival = said.cut(':').0
+      expect not entries(tab).has(rival)
+      tab.click("Cross it out")
+      expect entries(tab).has(rival)
+      crossed_out += 1
+    }
+
+    tab.press("h")
+  }
+
+  expect tab.is_visible("Solved") and crossed_out > 0 and entries(tab).size == crossed_out
+}

@@ -1,4 +1,5 @@
 import json
+import random
 import test_tabs { BrowserTab, css, open_blank_tab, open_tab }
 import ./coloring { Color, Coloring }
 import ./model { allowed_routes }
@@ -184,6 +185,45 @@ test "a tail stays in hand for another tap, though the longer ball is crossed ou
   expect summaries(tab)[0] == "3 keys left every 2 beats"
   tap_notes(tab, "E5@1")
   expect numbers(tab) == "11..1...1..." and summaries(tab)[0] == "Crossed out"
+}
+
+fn shown_work(tab: BrowserTab) -> (Text, List<Text>) { (numbers(tab), entries(tab)) }
+
+test "two tabs that take turns at random show the same work, and undo just their own last run" {
+  set_time_limit(120s)
+  var rng = random.new(each(1..=10))
+  tabs = [open_tab("/"), open_tab("/")]
+  balls = ["B4@3 F4@5 C4@7", "E5@1 A4@5 D4@9", "E4@5 A4@7 D5@9"]
+  var mover = 0, seen: List<(Text, List<Text>)> = [shown_work(tabs[0])]
+  for _ in 0..12 {
+    turn = if rng.below(4) == 0 { 1 - mover } else { mover }
+    (tab, before) = (tabs[turn], shown_work(tabs[turn]))
+    targets: List<Text> = if tab.is_visible("Cross out the red ball") {
+      ["Cross out the red ball"]
+    } else if not before.1.is_empty() and rng.below(2) == 0 {
+      ["Restore: {before.1[rng.below(before.1.size)]}"]
+    } else if tab.is_enabled("Start over") and before.0 != "............" {
+      ["Start over"]
+    } else {
+      tab.click("Red ball")
+      balls[rng.below(balls.size)].split(' ').list().map(word => word.replace("@", " on beat "))
+    }
+
+    if turn != mover { seen = [before] }
+    mover = turn
+    for target in targets {
+      tab.click(target)
+      seen.push(shown_work(tab))
+      expect shown_work(tabs[1 - turn]) == shown_work(tab) and tabs[1 - turn].is_disabled("Undo")
+    }
+  }
+
+  for earlier in seen.reversed()[1..] {
+    tabs[mover].click("Undo")
+    expect tabs.all(tab => shown_work(tab) == earlier)
+  }
+
+  expect tabs[mover].is_disabled("Undo")
 }
 
 // Every false ball is crossed out, and this many true ones are thrown.
