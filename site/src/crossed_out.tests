@@ -164,7 +164,7 @@ test "a color that only crossed-out balls fit says so, and the advice says why, 
     == "You crossed out every ball that fits the red notes. Restore one, or tap a note again to rub it out."
   tap_notes(tab, "D4@9")
   expect summaries(tab)[0] == "Crossed out" and tab.attribute("Blue ball", "aria-pressed") == "true"
-  expect status(tab) == "The red ball is one that you crossed out. 7 notes have no ball yet."
+  expect status(tab) == "7 notes have no ball yet. The red ball is one that you crossed out."
   tab.click("Restore: {decoy}")
   expect summaries(tab)[0] == "4 keys left every 4 beats"
   expect status(tab) == "7 notes have no ball yet."
@@ -176,6 +176,14 @@ test "of two crossed-out colors, the advice is about the one in hand" {
 
   tap_notes(tab, "E4@5 A4@7 D5@9 E5@1 A4@5")
   expect status(tab).starts_with("You crossed out every ball that fits the blue notes.")
+}
+
+test "a fault of the ball in hand doesn't read as the crossed-out ball's" {
+  tab = open_tab("/")
+  cross_out_by_taps(tab, "E5@1 A4@5 D4@9")
+  tap_notes(tab, "E5@1 A4@5 D4@9 G4@6 A4@7")
+  expect status(tab).starts_with("That ball would land on B4 on beat 8")
+  expect status(tab).ends_with("The red ball is one that you crossed out.")
 }
 
 test "a tail stays in hand for another tap, though the longer ball is crossed out" {

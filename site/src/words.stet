@@ -60,11 +60,14 @@ pub fn advice(work: Coloring, held: Hand, balls: Int) -> Text {
   crossed_out = Color.all.filter(it => work.is_crossed_out(it))
   first = crossed_out.first() else return next
   color = if crossed_out.has(held.color) { held.color } else { first }
-  if work.trail(color) is :dead_end {
-    "You crossed out every ball that fits the {color.name} notes. {next}"
+  why = if work.trail(color) is :dead_end {
+    "You crossed out every ball that fits the {color.name} notes."
   } else {
-    "The {color.name} ball is one that you crossed out. {next}"
+    "The {color.name} ball is one that you crossed out."
   }
+
+  // The ball in hand comes first, since a fault's words call it just "That ball".
+  if color == held.color { "{why} {next}" } else { "{next} {why}" }
 }
 
 fn next_move(work: Coloring, held: Hand, balls: Int) -> Text {
