@@ -13,7 +13,7 @@ There are four levels, from three balls to eight, with 999 puzzles each. The add
     stet test --scripts    # takes a few minutes, and some of the tests need Chromium
     stet prove
 
-It's written in Stet, whose pages are experimental. It has been tried only in Chromium.
+It's written in Stet, whose pages are experimental. It has been tried only in Chromium. The tests read the labels and the focus that a screen reader would use, but it hasn't been tried with one.
 
 ## The rules
 
@@ -56,6 +56,7 @@ A press that moves 10 pixels or less is a tap. Of the shortcuts, only Undo and R
 
 - A crash of the browser can lose the last moves. Each is saved at once, but the browser writes to disk later.
 - A save that can't be read is set aside, under the key "progress.unread", and play starts afresh.
+- A tab that's still running a version from before crossing out drops the crossed-out balls when it saves.
 - When a ball that could be longer is in hand, a note that fits it joins it, even if it's another ball's. Choosing the next color first avoids that.
 
 ## What's proved
@@ -67,29 +68,34 @@ These hold for calls that return. It isn't proved that the code never panics. Th
 - A ball's bounces are evenly spaced, stay on the grid, and end only when the next would be off it (ball.stet).
 - Where notes don't overlap, a sheet allows a ball just when it bounces at least three times, never on clean paper, and never twice in one smudge. Balls are a solution just when each is allowed, and exactly one lands on each note (sheet.stet).
 - The search for alignments finds just the balls that the sheet allows (candidates.stet), and deduction never rules out a ball that's in any solution (deduction.stet).
-- A `Puzzle`'s notes don't overlap, its answer keeps the rules, and no other set of balls does. Whichever of its balls have been found, looking one move ahead gives another, until none is left (puzzle.stet).
+- A `Puzzle`'s notes don't overlap, its answer keeps the rules, and no other set of balls does. Whichever of its balls have been found, and whichever false ones crossed out, looking one move ahead gives another, until none is left (puzzle.stet).
 
 That last is checked each time that a puzzle is set: `Puzzle.deduced` refuses a sheet that overlaps, or that it can't finish. What's proved is that no `Puzzle` gets past that check without these properties. That the setter comes up with one is only tested.
 
 **The player's coloring** (coloring.stet)
 
 - It never marks clean paper, and never gives a note two colors, or a smudge two notes.
-- A color of two or more notes is out of step just when no allowed ball lands on them all, and steady just when they're exactly an allowed ball's bounces, in whatever order they were tapped. Otherwise the ball that's given is allowed and lands on them all, and no such ball has fewer bounces, or as many and a later start.
-- It counts as solved just when it's the puzzle's answer: every bounce is marked, nothing else is, and two marks have the same color just when one ball made both (answer.stet).
+- A color of two or more notes is out of step just when no allowed ball lands on them all, and steady just when they're exactly an allowed ball's bounces, in whatever order they were tapped. Otherwise the ball that's given is allowed, isn't crossed out and lands on them all, and no such ball has fewer bounces, or as many and a later start. None is given just when there's no such ball.
+- A color counts as crossed out just when it's exactly a crossed-out ball, or it has two or more notes that some ball fits, and every such ball is crossed out.
+- The crossed-out balls are all allowed, and are listed once each, in reading order. Crossing out or restoring changes the list by just that ball, and changes no color. Taps and throws leave the list alone.
+- Whatever is crossed out, it counts as solved just when it's the puzzle's answer: every bounce is marked, nothing else is, and two marks have the same color just when one ball made both (answer.stet).
 - A tap changes no note but its own. A throw of an allowed ball makes its color steady, and takes from the other colors only the notes that it plays.
 - A throw is given a color whose notes are all on its path, or failing that the chosen color if it's unused, or else the first unused one. While a color is unused, a throw in the color that it's given changes no note but those that its ball plays. If any color is unused, out of step or on a note that the ball plays, such a color is given, and otherwise the chosen one is.
 - A steady ball that's passed on gives way to an unused color, if there is one (hand.stet).
 - After a tap, a ball stays in hand as long as it could have another bounce, and a note that fits the ball in hand goes to it (hand.stet).
-- A throw from one spot to a later one is judged to fit just when the ball that begins with those two is allowed (trail.stet).
-- A coloring that's rebuilt from its marks has the same marks, and recording one puzzle's work leaves every other's alone (progress.stet).
+- A throw from one spot to a later one is judged to fit just when the ball that begins with those two is allowed, and isn't crossed out (trail.stet).
+- A coloring that's rebuilt from its record has the same marks and crossed-out balls, and recording one puzzle's work leaves every other's alone (progress.stet).
 - Recording a coloring marks its puzzle solved just when it's the answer or the puzzle was marked already, and no change to the record takes a mark away. The puzzle that's found for a level's link is its first with no mark, if there is one (progress.stet). That the page records every move, and draws the badge and the links from that record, is only tested.
 
-**Hints,** for any coloring of any puzzle (hints.stet)
+**Hints,** for any coloring of any puzzle, with any balls crossed out (hints.stet)
 
 - There's a hint just when the puzzle isn't solved.
-- It names a mistake just when a mark is where no ball landed, or one color is on two balls, or one ball has two colors. So it never faults right work, however unfinished.
+- It names a mistake in the coloring just when a mark is where no ball landed, or one color is on two balls, or one ball has two colors. So it never faults a right coloring, however unfinished.
 - The mistake is real. A false alignment is a steady color that isn't part of any true ball, and takes a note from the ball that really plays the circled one. A misplaced mark is in a smudge, on a spot where no ball landed. Two notes do belong to different balls, or to the same one, as it says.
-- A step gives a ball of the answer that isn't finished yet, and a note that it plays. Any other ball that could still play that note would leave some note with no ball, and if the step counts no rivals, there's no such ball.
+- A crossed-out ball that it faults is the first listed one that's in the answer. It gives a step just when there's no such ball, the coloring is right, and the puzzle isn't solved.
+- A step gives a ball of the answer that isn't finished yet, and a note that it plays. Its rivals are just the other balls that could still play that note: those that are allowed, aren't crossed out, and share no note with a finished true ball. They're in the list's order, and none is in the answer.
+- Each rival strands its note: it doesn't play it, and any ball that could is crossed out, or shares a note with the rival or with a finished true ball. It strands no note that's earlier on the sheet.
+- Each rival has its own turn in "Tell me more", and the gait's turn comes after them all. That the page counts the presses, and says and draws what's given, is only tested.
 
 ## What's only tested
 
@@ -97,16 +103,18 @@ The tests set all 3,996 puzzles (catalog.tests), and check these for each, mostl
 
 - It can be set, and is the one that was published under its number.
 - It has the right numbers of balls and smudges, all on the grid. Its smudges cover three or four spots, and none of its balls bounces on the spot.
+- Its notes are in reading order, which a hint relies on to pick the first stranded one.
 - It has at least one false alignment, and needs no more looking ahead than its level allows.
 
 That runs as native code. The page runs as JavaScript, where the tests read back only a few puzzles. `stet test --js site/src/catalog.tests` checks them all there too, and isn't part of the usual run.
 
 These are tested on samples:
 
-- Which of the true hints is given. On 80 puzzles, every false alignment is called one. On 20, for every set of finished balls, the step is the model's easiest and has its count of rivals.
+- Which of the true hints is given. On 80 puzzles, every false alignment is called one. On 24, for every set of finished balls, with and without some false ones crossed out, the step is the model's easiest and has just its rivals, once each.
 - Which fault is named when no ball fits.
 - Which ball comes next, when one is passed on and no color is unused.
 - That a drag and "Show me" throw in the color that's given, and which color that is when none is unused and several could be replaced.
+- That "Cross out" empties its color and puts it in hand, and that Undo, Start over and other tabs follow the list.
 - All that the page draws, says, plays and saves, which includes a hint's words and circles.
 
 The page's tests check which tones are asked for and when. site/test/sound.sh, which needs `--scripts`, records one of them from the real synthesizer in Chromium: the red ball's A4 is silent for its delay, and then strongest at 440 Hz. No test listens to the other instruments, or wakes a sound that a phone has suspended.
@@ -121,8 +129,8 @@ It's all in site/src, apart from the sound check in site/test.
 | Setting and hinting | level, puzzle_id, setter, walkthrough (with its lemmas in proofs/), hints |
 | Other plain functions | pitch, voices, tune, flight, layout, words, progress |
 | The page's state | game, aim, coach, playback, sound, speaker, commands |
-| Views | app, masthead, stage, keyboard, roll, trail_view, desk, toolbar, tray, help |
+| Views | app, masthead, stage, keyboard, roll, trail_view, desk, toolbar, tray, crossed_out, help |
 
 A puzzle is set afresh from its number, so a change to the setter changes the puzzles under people's saved work and links. catalog.tests has their fingerprints, and fails if any puzzle moves.
 
-The page uses Stet's look, icons, dialog, tooltips, shortcuts, list_keys and undo. It leaves out tabs, since the levels are links to addresses, and toasts, since advice has to stay in sight while the player thinks.
+The page uses Stet's look, icons, dialog, tooltips, shortcuts, list_keys and undo. It leaves out tabs, since the levels are links to addresses, data_table, since the crossed-out balls are a plain list in a fixed order, and toasts, since advice has to stay in sight while the player thinks.
