@@ -6,6 +6,7 @@ A musical logic puzzle. A juggler has sent balls bouncing along a giant keyboard
 - **Cross out** a ball that you've ruled out, so that you don't try it again.
 - **Listen** to one ball or to all of them. Each has its own instrument, which the page synthesizes.
 - **Hint** points out a mistake, or else the next deduction, a little at a time, with each false alignment that it rules out.
+- **Extra smudge** hides one more note, to make a puzzle harder without moving up a level.
 
 There are four levels, from three balls to eight, with 999 puzzles each. The address names the puzzle, and the browser keeps your work.
 
@@ -14,6 +15,10 @@ There are four levels, from three balls to eight, with 999 puzzles each. The add
     stet prove
 
 It's written in Stet, whose pages are experimental. It has been tried only in Chromium. The tests read the labels and the focus that a screen reader would use, but it hasn't been tried with one.
+
+## A question for the owner
+
+Should the extra smudge pass over a note that would make the puzzle unfair? The ticket takes the first note that has room. In 640 of the 3,996 puzzles, hiding that one would break rule 3 below: 339 would have a second solution, as Trio No. 46 would, and in the rest the hints would get stuck, as in Octet No. 2. So the page keeps the rule, and takes the next note that will do. Only Quartet No. 289 has none, and stays as it is.
 
 ## The rules
 
@@ -50,7 +55,15 @@ A hint gives the first of these that there is, unless the puzzle is solved:
 
 A puzzle is marked "Solved" just when its coloring has been the answer at some time. Nothing that's done on the page takes the mark away, in any tab, and its level's link passes over it. "Bravo!", "Next puzzle", the closing performance and the disabled Hint follow the coloring that's on the page, so a solved puzzle can be played again, with hints. Start over doesn't ask first.
 
-A press that moves 10 pixels or less is a tap. Of the shortcuts, only Undo and Redo repeat while they're held. Undo starts afresh on a reload, on leaving the puzzle, and when another tab changes the same puzzle.
+"Extra smudge" is off at first, applies to every puzzle in every tab, and is remembered. While it's on, a puzzle has the same balls and one more smudge, and may take more looking ahead than its level allows.
+
+- The smudge is three keys wide, on one beat, and hides one plain note: its left spot in No. 1, its middle in No. 2, its right in No. 3, and so on round.
+- It's on the first plain note in reading order that will do, and if none will, the puzzle stays as it is. A note will do if it has room, and the puzzle still has one solution that the hints can reach. It has room if the other two spots are clean paper on the grid, and none of the three touches another smudge, even at a corner.
+- A puzzle has one coloring, one crossed-out list and one "Solved", whichever way the switch is. With it off, a color on one of the two added spots, or a crossed-out ball that lands on one, is left out, and the next move in that puzzle drops it for good.
+- Switching isn't a move, and keeps the ball in hand. It ends a hint, even in a puzzle that stays as it is.
+- With the switch off, every puzzle is as it was published. Switching on and off, in either order and with no move between, leaves the work as it was.
+
+A press that moves 10 pixels or less is a tap. Of the shortcuts, only Undo and Redo repeat while they're held. Undo starts afresh on a reload, on leaving the puzzle, on switching "Extra smudge", and when another tab changes the same puzzle.
 
 ## Limits
 
