@@ -3,12 +3,15 @@
 import codec
 import sha256
 import test_tabs { open_tab }
+import ./extra_smudge
 import ./level { Level }
-import ./model { all_notes, allowed_routes, count_solutions, lookaheads, route_of }
+import ./model {
+  all_notes, allowed_routes, count_solutions, lookaheads, route_of, with_extra_smudge,
+}
 import ./pitch
 import ./playing { note }
 import ./puzzle { Puzzle }
-import ./puzzle_id { puzzles_per_level }
+import ./puzzle_id { PuzzleId, puzzles_per_level }
 import ./setter
 import ./walkthrough
 
@@ -84,13 +87,27 @@ fn expect_the_rules(puzzle: Puzzle, level: Level) {
   expect walkthrough.effort(sheet) == lookaheads(routes, all_notes(sheet))
 }
 
-// Setting the puzzles takes most of the time, so one test makes both checks.
-test "every puzzle keeps the rules, and is as it was published" {
+fn expect_an_extra_smudge(plain: Puzzle, id: PuzzleId) {
+  harder = extra_smudge.add(plain, id.number)
+  expect harder.sheet == with_extra_smudge(plain.sheet, id.number)
+  expect Set.of(harder.balls) == Set.of(plain.balls)
+  expect count_solutions(allowed_routes(harder.sheet), all_notes(harder.sheet)) == 1
+
+  // README.md names the one puzzle in which no note will do.
+  added = if id.name() == "quartet-289" { 0 } else { 1 }
+  expect harder.sheet.notes.count(it => it.spots.size != 1) == promised(id.level).1 + added
+}
+
+// Setting the puzzles takes most of the time, so one test makes all the checks.
+test "every puzzle keeps the rules, is as it was published, and has the model's extra smudge" {
   set_time_limit(120s)
   level = each(Level.all)
   batch = each(0..published(level).size)
   puzzles = List.filled_by(batch_size, i => setter.set(level, batch * batch_size + i + 1))
-  for puzzle in puzzles { expect_the_rules(puzzle, level) }
+  for i, puzzle in puzzles {
+    expect_the_rules(puzzle, level)
+    expect_an_extra_smudge(puzzle, PuzzleId { level, number: batch * batch_size + i + 1 })
+  }
 
   expect fingerprint(puzzles) == published(level)[batch]
 }

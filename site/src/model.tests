@@ -1,7 +1,7 @@
 // A slow model of the rules, by plain arithmetic and with none of the code that keeps them.
 import ./ball { Ball, Grid, Spot }
 import ./samples { at }
-import ./sheet { Sheet }
+import ./sheet { Note, Sheet }
 
 // `notes` are the positions of the notes that the ball lands on.
 pub data Route { ball: Ball, landings: List<Spot>, notes: List<Int> }
@@ -91,4 +91,28 @@ pub fn lookaheads(routes: [Route], left: [Int]) -> Int? {
 pub fn count_solutions(routes: [Route], left: [Int]) -> Int {
   first = left.first() else return 1
   players(routes, first, left).sum(route => count_solutions(routes, notes_after(route, left)))
+}
+
+// The sheet with its extra smudge. This goes through the grid spot by spot, in reading order.
+pub fn with_extra_smudge(sheet: Sheet, number: Int) -> Sheet {
+  used = sheet.notes.flat_map(note => note.spots)
+  smudged = sheet.notes.filter(note => note.spots.size > 1).flat_map(note => note.spots)
+  for beat in 0..sheet.grid.beats {
+    for key in 0..sheet.grid.keys {
+      dot = Note { spots: [at(beat, key)] }
+      left = [key - 2, key, key - 1][number % 3]
+      spots: List<Spot> = [at(beat, left), at(beat, left + 1), at(beat, left + 2)]
+      if not sheet.notes.has(dot) or left < 0 or left + 2 >= sheet.grid.keys { continue }
+      if spots.count(spot => used.has(spot)) != 1 { continue }
+      if smudged.any(it => beat - 1 <= it.beat <= beat + 1 and left - 1 <= it.key <= left + 3) {
+        continue
+      }
+
+      notes = sheet.notes.filter(note => note != dot) + [Note { spots }]
+      harder = Sheet { ..sheet, notes: notes.sorted_by(it => place_in_reading(sheet, it.spots[0])) }
+      if lookaheads(allowed_routes(harder), all_notes(harder)) is not none { return harder }
+    }
+  }
+
+  sheet
 }
