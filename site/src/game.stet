@@ -4,6 +4,7 @@ import storage
 import extra/undo
 import ./ball { Ball, Spot }
 import ./coloring { Color, Coloring, Mark }
+import ./extra_smudge
 import ./hand { Hand }
 import ./playback
 import ./progress { Progress }
@@ -12,14 +13,23 @@ import ./setter
 import ./sound
 
 live saved = storage.slot("progress", Progress(), on.outside_change: yield_to_another_tab())
+live saved_switch = storage.slot("has_extra_smudge", false)
 live addressed = PuzzleId.parse(router.query("puzzle") else "")
 
 pub live record = @saved.value
 pub live id = @addressed else PuzzleId.parse(@record.latest) else PuzzleId {}
-pub live puzzle = setter.set(@id.level, @id.number)
+pub live has_extra_smudge = @saved_switch.value
+
+pub live puzzle = if @has_extra_smudge {
+  extra_smudge.add(@published, @id.number)
+} else {
+  @published
+}
+
 pub live grid = @id.level.grid()
 pub live colors = Color.all.filter(color => color.number() <= @id.level.balls)
 
+live published = setter.set(@id.level, @id.number)
 live attempt = @record.attempt(@id)
 
 pub live work = Coloring(
@@ -58,6 +68,8 @@ task name_puzzle {
 
   router.replace("?puzzle={@id.name()}")
 }
+
+pub fn set_extra_smudge(is_on: Bool) { @saved_switch.set(is_on) }
 
 pub fn choose(color: Color) { @held = Hand { color } }
 

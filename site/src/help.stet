@@ -45,6 +45,9 @@ view Help(on.close) {
       "A hint shows why each false ball fails, and lets you cross that out too."
     </p>
     <p>
+      <b>"Extra smudge"</b> " hides one more note, to make a puzzle harder with the same balls."
+    </p>
+    <p>
       <b>"Listen"</b> " to each ball on its own instrument. Uncolored notes are the piano's, "
       "and a thud marks where a smudge begins."
     </p>

@@ -17,3 +17,6 @@ h2 { margin: 0 auto 0 0; font-size: 1.15rem; }
 .levels a:hover { color: var(--paper); }
 .levels a[aria-current] { background: var(--line); color: var(--paper); font-weight: 600; }
 .numbers { display: flex; align-items: center; gap: 2px; min-height: 36px; }
+
+/* This has a row of its own, since a long title, "Solved" and the arrows fill theirs on a phone. */
+.extra-smudge { justify-self: start; padding-block: 5px; color: var(--muted-foreground); }

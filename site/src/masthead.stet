@@ -1,4 +1,4 @@
-// The title, and the links to other puzzles.
+// The title, the links to other puzzles, and the switch that makes them harder.
 import icons { Icon }
 import ./game
 import ./level { Level }
@@ -20,6 +20,15 @@ pub view Masthead() {
       <Neighbor steps={-1} label="Earlier puzzle"><Icon name={icons.chevron_left}/></Neighbor>
       <Neighbor steps={1} label="Later puzzle"><Icon name={icons.chevron_right}/></Neighbor>
     </nav>
+    <label class="extra-smudge">
+      <input
+        type="checkbox"
+        role="switch"
+        checked={game.has_extra_smudge}
+        on.change={game.set_extra_smudge(checked)}
+      />
+      "Extra smudge"
+    </label>
   </header>
 }
 

@@ -148,7 +148,9 @@ fn Draft.sheet(self) -> Sheet {
   Sheet { grid: @grid, notes: notes.sorted_by(note => (note.spots[0].beat, note.spots[0].key)) }
 }
 
-pub fn touches(a: Spot, b: Spot) -> Bool { (a.beat - b.beat).abs() <= 1 and (a.key - b.key).abs() <= 1 }
+pub fn touches(a: Spot, b: Spot) -> Bool {
+  (a.beat - b.beat).abs() <= 1 and (a.key - b.key).abs() <= 1
+}
 
 pub fn block(corner: Spot, beats: Int, keys: Int) -> List<Spot> {
   List.filled_by(beats * keys, i => Spot {
