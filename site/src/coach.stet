@@ -15,7 +15,7 @@ pub live button_label = match @hint {
 }
 
 task forget_after_a_move {
-  restart on game.work
+  restart on game.work, game.has_extra_smudge
 
   @hint = none
   @presses = 0

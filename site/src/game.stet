@@ -62,6 +62,13 @@ task begin_puzzle {
   @held = Hand { color: @work.free_color(@colors) else :red }
 }
 
+// This follows the switch, and not its handler, since another tab can switch it too.
+task forget_moves_after_switching {
+  restart on @has_extra_smudge
+
+  @history.clear()
+}
+
 // With the puzzle in the address, it can be shared, and another tab's moves can't switch it.
 task name_puzzle {
   run while @addressed is none
@@ -69,6 +76,7 @@ task name_puzzle {
   router.replace("?puzzle={@id.name()}")
 }
 
+// Switching saves no work, so whatever `work` leaves out is kept until the next move.
 pub fn set_extra_smudge(is_on: Bool) { @saved_switch.set(is_on) }
 
 pub fn choose(color: Color) { @held = Hand { color } }

@@ -1,7 +1,10 @@
 // The "Extra smudge" switch. In Trio No. 1, which playing.tests draws, the new smudge hides C5@3
 // and adds D5@3 and E5@3.
+import random
 import test_tabs { BrowserTab, css, open_tab, wait }
-import ./playing { Ear, heard, note, numbers, status, tap_notes }
+import ./playing {
+  Ear, cross_out_by_taps, drag_notes, entries, heard, note, numbers, status, summaries, tap_notes,
+}
 import ./speaker { Speaker }
 
 with test_tabs, Speaker = Ear {}
@@ -93,4 +96,111 @@ test "How to play explains the switch" {
   tab = open_tab("/")
   tab.click("How to play")
   expect tab.has_text(css("dialog"), "Extra smudge hides one more note")
+}
+
+test "switching ends a hint, and the next is about the puzzle as it now is" {
+  tab = open_tab("/")
+  tab.click(switch)
+  tab.click("Hint")
+  expect status(tab) == "Only one ball can still play E4 on beat 5. Can you find it?"
+  tab.click(switch)
+  expect status(tab).starts_with("3 balls played") and tab.count(css(".circled")) == 0
+  expect tab.attribute(note("C5", 3), "aria-description") == "No ball"
+  tab.click("Hint")
+  expect status(tab) == "Only one ball can still play C5 on beat 3. Can you find it?"
+}
+
+test "switching in any tab ends a hint and starts Undo afresh, even if the puzzle stays as it is" {
+  (puzzle, spot) = each(("trio-1", "E5@1"), ("quartet-289", "E4@1"))
+  tabs = [open_tab("/?puzzle={puzzle}"), open_tab("/?puzzle={puzzle}")]
+  tab = tabs[0]
+  tap_notes(tab, "{spot} {spot}")
+  for label in ["Undo", "Hint"] { tab.click(label) }
+
+  expect tab.is_enabled("Undo") and tab.is_enabled("Redo") and tab.count(css(".circled")) == 1
+  tabs[each(0, 1)].click(switch)
+  expect tab.is_checked(switch) and tab.count(css(".smudge")) == 2
+  expect tab.is_disabled("Undo") and tab.is_disabled("Redo") and tab.count(css(".circled")) == 0
+  expect tab.is_visible("Hint") and summaries(tab)[0] == "One bounce so far"
+}
+
+test "a crossed-out ball that lands on an added spot is left out while the switch is off" {
+  tab = open_tab("/")
+  tab.click(switch)
+  drag_notes(tab, "D5@3 G4@5")
+  expect summaries(tab)[0] == "4 keys left every 2 beats"
+  tab.click("Cross out the red ball")
+  expect entries(tab) == ["From D5 on beat 3, 4 keys left every 2 beats"]
+  tab.click(switch)
+  expect entries(tab).is_empty() and tab.is_disabled("Undo")
+  tab.click(switch)
+  expect entries(tab) == ["From D5 on beat 3, 4 keys left every 2 beats"]
+}
+
+test "a color on an added spot is left out while the switch is off, and a move drops it" {
+  tab = open_tab("/")
+  tab.click(switch)
+  tap_notes(tab, "E5@3")
+  tab.click("Hint")
+  expect status(tab) == "This smudge's note isn't E5 on beat 3."
+  tab.click(switch)
+  expect summaries(tab)[0] == "Still in the air"
+  tap_notes(tab, "E5@1")
+  tab.click(switch)
+  expect summaries(tab)[0] == "One bounce so far" and numbers(tab) == "1............."
+}
+
+test "only a move in the same puzzle drops what's left out, and Undo doesn't bring it back" {
+  tab = open_tab("/")
+  tab.click(switch)
+  cross_out_by_taps(tab, "D5@3 G4@5 C4@7")
+  tap_notes(tab, "E5@3")
+  for label in [switch, "Hint", "Blue ball", "Quartet", "D4 on beat 1", "Trio"] { tab.click(label) }
+
+  tab.reload()
+  tab.click(switch)
+  expect numbers(tab) == "....1........." and entries(tab).size == 1
+  for label in [switch, "E5 on beat 1", "Undo", switch] { tab.click(label) }
+
+  expect numbers(tab) == ".............." and entries(tab).is_empty()
+}
+
+test "a colored note stays colored under the new smudge, and a solved puzzle stays solved" {
+  tab = open_tab("/")
+  drag_notes(tab, "C5@3 G4@6")
+  tab.click(switch)
+  expect summaries(tab)[0] == "3 keys left every 3 beats"
+  for notes in ["E5@1 B4@3", "E4@5 A4@7"] { drag_notes(tab, notes) }
+
+  expect status(tab) == "Bravo! All 10 notes have found their ball." and tab.is_visible("Solved")
+  tab.click(switch)
+  expect status(tab) == "Bravo! All 10 notes have found their ball." and tab.is_visible("Solved")
+}
+
+test "after any moves in two tabs, switching there and back changes nothing that's shown or saved" {
+  set_time_limit(120s)
+  var rng = random.new(each(1..=10))
+  tabs = [open_tab("/"), open_tab("/")]
+  runs = ["D5@3 G4@5 C4@7", "C5@3 G4@6 D4@9", "E5@1 A4@5 D4@9", "E5@3", "C5@3", "B4@3 F4@5 C4@7"]
+  for _ in 0..8 {
+    tab = tabs[rng.below(2)]
+    if rng.below(3) == 0 { tab.click(switch) }
+    for word in runs[rng.below(runs.size)].split(' ') {
+      if tab.is_visible(word.replace("@", " on beat ")) { tap_notes(tab, word) }
+    }
+
+    if tab.is_visible("Cross out the red ball") { tab.click("Cross out the red ball") }
+    (shown, saved) = (shown_work(tab), tab.stored(:local, "progress"))
+    for _ in 0..2 {
+      tabs[rng.below(2)].click(switch)
+      expect tab.stored(:local, "progress") == saved and numbers(tabs[0]) == numbers(tabs[1])
+    }
+
+    expect shown_work(tab) == shown
+  }
+}
+
+// The colors, the list, the ball in hand and the advice.
+fn shown_work(tab: BrowserTab) -> (Text, List<Text>, List<Text>, Text) {
+  (numbers(tab), entries(tab), tab.texts(css(".choose[aria-pressed=true]")), status(tab))
 }
