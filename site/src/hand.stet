@@ -36,11 +36,12 @@ pub fn after_tap(color: Color, work: Coloring, colors: [Color]) -> Hand {
     }
   }
 
-  if work.trail(color) is :steady(steady) and possible_balls(work, color).any(it => it != steady) {
-    return Hand { color, is_lingering: true }
-  }
-
+  if could_be_longer(work, color) { return Hand { color, is_lingering: true } }
   pass_on(color, work, colors)
+}
+
+pub fn could_be_longer(work: Coloring, color: Color) -> Bool {
+  work.trail(color) is :steady(steady) and possible_balls(work, color).any(it => it != steady)
 }
 
 // A steady ball gives way to one that isn't, if there is one.

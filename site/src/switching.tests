@@ -204,3 +204,14 @@ test "after any moves in two tabs, switching there and back changes nothing that
 fn shown_work(tab: BrowserTab) -> (Text, List<Text>, List<Text>, Text) {
   (numbers(tab), entries(tab), tab.texts(css(".choose[aria-pressed=true]")), status(tab))
 }
+
+test "the advice doesn't offer another bounce that went with the extra smudge" {
+  tab = open_tab("/?puzzle=trio-12")
+  tab.click(switch)
+  tap_notes(tab, "E4@3 F4@5 G4@7 A4@9")
+  expect status(tab).starts_with("The red ball is steady, but could have more bounces.")
+  tab.click(switch)
+  expect status(tab).ends_with("notes have no ball yet.")
+  tab.click(switch)
+  expect status(tab).starts_with("The red ball is steady, but could have more bounces.")
+}

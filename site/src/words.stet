@@ -1,7 +1,7 @@
 // Puts the game's facts into the words that the player reads.
 import ./ball { Ball, Spot }
 import ./coloring { Color, Coloring }
-import ./hand { Hand }
+import ./hand { Hand, could_be_longer }
 import ./hints { Detail, Hint }
 import ./pitch
 import ./sheet { Note, Sheet }
@@ -88,7 +88,8 @@ fn next_move(work: Coloring, held: Hand, balls: Int) -> Text {
   }
 
   match work.trail(chosen) {
-    :steady(_) if held.is_lingering =>
+    // Since the last tap, the bounce that was missing may have gone with the extra smudge.
+    :steady(_) if held.is_lingering and could_be_longer(work, chosen) =>
       "The {chosen.name} ball is steady, but could have more bounces. "
         + "Tap one of those, or begin the next ball."
     :empty | :steady(_) => "{left} no ball yet."
