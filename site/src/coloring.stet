@@ -51,6 +51,14 @@ pub fn Coloring.new(take sheet: Sheet, marks: [Mark] = [], crossed_out: [Ball] =
 
   // Work that was saved comes back as it was.
   claim if are_legal(sheet, marks) { result.marks == marks }
+  claim every mark in marks {
+    if sheet.note_at(mark.spot) is not none and every other in marks {
+      other == mark or sheet.note_at(other.spot) != sheet.note_at(mark.spot)
+    } {
+      result.marks.has(mark)
+    }
+  }
+
   claim every ball: Ball {
     result.crossed_out.has(ball) == (crossed_out.has(ball) and sheet.allows(ball))
   }
