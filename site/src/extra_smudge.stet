@@ -73,7 +73,7 @@ spec fn is_smudged_as(plain: Sheet, dot: Note, smudge: Note, number: Int) -> Boo
 }
 
 // The harder sheet has the same notes, and each still has all of its spots.
-pub spec fn covers(harder: Sheet, plain: Sheet) -> Bool {
+spec fn covers(harder: Sheet, plain: Sheet) -> Bool {
   harder.grid == plain.grid and harder.notes.size == plain.notes.size and every spot: Spot {
     plain.note_at(spot) is none or harder.note_at(spot) == plain.note_at(spot)
   }
