@@ -69,7 +69,8 @@ A press that moves 10 pixels or less is a tap. Of the shortcuts, only Undo and R
 
 - A crash of the browser can lose the last moves. Each is saved at once, but the browser writes to disk later.
 - A save that can't be read is set aside, under the key "progress.unread", and play starts afresh.
-- A tab that's still running a version from before crossing out drops the crossed-out balls when it saves.
+- A tab that's still running a version from before crossing out drops the crossed-out balls when it saves. One from before the extra smudge plays as if the switch were off.
+- A link names the puzzle and not the switch, so whoever opens it has their own setting.
 - When a ball that could be longer is in hand, a note that fits it joins it, even if it's another ball's. Choosing the next color first avoids that.
 
 ## What's proved
@@ -84,6 +85,12 @@ These hold for calls that return. It isn't proved that the code never panics. Th
 - A `Puzzle`'s notes don't overlap, its answer keeps the rules, and no other set of balls does. Whichever of its balls have been found, and whichever false ones crossed out, looking one move ahead gives another, until none is left (puzzle.stet).
 
 That last is checked each time that a puzzle is set: `Puzzle.deduced` refuses a sheet that overlaps, or that it can't finish. What's proved is that no `Puzzle` gets past that check without these properties. That the setter comes up with one is only tested.
+
+**The extra smudge** (extra_smudge.stet)
+
+- It gives a `Puzzle`, so all of the above holds with it too, by the same check. That puzzle has the same balls.
+- Either the puzzle stays as it is, or one plain note becomes a smudge and no other note changes. The smudge is three keys wide on one beat, has room, and has the note on the spot that the puzzle's number gives. That there is a smudge, and that it's on the first note that will do, is only tested.
+- Work from the plain puzzle keeps all of its marks and crossed-out balls when it's rebuilt with the smudge. The other way round, it loses just the marks on the added spots, and the crossed-out balls that land on one. That switching saves nothing over the work is only tested.
 
 **The player's coloring** (coloring.stet)
 
@@ -118,6 +125,7 @@ The tests set all 3,996 puzzles (catalog.tests), and check these for each, mostl
 - It has the right numbers of balls and smudges, all on the grid. Its smudges cover three or four spots, and none of its balls bounces on the spot.
 - Its notes are in reading order, which a hint relies on to pick the first stranded one.
 - It has at least one false alignment, and needs no more looking ahead than its level allows.
+- With the extra smudge, it's the model's sheet, with its notes still in reading order, the same balls and one solution. It has one more smudge than its level, unless it's Quartet No. 289.
 
 That runs as native code. The page runs as JavaScript, where the tests read back only a few puzzles. `stet test --js site/src/catalog.tests` checks them all there too, and isn't part of the usual run.
 
@@ -128,6 +136,7 @@ These are tested on samples:
 - Which ball comes next, when one is passed on and no color is unused.
 - That a drag and "Show me" throw in the color that's given, and which color that is when none is unused and several could be replaced.
 - That "Cross out" empties its color and puts it in hand, and that Undo, Start over and other tabs follow the list.
+- That switching "Extra smudge", in either of two tabs, ends a hint, starts Undo afresh and leaves the saved work alone, and that the next move drops what's left out.
 - All that the page draws, says, plays and saves, which includes a hint's words and circles.
 
 The page's tests check which tones are asked for and when. site/test/sound.sh, which needs `--scripts`, records one of them from the real synthesizer in Chromium: the red ball's A4 is silent for its delay, and then strongest at 440 Hz. No test listens to the other instruments, or wakes a sound that a phone has suspended.
@@ -139,11 +148,11 @@ It's all in site/src, apart from the sound check in site/test.
 | Part | Files |
 |-|-|
 | The rules | ball, sheet, candidates, deduction, puzzle, trail, coloring, hand, answer |
-| Setting and hinting | level, puzzle_id, setter, walkthrough (with its lemmas in proofs/), hints |
+| Setting and hinting | level, puzzle_id, setter, extra_smudge, walkthrough (with its lemmas in proofs/), hints |
 | Other plain functions | pitch, voices, tune, flight, layout, words, progress |
 | The page's state | game, aim, coach, playback, sound, speaker, commands |
 | Views | app, masthead, stage, keyboard, roll, trail_view, desk, toolbar, tray, crossed_out, help |
 
-A puzzle is set afresh from its number, so a change to the setter changes the puzzles under people's saved work and links. catalog.tests has their fingerprints, and fails if any puzzle moves.
+A puzzle is set afresh from its number, so a change to the setter changes the puzzles under people's saved work and links. catalog.tests has their fingerprints, and fails if any puzzle moves. The model pins each extra smudge.
 
 The page uses Stet's look, icons, dialog, tooltips, shortcuts, list_keys and undo. It leaves out tabs, since the levels are links to addresses, data_table, since the crossed-out balls are a plain list in a fixed order, and toasts, since advice has to stay in sight while the player thinks.
