@@ -8,7 +8,7 @@ with test_tabs, Speaker = Ear {}
 
 test "Tab stops once on the piano, on its way to the notes" {
   tab = open_tab("/")
-  tab.press_in("Later puzzle", "tab")
+  tab.press_in("Extra smudge", "tab")
   expect tab.is_focused("C4")
   tab.press("enter")
   expect heard() == [:piano(0)]
@@ -19,7 +19,7 @@ test "Tab stops once on the piano, on its way to the notes" {
 test "the arrows reach every piano key, and no other control is kept from Tab" {
   level = each(Level.all)
   tab = open_tab("/?puzzle={level.name}-1")
-  tab.press_in("Later puzzle", "tab")
+  tab.press_in("Extra smudge", "tab")
   for _ in 0..level.keys {
     for key in ["space", "right"] { tab.press(key) }
   }
@@ -34,6 +34,6 @@ test "the piano keeps its stop when the next puzzle has fewer keys" {
   tab.press_in("C4", "end")
   expect tab.is_focused("C6")
   tab.click("Trio")
-  tab.press_in("Later puzzle", "tab")
+  tab.press_in("Extra smudge", "tab")
   expect tab.is_focused("C4")
 }
