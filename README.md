@@ -75,47 +75,62 @@ A press that moves 10 pixels or less is a tap. Of the shortcuts, only Undo and R
 
 ## What's proved
 
-These hold for calls that return. It isn't proved that the code never panics. The proofs are about plain functions, and stop short of the page that calls them.
+The proofs are about the functions that hold the rules, and not about the page. That the page hands them the right things, and then draws, says and saves what they give, is only tested. It isn't proved that the code never panics, or always finishes.
 
-**Balls and puzzles**
+**Balls and puzzles** (ball, sheet, candidates, deduction, puzzle)
 
-- A ball's bounces are evenly spaced, stay on the grid, and end only when the next would be off it (ball.stet).
-- Where notes don't overlap, a sheet allows a ball just when it bounces at least three times, never on clean paper, and never twice in one smudge. Balls are a solution just when each is allowed, and exactly one lands on each note (sheet.stet).
-- The search for alignments finds just the balls that the sheet allows (candidates.stet), and deduction never rules out a ball that's in any solution (deduction.stet).
-- A `Puzzle`'s notes don't overlap, its answer keeps the rules, and no other set of balls does. Whichever of its balls have been found, and whichever false ones crossed out, looking one move ahead gives another, until none is left (puzzle.stet).
+- A ball's bounces are evenly spaced, stay on the grid, and end only when the next would be off it.
+- A ball is *allowed* just when it bounces at least three times, never on clean paper, and never twice in one smudge. Balls are a solution just when each is allowed, and exactly one lands on each note.
+- The search for alignments finds every allowed ball, and no others. Deduction never rules out a ball that's in a solution.
+- A puzzle has exactly one solution, and no two of its notes share a spot.
+- You never have to guess. Whichever true balls you've found, and whichever false ones you've crossed out, looking one move ahead gives another, until none is left.
 
-That last is checked each time that a puzzle is set: `Puzzle.deduced` refuses a sheet that overlaps, or that it can't finish. What's proved is that no `Puzzle` gets past that check without these properties. That the setter comes up with one is only tested.
+The last two are checked each time that a puzzle is set, with or without the extra smudge. What's proved is that no puzzle passes the check without them. That the setter comes up with one that passes is only tested.
 
-**The extra smudge** (extra_smudge.stet)
+**The extra smudge** (extra_smudge)
 
-- It gives a `Puzzle`, so all of the above holds with it too, by the same check. That puzzle has the same balls.
-- Either the puzzle stays as it is, or one plain note becomes a smudge and no other note changes. The smudge is three keys wide on one beat, has room, and has the note on the spot that the puzzle's number gives. That there is a smudge, and that it's on the first note that will do, is only tested.
-- Work from the plain puzzle keeps all of its marks and crossed-out balls when it's rebuilt with the smudge. The other way round, it loses just the marks on the added spots, and the crossed-out balls that land on one. That switching saves nothing over the work is only tested.
+- The puzzle has the same balls.
+- Either the puzzle stays as it is, or one plain note becomes a smudge and no other note changes. That smudge is three keys wide on one beat, has room, and hides the note on the spot that the puzzle's number gives. That a smudge is added at all, and on which note, is only tested.
+- With the switch on, all the work that was done with it off is still there. With it off, all that's left out is a color on an added spot, or a crossed-out ball that lands on one.
 
-**The player's coloring** (coloring.stet)
+**Coloring** (coloring, trail, hand, answer)
 
-- It never marks clean paper, and never gives a note two colors, or a smudge two notes.
-- A color of two or more notes is out of step just when no allowed ball lands on them all, and steady just when they're exactly an allowed ball's bounces, in whatever order they were tapped. Otherwise the ball that's given is allowed, isn't crossed out and lands on them all, and no such ball has fewer bounces, or as many and a later start. None is given just when there's no such ball.
-- A color counts as crossed out just when it's exactly a crossed-out ball, or it has two or more notes that some ball fits, and every such ball is crossed out.
-- The crossed-out balls are all allowed, and are listed once each, in reading order. Crossing out or restoring changes the list by just that ball, and changes no color. Taps and throws leave the list alone.
-- Whatever is crossed out, it counts as solved just when it's the puzzle's answer: every bounce is marked, nothing else is, and two marks have the same color just when one ball made both (answer.stet).
-- A tap changes no note but its own. A throw of an allowed ball makes its color steady, and takes from the other colors only the notes that it plays.
-- A throw is given a color whose notes are all on its path, or failing that the chosen color if it's unused, or else the first unused one. While a color is unused, a throw in the color that it's given changes no note but those that its ball plays. If any color is unused, out of step or on a note that the ball plays, such a color is given, and otherwise the chosen one is.
-- A steady ball that's passed on gives way to an unused color, if there is one (hand.stet).
-- After a tap, a ball stays in hand as long as it could have another bounce, and a note that fits the ball in hand goes to it (hand.stet).
-- A throw from one spot to a later one is judged to fit just when the ball that begins with those two is allowed, and isn't crossed out (trail.stet).
-- A coloring that's rebuilt from its record has the same marks and crossed-out balls, and recording one puzzle's work leaves every other's alone (progress.stet).
-- Recording a coloring marks its puzzle solved just when it's the answer or the puzzle was marked already, and no change to the record takes a mark away. The puzzle that's found for a level's link is its first with no mark, if there is one (progress.stet). That the page records every move, and draws the badge and the links from that record, is only tested.
+- Clean paper is never colored, a note never has two colors, and a smudge never holds two notes.
+- A color of two or more notes is out of step just when no allowed ball lands on them all. It's steady just when they're exactly an allowed ball's bounces, in whatever order they were tapped.
+- The ball that's drawn for an unfinished color is allowed, lands on all of its notes, and isn't crossed out. Of such balls, it has the fewest bounces, and on a tie starts latest. One is drawn if there is one.
+- A puzzle is solved just when the coloring is its answer, whatever is crossed out: every bounce is colored, nothing else is, and each ball has one color of its own.
+- A tap changes no note but its own.
+- After a tap, a ball stays in hand as long as it could have another bounce, and a note that fits it goes to it. A steady ball that's passed on gives way to an unused color, if there is one.
+- A drag is accepted just when the ball that begins with its two notes is allowed, and isn't crossed out.
+- Throwing that ball makes one color steady, and takes from the others only the notes that it plays. While a color is unused, it changes no other note at all.
+- A throw completes a color whose notes are all on its path. Failing that, it takes the chosen color if that's unused, or else the first unused one. With none unused, it replaces one that's out of step or has a note that the ball plays, or else the chosen one. But the page doesn't always treat the color that it shows as the chosen one (bug 3 in REVIEWS.md).
 
-**Hints,** for any coloring of any puzzle, with any balls crossed out (hints.stet)
+**Crossing out** (coloring)
+
+- The list has only allowed balls, once each, in reading order.
+- Adding a ball to the list, or restoring one, changes no other entry and no color. The tray's "Cross out" button also empties its own color, which is only tested.
+- Taps and throws leave the list alone.
+- A color reads "Crossed out" just when it's exactly a crossed-out ball, or it has two or more notes that only crossed-out balls fit.
+
+**Saved work** (progress, coloring)
+
+These are about the record that the page keeps. Writing it to the browser's storage and reading it back is only tested.
+
+- Work comes back from the record with the same colors and crossed-out balls, and recording one puzzle's work leaves every other's alone.
+- A puzzle earns "Solved" just when the coloring that's recorded is its answer, and no later change to the record takes that away.
+- A level's link leads to its first puzzle without "Solved", if there is one.
+
+**Hints,** for any coloring of any puzzle, with any balls crossed out (hints, walkthrough)
 
 - There's a hint just when the puzzle isn't solved.
-- It names a mistake in the coloring just when a mark is where no ball landed, or one color is on two balls, or one ball has two colors. So it never faults a right coloring, however unfinished.
-- The mistake is real. A false alignment is a steady color that isn't part of any true ball, and takes a note from the ball that really plays the circled one. A misplaced mark is in a smudge, on a spot where no ball landed. Two notes do belong to different balls, or to the same one, as it says.
-- A crossed-out ball that it faults is the first listed one that's in the answer. It gives a step just when there's no such ball, the coloring is right, and the puzzle isn't solved.
-- A step gives a ball of the answer that isn't finished yet, and a note that it plays. Its rivals are just the other balls that could still play that note: those that are allowed, aren't crossed out, and share no note with a finished true ball. They're in the list's order, and none is in the answer.
-- Each rival strands its note: it doesn't play it, and any ball that could is crossed out, or shares a note with the rival or with a finished true ball. It strands no note that's earlier on the sheet.
-- Each rival has its own turn in "Tell me more", and the gait's turn comes after them all. That the page counts the presses, and says and draws what's given, is only tested.
+- It names a mistake in the coloring just when a color is where no ball landed, or one color is on two balls, or one ball has two colors. So it never faults right work, however unfinished.
+- The mistake is real. A smudge's note isn't on the spot that it names, and two notes do belong to different balls, or to the same one, as it says.
+- A color that it calls a false alignment isn't part of any true ball, and takes a note from the ball that really plays the circled one. That no other ball would be left for the circled note isn't proved.
+- A crossed-out ball that it faults is the first listed one that's in the answer.
+- It gives a step just when the puzzle isn't solved, the coloring is right, and no true ball is crossed out. A step gives a true ball that isn't finished yet, and a note that it plays.
+- A step's rivals are all the other balls that could still play that note: those that are allowed, aren't crossed out, and share no note with a finished true ball. They're in reading order, and none is in the answer.
+- Each rival really strands its circled note. It doesn't play that note, and any ball that could is crossed out, or shares a note with the rival or with a finished true ball. It strands no earlier note.
+- "Tell me more" gives each rival a turn, and then the true ball's gait.
 
 ## What's only tested
 
