@@ -37,12 +37,36 @@ test "Show me takes the chosen color if that's unused, as a drag does" {
 
 test "a hint exposes a false alignment, and goes when that's undone" {
   tab = open_tab("/")
-  tap_notes(tab, "E5@1 A4@5 D4@9")
+  if each(true, false) { tap_notes(tab, "E5@1 A4@5 D4@9") } else { drag_notes(tab, "E5@1 A4@5") }
   tab.press("h")
   expect status(tab)
     == "The red ball follows a false alignment. Keep it, and in the end no ball is left for B4 on beat 3."
   tab.click("Undo")
   expect tab.count(css(".circled")) == 0
+}
+
+test "a hint passes over a false alignment that strands no note, for one that does" {
+  tab = open_tab("/?puzzle=trio-5")
+  for notes in ["F4@1 A4@5", "E4@2 D4@3", "C5@5 B4@7"] { drag_notes(tab, notes) }
+
+  tab.click("Hint")
+  expect status(tab)
+    == "The gold ball follows a false alignment. Keep it, and in the end no ball is left for E5 on beat 1."
+  expect tab.count(css(".circled")) == 1 and surrounds(tab, first_loop, note("E5", 1))
+}
+
+test "a false alignment gets no circle until it strands a note, as a finished ball can make it" {
+  tab = open_tab("/?puzzle=trio-5")
+  drag_notes(tab, "F4@1 A4@5")
+  tab.click("Hint")
+  expect status(tab)
+    == "The red ball follows a false alignment, but it takes more than one step to see why."
+  expect tab.count(css(".circled")) == 0
+  drag_notes(tab, "E5@1 C5@5")
+  tab.click("Hint")
+  expect status(tab)
+    == "The red ball follows a false alignment. Keep it, and in the end no ball is left for B4 on beat 7."
+  expect tab.count(css(".circled")) == 1 and surrounds(tab, first_loop, note("B4", 7))
 }
 
 test "a hint names a smudge's wrong spot, and circles just that spot" {
