@@ -24,7 +24,10 @@ pub type Hint =
 pub spec fn is_true(hint: Hint, puzzle: Puzzle, work: Coloring) -> Bool {
   match hint {
     :false_alignment(color, note) => any ball: Ball {
-      is_complete(work, ball, color) and is_false(puzzle, ball) and robs(puzzle, ball, note)
+      is_complete(work, ball, color)
+        and is_false(puzzle, ball)
+        and robs(puzzle, ball, note)
+        and leaves_no_ball_for(puzzle, work, ball, note)
     }
     :misplaced(spot) => (any mark in work.marks { mark.spot == spot })
       and not is_played(puzzle, spot)
@@ -58,6 +61,24 @@ pub spec fn robs(puzzle: Puzzle, ball: Ball, note: Int) -> Bool {
       any other in puzzle.sheet.played_by(own) { played.has(other) }
     }
   }
+}
+
+// Neither this ball nor a finished true ball plays the note, and every allowed ball that could
+// shares a note with one of them. Crossing out has no say.
+pub spec fn leaves_no_ball_for(puzzle: Puzzle, work: Coloring, ball: Ball, note: Int) -> Bool {
+  sheet = puzzle.sheet
+  0 <= note < sheet.notes.size
+    and not sheet.played_by(ball).has(note)
+    and (every own in puzzle.balls {
+      every color: Color {
+        not (is_complete(work, own, color) and sheet.played_by(own).has(note))
+      }
+    })
+    and every other: Ball {
+      if sheet.allows(other) and sheet.played_by(other).has(note) {
+        share_a_note(sheet, other, ball) or crosses_a_finished_ball(puzzle, work, other)
+      }
+    }
 }
 
 pub spec fn are_marked(marks: [Mark], a: Spot, a_color: Color, b: Spot, b_color: Color) -> Bool {
@@ -120,6 +141,11 @@ pub fn find(puzzle: Puzzle, work: Coloring) -> Hint? {
 
   // The player can check each rival, and is never led to cross out a true ball.
   claim if result is some(:step(step)) { has_false_rivals(puzzle, work, step) }
+
+  // The player is never told that no ball is left for a note that one of their steady balls plays.
+  claim if result is some(:false_alignment(_, note)) {
+    every ball in work.steady_balls() { not puzzle.sheet.played_by(ball).has(note) }
+  }
 
   proof solved_means_the_answer(puzzle, work)
   if (false_alignment(puzzle, work) else wrong_mark(puzzle, work)) is some(mistake) {
