@@ -53,6 +53,8 @@ A hint gives the first of these that there is, unless the puzzle is solved:
 2. The first listed ball that's in the answer.
 3. A step, with the crossed-out balls treated as gone. "Tell me more" shows each of its rivals in the list's order, with the first note in reading order that it would strand, and then the true ball's gait. "Cross it out" crosses out the rival that's shown, and changes no color. Like any move, it ends the hint.
 
+Of the mistakes, a false alignment comes first. It *strands* a note if neither it nor any finished true ball plays that note, and every allowed ball that could play it shares a note with one of them. Crossing out has no say here. The hint names the first false color in the tray that strands a note, and circles the first such note in reading order. If none strands one, it names the first false color, circles nothing, and says that it takes more than one step to see why.
+
 A puzzle is marked "Solved" just when its coloring has been the answer at some time. Nothing that's done on the page takes the mark away, in any tab, and its level's link passes over it. "Bravo!", "Next puzzle", the closing performance and the disabled Hint follow the coloring that's on the page, so a solved puzzle can be played again, with hints. Start over doesn't ask first.
 
 "Extra smudge" is off at first, applies to every puzzle in every tab, and is remembered. While it's on, a puzzle has the same balls and one more smudge, and may take more looking ahead than its level allows.
@@ -125,7 +127,8 @@ These are about the record that the page keeps. Writing it to the browser's stor
 - There's a hint just when the puzzle isn't solved.
 - It names a mistake in the coloring just when a color is where no ball landed, or one color is on two balls, or one ball has two colors. So it never faults right work, however unfinished.
 - The mistake is real. A smudge's note isn't on the spot that it names, and two notes do belong to different balls, or to the same one, as it says.
-- A color that it calls a false alignment isn't part of any true ball, and takes a note from the ball that really plays the circled one. That no other ball would be left for the circled note isn't proved.
+- It names a false alignment just when a steady color isn't part of any true ball. That's the first such color that strands a note, or if none does, the first such color, with no note.
+- When it says that no ball is left for a note, the false ball really strands that note, and no earlier one. None of your steady balls plays it, and the false ball takes a note from the one that really does.
 - A crossed-out ball that it faults is the first listed one that's in the answer.
 - It gives a step just when the puzzle isn't solved, the coloring is right, and no true ball is crossed out. A step gives a true ball that isn't finished yet, and a note that it plays.
 - A step's rivals are all the other balls that could still play that note: those that are allowed, aren't crossed out, and share no note with a finished true ball. They're in reading order, and none is in the answer.
@@ -146,7 +149,7 @@ That runs as native code. The page runs as JavaScript, where the tests read back
 
 These are tested on samples:
 
-- Which of the true hints is given. On 80 puzzles, every false alignment is called one. On 24, for every set of finished balls, with and without some false ones crossed out, the step is the model's easiest and has just its rivals, once each.
+- Which of the true hints is given. On 80 puzzles, every false alignment is called one. On 32, with steady and crossed-out balls drawn at random, the false color and its stranded note are the model's. On 24, for every set of finished balls, with and without some false ones crossed out, the step is the model's easiest and has just its rivals, once each.
 - Which fault is named when no ball fits.
 - Which ball comes next, when one is passed on and no color is unused.
 - That a drag and "Show me" throw in the color that's given, and which color that is when none is unused and several could be replaced.

@@ -354,3 +354,20 @@ pub proof fn a_note_has_one_mark(work: Coloring, a: Mark, b: Mark) {
   require work.sheet.note_at(a.spot) == work.sheet.note_at(b.spot)
   claim a == b
 }
+
+pub proof fn steady_balls_are_apart(work: Coloring, a: Ball, b: Ball) {
+  require work.steady_balls().has(a) and work.steady_balls().has(b)
+  claim every note in work.sheet.played_by(a) { a == b or not work.sheet.played_by(b).has(note) }
+
+  prove every color: Color {
+    if is_complete(work, a, color) and is_complete(work, b, color) { a == b }
+  } by {
+    a_color_is_one_ball(work, a, b, color)
+  }
+
+  prove every one in work.marks {
+    every other in work.marks {
+      one == other or work.sheet.note_at(one.spot) != work.sheet.note_at(other.spot)
+    }
+  }
+}

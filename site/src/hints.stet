@@ -6,14 +6,13 @@ import ./answer {
 }
 import ./ball { Ball, Spot }
 import ./candidates { are_accurate, includes }
-import ./coloring { Color, Coloring, Mark, is_complete }
-import ./deduction { keeps_every_solution }
+import ./coloring { Color, Coloring, Mark, is_complete, steady_balls_are_apart }
 import ./puzzle { Puzzle, is_the_answer }
 import ./sheet { Sheet, no_note_is_shared_or_left_out }
-import ./walkthrough { Rival, Step, are_not_among, is_accurate, is_open, is_refuted }
+import ./walkthrough { Rival, Step, are_not_among, is_accurate, is_open, is_refuted, is_taken }
 
 pub type Hint =
-  | false_alignment(color: Color, stranded: Int)
+  | false_alignment(color: Color, stranded: Int?)
   | misplaced(Spot)
   | different_balls(Spot, Spot)
   | same_ball(Spot, Spot)
@@ -23,12 +22,15 @@ pub type Hint =
 // What each hint tells the player, set against the puzzle's answer.
 pub spec fn is_true(hint: Hint, puzzle: Puzzle, work: Coloring) -> Bool {
   match hint {
-    :false_alignment(color, note) => any ball: Ball {
-      is_complete(work, ball, color)
-        and is_false(puzzle, ball)
+    :false_alignment(color, some(note)) => (any ball: Ball {
+      follows_false(puzzle, work, color, ball)
         and robs(puzzle, ball, note)
         and leaves_no_ball_for(puzzle, work, ball, note)
-    }
+        and every earlier in 0..note { not leaves_no_ball_for(puzzle, work, ball, earlier) }
+    }) and every earlier in Color.all[..Int(color)] { strands_nothing(puzzle, work, earlier) }
+    :false_alignment(color, none) => is_false_color(puzzle, work, color)
+      and (every earlier in Color.all[..Int(color)] { not is_false_color(puzzle, work, earlier) })
+      and every other: Color { strands_nothing(puzzle, work, other) }
     :misplaced(spot) => (any mark in work.marks { mark.spot == spot })
       and not is_played(puzzle, spot)
       and any note in puzzle.sheet.notes { note.spots.has(spot) and note.is_smudge() }
@@ -46,6 +48,23 @@ pub spec fn is_true(hint: Hint, puzzle: Puzzle, work: Coloring) -> Bool {
       are_found(puzzle, work, found) and is_accurate(puzzle.sheet, found, work.crossed_out, step)
     }
   }
+}
+
+pub spec fn is_false_color(puzzle: Puzzle, work: Coloring, color: Color) -> Bool {
+  any ball: Ball { follows_false(puzzle, work, color, ball) }
+}
+
+// If the color is a false alignment, it leaves a ball for every note.
+pub spec fn strands_nothing(puzzle: Puzzle, work: Coloring, color: Color) -> Bool {
+  every ball: Ball {
+    if follows_false(puzzle, work, color, ball) {
+      every note in 0..puzzle.sheet.notes.size { not leaves_no_ball_for(puzzle, work, ball, note) }
+    }
+  }
+}
+
+pub spec fn follows_false(puzzle: Puzzle, work: Coloring, color: Color, ball: Ball) -> Bool {
+  is_complete(work, ball, color) and is_false(puzzle, ball)
 }
 
 // No one ball of the answer makes all of this ball's bounces.
@@ -69,11 +88,7 @@ pub spec fn leaves_no_ball_for(puzzle: Puzzle, work: Coloring, ball: Ball, note:
   sheet = puzzle.sheet
   0 <= note < sheet.notes.size
     and not sheet.played_by(ball).has(note)
-    and (every own in puzzle.balls {
-      every color: Color {
-        not (is_complete(work, own, color) and sheet.played_by(own).has(note))
-      }
-    })
+    and not is_finished(puzzle, work, note)
     and every other: Ball {
       if sheet.allows(other) and sheet.played_by(other).has(note) {
         share_a_note(sheet, other, ball) or crosses_a_finished_ball(puzzle, work, other)
@@ -114,6 +129,12 @@ pub spec fn has_false_rivals(puzzle: Puzzle, work: Coloring, step: Step) -> Bool
   }
 }
 
+spec fn is_finished(puzzle: Puzzle, work: Coloring, note: Int) -> Bool {
+  any own in puzzle.balls {
+    puzzle.sheet.played_by(own).has(note) and any color: Color { is_complete(work, own, color) }
+  }
+}
+
 spec fn crosses_a_finished_ball(puzzle: Puzzle, work: Coloring, ball: Ball) -> Bool {
   any own in puzzle.balls {
     share_a_note(puzzle.sheet, ball, own) and any color: Color { is_complete(work, own, color) }
@@ -143,12 +164,17 @@ pub fn find(puzzle: Puzzle, work: Coloring) -> Hint? {
   claim if result is some(:step(step)) { has_false_rivals(puzzle, work, step) }
 
   // The player is never told that no ball is left for a note that one of their steady balls plays.
-  claim if result is some(:false_alignment(_, note)) {
+  claim if result is some(:false_alignment(_, some(note))) {
     every ball in work.steady_balls() { not puzzle.sheet.played_by(ball).has(note) }
   }
 
+  // A false alignment comes before any other hint.
+  claim (result is some(:false_alignment(_, _)))
+    == any color: Color { is_false_color(puzzle, work, color) }
+
   proof solved_means_the_answer(puzzle, work)
   if (false_alignment(puzzle, work) else wrong_mark(puzzle, work)) is some(mistake) {
+    proof steady_balls_play_no_stranded_note(puzzle, work, mistake)
     return mistake
   }
 
@@ -163,8 +189,7 @@ fn next_step(puzzle: Puzzle, work: Coloring) -> Hint? {
   claim if result is some(:step(step)) { has_false_rivals(puzzle, work, step) }
   claim (result is none) == work.is_solved()
 
-  found = work.steady_balls().filter(ball => puzzle.balls.has(ball))
-  prove are_found(puzzle, work, found)
+  found = found_balls(puzzle, work)
   step = puzzle.next_step(found, work.crossed_out) else {
     proof finding_all_solves(puzzle, work)
     return none
@@ -183,6 +208,12 @@ fn next_step(puzzle: Puzzle, work: Coloring) -> Hint? {
   }
 
   :step(step)
+}
+
+fn found_balls(puzzle: Puzzle, work: Coloring) -> List<Ball> {
+  claim are_found(puzzle, work, result)
+
+  work.steady_balls().filter(ball => puzzle.balls.has(ball))
 }
 
 proof fn refuted_rivals_strand(puzzle: Puzzle, work: Coloring, found: [Ball], rival: Rival) {
@@ -227,10 +258,10 @@ pub fn Hint.detail(self, presses: Size) -> Detail {
 pub fn Hint.circled(self, sheet: Sheet, detail: Detail) -> List<List<Spot>> {
   if detail is :rival(rival) { return [sheet.notes[rival.stranded].spots] }
   match self {
-    :false_alignment(_, note) | :step(Step { note, .. }) => [sheet.notes[note].spots]
+    :false_alignment(_, some(note)) | :step(Step { note, .. }) => [sheet.notes[note].spots]
     :misplaced(spot) => [[spot]]
     :different_balls(a, b) | :same_ball(a, b) => [[a], [b]]
-    :really_thrown(_) => []
+    :false_alignment(_, none) | :really_thrown(_) => []
   }
 }
 
@@ -245,55 +276,133 @@ spec fn is_a_mistake(hint: Hint, puzzle: Puzzle, work: Coloring) -> Bool {
     and not are_right(puzzle, work.marks)
 }
 
-// The tail of a true ball isn't a mistake, since it only lacks its first bounces.
+// A false color that strands a note is named before one that doesn't, since the player can check
+// it.
 fn false_alignment(puzzle: Puzzle, work: Coloring) -> Hint? {
   proved require work.sheet == puzzle.sheet
-  claim if result is some(hint) { is_a_mistake(hint, puzzle, work) }
+  claim if result is some(hint) {
+    hint is :false_alignment(_, _) and is_a_mistake(hint, puzzle, work)
+  }
 
-  for color in Color.all {
-    :steady(ball) = work.trail(color) else continue
-    first_owner = owner(puzzle, ball.start)
-    if first_owner is none or work.spots_of(color).any(spot => owner(puzzle, spot) != first_owner) {
-      // The color is on the ball's first bounce, and on one that no true ball makes along with it.
-      prove ball.bounces(puzzle.sheet.grid).has(ball.start)
-      prove work.marks.has(Mark { spot: ball.start, color })
-      prove every spot in work.spots_of(color) { ball.bounces(puzzle.sheet.grid).has(spot) }
-      prove every spot in work.spots_of(color) {
-        if one_ball_plays(puzzle, ball.start, spot) {
-          first_owner is not none and owner(puzzle, spot) == first_owner
-        }
+  claim (result is none) == every color: Color { not is_false_color(puzzle, work, color) }
+
+  for i, color in Color.all {
+    invariant every earlier in Color.all[..i] { strands_nothing(puzzle, work, earlier) }
+
+    ball = false_ball(puzzle, work, color) else continue
+    note = stranded_note(puzzle, work, ball) else continue
+    proof stranding_robs(puzzle, work, ball, note)
+    return :false_alignment(color, note)
+  }
+
+  first = try Color.all.first_where(color => false_ball(puzzle, work, color) is not none)
+  :false_alignment(first, none)
+}
+
+// A part of a true ball isn't false, since it only lacks some of its bounces.
+fn false_ball(puzzle: Puzzle, work: Coloring, color: Color) -> Ball? {
+  proved require work.sheet == puzzle.sheet
+  claim every ball: Ball { (result == ball) == follows_false(puzzle, work, color, ball) }
+  claim if result is not none { not are_right(puzzle, work.marks) }
+
+  :steady(ball) = work.trail(color) else return none
+  first_owner = owner(puzzle, ball.start)
+  if first_owner is none or work.spots_of(color).any(spot => owner(puzzle, spot) != first_owner) {
+    // The color is on the ball's first bounce, and on one that no true ball makes along with it.
+    prove ball.bounces(puzzle.sheet.grid).has(ball.start)
+    prove work.marks.has(Mark { spot: ball.start, color })
+    prove every spot in work.spots_of(color) { ball.bounces(puzzle.sheet.grid).has(spot) }
+    prove every spot in work.spots_of(color) {
+      if one_ball_plays(puzzle, ball.start, spot) {
+        first_owner is not none and owner(puzzle, spot) == first_owner
       }
-
-      prove not are_right(puzzle, work.marks)
-      return :false_alignment(color, try note_that_refutes(puzzle, ball))
     }
+
+    return ball
   }
 
   none
 }
 
-// Repeats the deduction up to the round in which this ball was ruled out.
-fn note_that_refutes(puzzle: Puzzle, ball: Ball) -> Int? {
-  claim if result is some(note) { robs(puzzle, ball, note) }
+fn stranded_note(puzzle: Puzzle, work: Coloring, ball: Ball) -> Int? {
+  claim if result is some(note) { leaves_no_ball_for(puzzle, work, ball, note) }
+  claim every earlier in 0..(result else puzzle.sheet.notes.size) {
+    not leaves_no_ball_for(puzzle, work, ball, earlier)
+  }
 
   sheet = puzzle.sheet
-  var open = candidates.find(sheet)
-  suspect = try open.first_where(it => it.ball == ball)
-  for _ in 0..open.size {
-    invariant are_accurate(sheet, open) and keeps_every_solution(sheet, open)
+  found = found_balls(puzzle, work)
+  taken = sheet.played_by(ball) + found.flat_map(own => sheet.played_by(own))
+  open = candidates.find(sheet).filter(it => not it.notes.any(note => taken.has(note)))
 
-    prove every own in puzzle.balls { includes(open, own) }
-    if deduction.stranded_by(suspect, sheet, open) is some(note) { return note }
-    open = deduction.narrow(sheet, open)
+  // The two lists hold just the notes that are spoken for, and the balls that need none of them.
+  prove every note: Int {
+    taken.has(note) == (sheet.played_by(ball).has(note) or is_finished(puzzle, work, note))
+  } by {
+    finished_notes_are_taken(puzzle, work, found, note)
+  }
+
+  prove are_accurate(sheet, open)
+  prove every other: Ball {
+    includes(open, other)
+      == (sheet.allows(other) and every note in sheet.played_by(other) { not taken.has(note) })
+  }
+
+  prove every other: Ball {
+    includes(open, other)
+      == (sheet.allows(other)
+        and not share_a_note(sheet, other, ball)
+        and not crosses_a_finished_ball(puzzle, work, other))
+  }
+
+  for note in 0..sheet.notes.size {
+    invariant every earlier in 0..note { not leaves_no_ball_for(puzzle, work, ball, earlier) }
+
+    if not taken.has(note) and not open.any(it => it.notes.has(note)) { return note }
   }
 
   none
+}
+
+proof fn finished_notes_are_taken(puzzle: Puzzle, work: Coloring, found: [Ball], note: Int) {
+  require are_found(puzzle, work, found)
+  claim is_finished(puzzle, work, note) == is_taken(puzzle.sheet, found, note)
+
+  if found.first_where(own => puzzle.sheet.played_by(own).has(note)) is some(own) {
+    prove puzzle.balls.has(own) and any color: Color { is_complete(work, own, color) }
+  } else {
+    prove every own in puzzle.balls {
+      not found.has(own) or not puzzle.sheet.played_by(own).has(note)
+    }
+  }
+}
+
+// The note's own ball is allowed, and shares no note with another true ball.
+proof fn stranding_robs(puzzle: Puzzle, work: Coloring, ball: Ball, note: Int) {
+  require leaves_no_ball_for(puzzle, work, ball, note)
+  claim robs(puzzle, ball, note)
+
+  no_note_is_shared_or_left_out(puzzle.sheet, puzzle.balls)
+}
+
+// A note has just one color, so a steady ball shares none with the false one or a finished one.
+proof fn steady_balls_play_no_stranded_note(puzzle: Puzzle, work: Coloring, hint: Hint) {
+  require work.sheet == puzzle.sheet and is_true(hint, puzzle, work)
+  claim if hint is :false_alignment(_, some(note)) {
+    every ball in work.steady_balls() { not puzzle.sheet.played_by(ball).has(note) }
+  }
+
+  prove every a in work.steady_balls() {
+    every b in work.steady_balls() { a == b or not share_a_note(puzzle.sheet, a, b) }
+  } by {
+    steady_balls_are_apart(work, a, b)
+  }
 }
 
 fn wrong_mark(puzzle: Puzzle, work: Coloring) -> Hint? {
   proved require work.sheet == puzzle.sheet
   claim if result is some(hint) {
-    is_a_mistake(hint, puzzle, work)
+    hint is not :false_alignment(_, _) and is_a_mistake(hint, puzzle, work)
   } else {
     are_right(puzzle, work.marks)
   }

@@ -1,8 +1,9 @@
 import random
+import ./extra_smudge
 import ./level { Level }
 import ./model {
-  all_notes, allowed_routes, easiest_note, first_stranded, in_list_order, notes_after, players,
-  route_of, safe_players,
+  all_notes, allowed_routes, easiest_note, first_stranded, in_list_order, is_part_of, notes_after,
+  players, route_of, safe_players, some_routes_apart,
 }
 import ./samples { at, ball_a, ball_b, ball_c, decoy, sample }
 import ./setter
@@ -59,11 +60,41 @@ test "every false alignment of a real puzzle is called one" {
     var work = Coloring(puzzle.sheet)
     work.throw(route.ball, :teal)
     hint = find(puzzle, work)
-    if answer.any(own => route.landings.all(spot => own.landings.has(spot))) {
+    if is_part_of(route, answer) {
       expect hint is some(:step(_))
     } else {
       expect hint is some(:false_alignment(:teal, _))
     }
+  }
+}
+
+test "among any steady balls, the false one that's named and its stranded note are the model's" {
+  set_time_limit(120s)
+  number = each(1..=8)
+  published = setter.set(each(Level.all), number)
+  puzzle = if number % 2 == 0 { extra_smudge.add(published, number) } else { published }
+  routes = allowed_routes(puzzle.sheet)
+  answer = puzzle.balls.map(ball => route_of(puzzle.sheet, ball))
+  var rng = random.new(number)
+  for _ in 0..20 {
+    steady = some_routes_apart(routes, 1 + rng.below(puzzle.balls.size), edit rng)
+    crossed_out = rng.sample(routes, rng.below(routes.size)).map(route => route.ball)
+    var work = Coloring(puzzle.sheet, crossed_out: crossed_out), left = all_notes(puzzle.sheet)
+    for i, route in steady {
+      work.throw(route.ball, Color.all[i])
+      if answer.has(route) { left = notes_after(route, left) }
+    }
+
+    var reasons = List<Hint>()
+    for i, route in steady {
+      if is_part_of(route, answer) { continue }
+      note = first_stranded(puzzle.sheet, routes, route, left)
+      reasons.push(:false_alignment(Color.all[i], note))
+    }
+
+    best = reasons.first_where(it => it is :false_alignment(_, some(_))) else reasons.first()
+    hint = find(puzzle, work)
+    expect if best is none { hint is not some(:false_alignment(_, _)) } else { hint == best }
   }
 }
 

@@ -1,4 +1,5 @@
 // A slow model of the rules, by plain arithmetic and with none of the code that keeps them.
+import random
 import ./ball { Ball, Grid, Spot }
 import ./samples { at }
 import ./sheet { Note, Sheet }
@@ -37,6 +38,22 @@ pub fn allowed_routes(sheet: Sheet) -> List<Route> {
   }
 
   routes
+}
+
+// Whether one ball of the answer makes all of this route's bounces.
+pub fn is_part_of(route: Route, answer: [Route]) -> Bool {
+  answer.any(own => route.landings.all(spot => own.landings.has(spot)))
+}
+
+// Draws up to `count` routes that share no note, as a player's steady balls.
+pub fn some_routes_apart(routes: [Route], count: Int, edit rng: random.Rng) -> List<Route> {
+  var drawn = List<Route>()
+  for route in rng.sample(routes, routes.size) {
+    is_apart = drawn.all(other => not other.notes.any(note => route.notes.has(note)))
+    if is_apart and drawn.size < count { drawn.push(route) }
+  }
+
+  drawn
 }
 
 pub fn all_notes(sheet: Sheet) -> List<Int> { List.filled_by(sheet.notes.size, i => i) }

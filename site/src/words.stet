@@ -104,8 +104,10 @@ fn needs_work(work: Coloring, color: Color) -> Bool { work.trail(color) is not :
 
 pub fn hint(given: Hint, sheet: Sheet, detail: Detail) -> Text {
   match given {
-    :false_alignment(color, note) => "The {color.name} ball follows a false alignment. "
+    :false_alignment(color, some(note)) => "The {color.name} ball follows a false alignment. "
       + "Keep it, and in the end no ball is left for {note_name(sheet.notes[note])}."
+    :false_alignment(color, none) =>
+      "The {color.name} ball follows a false alignment, but it takes more than one step to see why."
     :misplaced(spot) => "This smudge's note isn't {place(spot)}."
     :different_balls(a, b) => "{place(a)} and {place(b)} belong to different balls."
     :same_ball(a, b) => "{place(a)} and {place(b)} belong to the same ball."
