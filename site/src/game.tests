@@ -1,7 +1,9 @@
 import random
 import test_tabs { css, open_tab }
 import ./level { Level }
-import ./playing { Ear, note_on, numbers, rings, solve_the_trio, status, summaries, tap_notes }
+import ./playing {
+  Ear, drag_notes, note_on, numbers, rings, solve_the_trio, status, summaries, tap_notes,
+}
 import ./speaker { Speaker }
 
 with test_tabs, Speaker = Ear {}
@@ -165,6 +167,14 @@ test "steady balls aren't enough while a note is left over" {
   tab = open_tab("/")
   tap_notes(tab, "B4@3 F4@5 C4@7 C5@3 G4@6 D4@9 E4@5 A4@7 D5@9")
   expect status(tab).starts_with("Every ball is steady, but 1 note has no ball.")
+}
+
+test "the advice allows for a steady ball that lacks the bounces between its own" {
+  tab = open_tab("/?puzzle=quartet-1")
+  for notes in ["D4@1 A4@3", "E4@1 D4@2", "G4@3 B4@5", "G4@5 F4@7"] { drag_notes(tab, notes) }
+
+  expect status(tab)
+    == "Every ball is steady, but 2 notes have no ball. Some ball has more bounces, or follows a false alignment."
 }
 
 test "when every note is colored and the puzzle isn't solved, the advice says where to look" {
