@@ -1,5 +1,9 @@
+import random
 import ./coloring { Mark }
+import ./level { Level }
+import ./model { Route, allowed_routes, is_part_of, route_of, some_routes_apart }
 import ./samples { ball_a, ball_b, ball_c, sample }
+import ./setter
 import ./walkthrough { Rival }
 
 const start = Spot { beat: 0, key: 0 }
@@ -46,5 +50,36 @@ test "with every note colored and one of them wrongly, the advice is about a col
     :empty | :steady(_) => expect colors.any(color => {
       work.trail(color) is not :empty | :steady(_) and said.contains("the {color.name} ball")
     })
+  }
+}
+
+fn is_so(cause: Str, route: Route, answer: [Route]) -> Bool {
+  own = answer.first_where(it => is_part_of(route, [it]))
+  match cause {
+    "follows a false alignment" => own is none
+    "has more bounces" => own is some(whole) and whole.landings.size > route.landings.size
+    "starts earlier" => own is some(whole) and whole.ball.start != route.ball.start
+    else => panic("this test doesn't know what it means that a ball {cause}")
+  }
+}
+
+test "when every ball is steady and notes are left, one of the causes that the advice gives is so" {
+  set_time_limit(120s)
+  number = each(1..=12)
+  puzzle = setter.set(each(Level.trio, :quartet), number)
+  routes = allowed_routes(puzzle.sheet)
+  answer = puzzle.balls.map(ball => route_of(puzzle.sheet, ball))
+  var rng = random.new(number)
+  for _ in 0..60 {
+    steady = some_routes_apart(routes, answer.size, edit rng)
+    if steady.size < answer.size or steady.all(route => answer.has(route)) { continue }
+    var work = Coloring(puzzle.sheet)
+    for i, route in steady { work.throw(route.ball, Color.all[i]) }
+
+    said = advice(work, Hand {}, answer.size)
+    causes = said.cut_text("Some ball ").1?.strip_suffix(".") else panic("it gives no cause")
+    expect causes.split_text(", or ")
+      .list()
+      .any(cause => steady.any(it => is_so(cause, it, answer)))
   }
 }
