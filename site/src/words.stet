@@ -78,7 +78,7 @@ fn next_move(work: Coloring, held: Hand, balls: Int) -> Text {
   }
 
   if work.steady_balls().size == balls {
-    return "Every ball is steady, but {left} no ball. Some ball starts earlier, or follows a false alignment."
+    return "Every ball is steady, but {left} no ball. Some ball has more bounces, or follows a false alignment."
   }
 
   if work.marks.size == work.sheet.notes.size

@@ -58,7 +58,6 @@ fn is_so(cause: Str, route: Route, answer: [Route]) -> Bool {
   match cause {
     "follows a false alignment" => own is none
     "has more bounces" => own is some(whole) and whole.landings.size > route.landings.size
-    "starts earlier" => own is some(whole) and whole.ball.start != route.ball.start
     else => panic("this test doesn't know what it means that a ball {cause}")
   }
 }
