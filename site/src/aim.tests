@@ -1,5 +1,6 @@
 import test_tabs { BrowserTab, css, open_blank_tab, open_tab }
-import ./playing { note, numbers, status, summaries, tap_notes }
+import ./playing { Ear, heard, note, numbers, status, summaries, tap_notes }
+import ./speaker { Speaker }
 
 with test_tabs
 
@@ -55,6 +56,21 @@ test "a drag is called off by Escape, by clean paper, or by coming back" {
   expect numbers(tab) == "............" and tab.count(css(".path")) == 0
   tab.press_in(note("E5", 1), "enter")
   expect numbers(tab) == "1..........."
+}
+
+test "Escape calls off a press that hasn't moved" with Speaker = Ear {} {
+  tab = open_tab("/")
+  for let_go_at in [note("E5", 1), note("B4", 3)] {
+    tab.point_at(note("E5", 1), 25, 20)
+    tab.pointer_down()
+    tab.press("escape")
+    tab.point_at(let_go_at, 25, 20)
+    tab.pointer_up()
+    expect numbers(tab) == "............" and heard().is_empty() and tab.is_disabled("Undo")
+  }
+
+  tap_notes(tab, "E5@1")
+  expect numbers(tab) == "1..........." and heard() == [:bounce(9, :red)]
 }
 
 test "a throw that lengthens a ball keeps its color, and any other spares a steady ball" {
