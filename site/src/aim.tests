@@ -73,6 +73,46 @@ test "Escape calls off a press that hasn't moved" with Speaker = Ear {} {
   expect numbers(tab) == "1..........." and heard() == [:bounce(9, :red)]
 }
 
+fn press_first_note(tab: BrowserTab, by_finger: Bool) {
+  if by_finger { return tab.finger_down(note("E5", 1), 25, 20) }
+  tab.point_at(note("E5", 1), 25, 20)
+  tab.pointer_down()
+}
+
+// A key that changes the hint or the ball in hand ends a throw, but only Escape calls off a tap.
+test "a press is a tap only if it stays on its note and isn't called off" with Speaker = Ear {} {
+  set_time_limit(120s)
+  (by_finger, key) = (each(false, true), each("escape", "h", "2"))
+  steps = each("key", "slip key slip", "key away", "away key", "key away back", "away key back")
+  tab = open_tab("/")
+  press_first_note(tab, by_finger)
+  for step in steps.split(' ') {
+    if step == "key" {
+      tab.press(key)
+      continue
+    }
+
+    (to, x) = (
+      if step == "away" { note("B4", 3) } else { note("E5", 1) },
+      if step == "slip" { 28.0 } else { 25.0 },
+    )
+    if by_finger { tab.finger_move(to, x, 20) } else { tab.point_at(to, x, 20) }
+  }
+
+  if by_finger { tab.finger_up() } else { tab.pointer_up() }
+  in_hand = if key == "2" { "2" } else { "1" }
+  if key != "escape" and not steps.contains("away") {
+    expect numbers(tab) == "{in_hand}..........."
+    return
+  }
+
+  expect numbers(tab) == "............" and heard().is_empty() and tab.is_disabled("Undo")
+  expect tab.count(css(".path")) == 0
+  tab.press_in(note("B4", 3), "enter")
+  if by_finger { tab.tap(note("E5", 1)) } else { tab.click(note("E5", 1)) }
+  expect numbers(tab) == "{in_hand}{in_hand}.........."
+}
+
 test "a throw that lengthens a ball keeps its color, and any other spares a steady ball" {
   tab = open_tab("/")
   throw(tab, note("B4", 3), note("F4", 5))
