@@ -8,11 +8,19 @@ import ./trail { Trail }
 const slip_pixels = 10.0
 
 // `tip` is none until the pointer has left the note on which it was pressed, by more than a slip.
-pub data Drag { pointer: Int, from: Spot, pressed_at: (F64, F64), tip: Point? = none }
+pub data Drag {
+  pointer: Int,
+  from: Spot,
+  pressed_at: (F64, F64),
+  tip: Point? = none,
+  can_throw: Bool = true,
+}
 
 pub var drag: Drag? = none
 var refused: Trail? = none
-var has_dragged = false
+
+// Whether the click that ends the latest press counts.
+var is_a_tap = true
 
 // The throw that's being aimed, or else the one that has just been refused.
 pub live preview = if @drag is some(drag) { aimed_by(drag) } else { @refused }
@@ -20,7 +28,7 @@ pub live preview = if @drag is some(drag) { aimed_by(drag) } else { @refused }
 task forget_after_a_move {
   restart on game.work, game.chosen
 
-  cancel()
+  drop_throw()
 }
 
 fn aimed_by(held: Drag) -> Trail? {
@@ -34,7 +42,7 @@ pub fn press(from: Spot, event: PointerEvent) {
   if event.button != 0 { return }
   @drag = Drag { pointer: event.id, from, pressed_at: (event.client_x, event.client_y) }
   @refused = none
-  @has_dragged = false
+  @is_a_tap = true
 }
 
 // The event has to be the grid's own, since it's measured from that element.
@@ -45,10 +53,10 @@ pub fn move(event: PointerEvent) {
   (across, down) = (event.client_x - held.pressed_at.0, event.client_y - held.pressed_at.1)
   is_a_slip = (across * across + down * down).sqrt() <= slip_pixels
   if not is_a_slip and layout.nearest_spot(game.puzzle.sheet, tip) != held.from {
-    @has_dragged = true
+    @is_a_tap = false
   }
 
-  if @has_dragged { @drag = Drag { ..held, tip } }
+  if held.can_throw and not @is_a_tap { @drag = Drag { ..held, tip } }
 }
 
 pub fn release(event: PointerEvent) {
@@ -59,12 +67,19 @@ pub fn release(event: PointerEvent) {
   if aimed is some(:unfinished(ball)) { game.throw(ball) } else { @refused = aimed }
 }
 
-pub fn cancel() {
+// A press that's under way is still followed, since it's a tap only if it stays on its note.
+pub fn drop_throw() {
+  if @drag is some(held) { @drag = Drag { ..held, tip: none, can_throw: false } }
+  @refused = none
+}
+
+pub fn call_off() {
+  if @drag is not none { @is_a_tap = false }
   @drag = none
   @refused = none
 }
 
-// The browser ends a drag with a click on the note where it began. A key's click has no count.
+// The browser ends a press with a click on the note where it began. A key's click has no count.
 pub fn click(spot: Spot, event: PointerEvent) {
-  if not @has_dragged or event.click_count == 0 { game.tap(spot) }
+  if @is_a_tap or event.click_count == 0 { game.tap(spot) }
 }

@@ -22,7 +22,7 @@ task forget_after_a_move {
 }
 
 pub fn ask() {
-  aim.cancel()
+  aim.drop_throw()
   match @hint {
     some(:step(step)) => if @detail is :gait { game.throw(step.ball) } else { @presses += 1 }
     else => @hint = hints.find(game.puzzle, game.work)

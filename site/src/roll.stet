@@ -16,7 +16,7 @@ pub view Roll() {
       aria-label="Notes"
       on.pointermove={aim.move(event)}
       on.pointerup={aim.release(event)}
-      on.pointercancel={aim.cancel()}
+      on.pointercancel={aim.call_off()}
     >
       <Rulings/>
       <CrossedOutLines/>
