@@ -4,6 +4,7 @@ import functools
 import http.server
 import json
 import os
+import select
 import shutil
 import struct
 import subprocess
@@ -11,6 +12,8 @@ import tempfile
 import threading
 import time
 import zlib
+
+PATIENCE_SECONDS = 60
 
 
 class Site(http.server.SimpleHTTPRequestHandler):
@@ -34,11 +37,7 @@ class Page:
              "--no-sandbox", "--mute-audio", "--disable-background-networking",
              "--remote-debugging-pipe", f"--user-data-dir={self.profile}"],
             stdin=subprocess.PIPE, stdout=subprocess.PIPE, bufsize=0)
-        self.session, self.last_id, self.unread = {}, 0, b""
-        tab = self.call("Target.createTarget", url="about:blank")
-        self.session = self.call("Target.attachToTarget", flatten=True, **tab)
-        self.call("Page.enable")
-        self.resize(1280, 900)
+        self.context, self.session, self.last_id, self.unread = None, {}, 0, b""
         return self
 
     def __exit__(self, *_):
@@ -53,6 +52,7 @@ class Page:
         self.browser.stdin.write(json.dumps(command).encode() + b"\0")
         while True:
             while b"\0" not in self.unread:
+                assert select.select([self.browser.stdout], [], [], PATIENCE_SECONDS)[0], f"no answer to {method}"
                 more = self.browser.stdout.read(1 << 16)
                 assert more, "Chromium has ended"
                 self.unread += more
@@ -68,20 +68,22 @@ class Page:
         return reply["result"].get("value")
 
     def wait_for(self, condition):
-        deadline = time.monotonic() + 60
+        deadline = time.monotonic() + PATIENCE_SECONDS
         while not self.run(f"Boolean({condition})"):
             assert time.monotonic() < deadline, f"never true: {condition}"
             time.sleep(0.1)
 
-    def resize(self, width, height):
-        self.call("Emulation.setDeviceMetricsOverride", width=width, height=height, deviceScaleFactor=1, mobile=False)
-
     def open(self, puzzle):
-        """Opens it with no saved work."""
-        origin = f"http://127.0.0.1:{self.server.server_port}"
-        self.call("Page.navigate", url="about:blank")
-        self.call("Storage.clearDataForOrigin", origin=origin, storageTypes="local_storage")
-        self.call("Page.navigate", url=f"{origin}/?puzzle={puzzle}")
+        """Opens it in a new window, with no saved work."""
+        self.session = {}
+        if self.context:
+            self.call("Target.disposeBrowserContext", **self.context)
+        self.context = self.call("Target.createBrowserContext")
+        address = f"http://127.0.0.1:{self.server.server_port}/?puzzle={puzzle}"
+        tab = self.call("Target.createTarget", url=address, **self.context)
+        self.session = self.call("Target.attachToTarget", flatten=True, **tab)
+        self.call("Emulation.setDeviceMetricsOverride", width=1280, height=900, deviceScaleFactor=1, mobile=False)
+        self.call("Emulation.setFocusEmulationEnabled", enabled=True)
         self.wait_for("document.querySelector('.note')")
 
     def box(self, selector):

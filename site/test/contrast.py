@@ -1,6 +1,5 @@
 #!/usr/bin/env python3
 """Looks at the roll's pixels with forced colors, and as it's printed without background graphics."""
-import collections
 import itertools
 import json
 import sys
@@ -22,6 +21,15 @@ for (const element of document.querySelectorAll("body, body *")) {
 document.documentElement.style.background = "white"
 """
 
+# Labels one element of each kind, which its classes and its ancestors' decide, and gives the labels.
+LABEL_KINDS = """selector => {
+  const kind = element => element.matches("main") ? "" : `${kind(element.parentElement)} ${element.localName}.${[...element.classList].join(".")}`
+  const kinds = new Map([...document.querySelectorAll(selector)].map(element => [kind(element), element]))
+  for (const element of document.querySelectorAll("[data-kind]")) delete element.dataset.kind
+  for (const [name, element] of kinds) element.dataset.kind = name
+  return [...kinds.keys()]
+}"""
+
 faults = []
 
 
@@ -38,9 +46,12 @@ def set_look(page, look):
               features=[{"name": name, "value": value} for name, value in features.items()])
 
     # Nothing may move between two pictures.
-    page.wait_for("!document.querySelector('.playhead') && !document.getAnimations().length")
+    while page.run("Boolean(document.querySelector('.playhead'))"):
+        page.press("p")
+    page.wait_for("!document.getAnimations().length")
     if look == "printed":
         page.run(DROP_BACKGROUNDS)
+    page.paper = page.picture({**page.box(".grid"), "width": 1, "height": 1})[0]
 
 
 def contrast(*pixels):
@@ -65,12 +76,11 @@ def around(page, selector):
 
 
 def ink(page, selector, box=None):
-    """The pixels that this element makes stand out from the paper. Covering a line doesn't count."""
+    """The pixels that this element makes stand out, from the paper and from whatever it covers."""
     box = box or around(page, selector)
-    corner = {**page.box(".grid"), "width": 4, "height": 4}
-    [(paper, _)] = collections.Counter(page.picture(corner)).most_common(1)
     pairs = zip(page.picture(box), picture_with(page, box, selector, "visibility", "hidden"))
-    return {i for i, (shown, hidden) in enumerate(pairs) if shown != hidden and contrast(shown, paper) >= LEAST_CONTRAST}
+    return {i for i, (shown, hidden) in enumerate(pairs)
+            if shown != hidden and min(contrast(shown, hidden), contrast(shown, page.paper)) >= LEAST_CONTRAST}
 
 
 def is_number_readable(page, ball):
@@ -107,8 +117,76 @@ def check_the_first_trio(page, look):
                f"{look}: {' '.join(some)} look like {' '.join(others)}")
 
 
+def one_of_each_kind(page, selector):
+    return [f"[data-kind='{kind}']" for kind in page.run(f"({LABEL_KINDS})({json.dumps(selector)})")]
+
+
+def check_every_mark(page, look):
+    """Whatever is drawn on the roll has to show, apart from its ruling, and in print its lines."""
+    def check(selector):
+        set_look(page, look)
+        for mark in one_of_each_kind(page, f":is({selector}):not(.trail *)" if look == "printed" else selector):
+            expect(len(ink(page, mark)) >= LEAST_PIXELS, f"{look}: {mark} can't be seen")
+
+    # This has a ball that's crossed out, one that's steady, an unfinished one, a miss and a hint.
+    page.open("quartet-1")
+    page.drag(note("G4@3"), note("B4@5"))
+    page.click(".tray .pill")
+    page.drag(note("E4@1"), note("D4@2"))
+    for color, names in [("gold", "A4@3 C5@4"), ("green", "F4@2 G4@4")]:
+        page.click(f"#choose-{color}")
+        for name in names.split():
+            page.click(note(name))
+    page.press("h")
+    page.wait_for("['.faint', '.steady', '.ring', '.miss', '.circled', '.restored'].every(it => document.querySelector(it))")
+    check(".grid :not(svg, :has(*), .rulings line), .tray .ball, .keys .black")
+
+    page.open("quartet-1")
+    page.press("h")
+    page.press("h")
+    page.wait_for("document.querySelector('.color-hint')")
+    check(".color-hint *, .circled")
+
+    page.open("octet-1")
+    for number, plain in enumerate(page.run("[...document.querySelectorAll('.note:not(.smudged)')].map(it => it.ariaLabel)")[:8]):
+        page.press(str(number + 1))
+        page.click(note(plain))
+    check(".note .ball")
+    for ball in one_of_each_kind(page, ".note .ball"):
+        expect(is_number_readable(page, ball), f"{look}: {ball} doesn't show its number")
+
+
+def check_the_focus(page, look):
+    """It has to show on every kind of control, and on a note be unlike a ring or a hint's circle."""
+    def focus_on(control):
+        box = around(page, control)
+        before = page.picture(box)
+        page.run(f"document.querySelector({json.dumps(control)}).focus()")
+        page.wait_for("!document.getAnimations().length")
+        changed = {i for i, pair in enumerate(zip(before, page.picture(box))) if contrast(*pair) >= LEAST_CONTRAST}
+        page.run("document.activeElement.blur()")
+        return changed
+
+    page.open("trio-1")
+    page.click(note("E4@5"))
+    page.click(note("A4@7"))
+    page.press("h")
+    set_look(page, look)
+    page.run("document.activeElement.blur()")
+    for control in one_of_each_kind(page, "a, input, button:enabled"):
+        expect(len(focus_on(control)) >= LEAST_PIXELS, f"{look}: the focus can't be seen on {control}")
+
+    ring = ink(page, ".ring:last-child", around(page, note("D5@9")))
+    circle = ink(page, ".circled", around(page, ".circled"))
+    for a, b in itertools.combinations([ring, circle, focus_on(note("G4@6"))], 2):
+        expect(are_unlike(a, b), f"{look}: a ring, a hint's circle and the focus don't all look different")
+
+
 with Page() as page:
     for look in FORCED + ["printed"]:
         check_the_first_trio(page, look)
+        check_every_mark(page, look)
+    for look in FORCED:
+        check_the_focus(page, look)
 
 sys.exit("\n".join(faults) or None)
