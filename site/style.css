@@ -44,6 +44,17 @@ dialog { border-color: var(--line); background: var(--panel); }
   font: 700 calc(var(--dot) * 0.52) / 1 var(--font-sans);
 }
 
+/* The advice calls a ball by its color, so it keeps that, inside an edge that shows on any paper. */
+@media (forced-colors: active), print {
+  .ball {
+    border: 2px solid CanvasText;
+    background: var(--ball);
+    box-shadow: none;
+    forced-color-adjust: none;
+    print-color-adjust: exact;
+  }
+}
+
 /* These are the small buttons that cross a ball out, and restore it. */
 .pill {
   flex: none;

@@ -7,7 +7,7 @@ b { color: var(--paper); font-weight: 600; }
 header { display: flex; align-items: center; justify-content: space-between; }
 h2 { margin: 0; }
 
-.example { flex: none; width: 100%; border-radius: 10px; background: var(--paper); }
+.example { flex: none; width: 100%; border-radius: 10px; background: var(--paper); forced-color-adjust: none; }
 .example circle { fill: var(--ball); }
 .example text { fill: var(--ink); font: italic 14px var(--font-heading); }
 .ruling { stroke: #e3d5b8; }

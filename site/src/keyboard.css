@@ -34,4 +34,10 @@
   box-shadow: 0 2px 3px #0007;
   translate: -50%;
   pointer-events: none;
+  print-color-adjust: exact;
+}
+
+@media (forced-colors: active) {
+  .white.struck { forced-color-adjust: none; }
+  .black { background: CanvasText; }
 }

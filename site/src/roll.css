@@ -92,3 +92,32 @@
 }
 
 @keyframes land { from { scale: 0.6; } }
+
+/* Both of these drop backgrounds and shadows, so each kind of note gets a shape in solid ink. */
+@media (forced-colors: active), print {
+  .dot { border: calc(var(--dot) / 2) solid var(--ink); print-color-adjust: exact; }
+  .smudged .dot { border-width: calc(var(--dot) / 5); background: var(--paper); scale: 0.42; }
+
+  .smudge {
+    border: 2px solid var(--ink);
+    background: repeating-linear-gradient(118deg, color-mix(in srgb, var(--ink) 30%, #0000) 0 2px, #0000 2px 7px);
+    box-shadow: none;
+    filter: none;
+    print-color-adjust: exact;
+  }
+
+  .smudge.restored { background: none; opacity: 1; }
+}
+
+/* The roll takes the player's own colors for its paper and ink. */
+@media (forced-colors: active) {
+  .paper { --paper: Canvas; --ink: CanvasText; background: Canvas; forced-color-adjust: none; }
+  .rulings line { stroke: var(--ink); opacity: 0.2; }
+  .rulings line.strong { stroke: var(--ink); opacity: 0.4; }
+  .rulings text { fill: var(--ink); }
+  .circled { outline-color: LinkText; background: none; }
+
+  /* A round focus would look like a ring. */
+  .note:focus-visible { border-radius: 0; outline: 3px solid Highlight; outline-offset: -1px; }
+  .note:focus-visible span { outline: none; }
+}

@@ -27,3 +27,11 @@
 /* They fade as a group, so that lines which overlap are no darker than one. */
 .crossed-out-lines { opacity: 0.3; }
 .faint { stroke: var(--ink); stroke-width: 1.5; stroke-dasharray: 4 4; }
+
+/* A line keeps a tint of its ball, and is near enough to the ink to show on any paper. */
+@media (forced-colors: active) {
+  .trail, .steady .path { stroke: color-mix(in oklab, var(--ball, var(--ink)) 60%, var(--ink)); }
+  .steady .path, .exit, .crossed-out-lines { opacity: 1; }
+  .miss { fill: var(--ink); }
+  .faint { stroke: GrayText; }
+}

@@ -33,3 +33,8 @@ li:has(.choose[aria-pressed="true"]) {
   .tray { grid-template-columns: 1fr; }
   .choose { gap: 8px; min-height: 40px; font-size: 0.82rem; }
 }
+
+/* The look puts a pressed button on the player's highlight, and leaves it the colors that it's given. */
+@media (forced-colors: active) {
+  .tray [aria-pressed="true"], .tray [aria-pressed="true"] .summary { color: HighlightText; }
+}

@@ -83,9 +83,9 @@ def ink(page, selector, box=None):
             if shown != hidden and min(contrast(shown, hidden), contrast(shown, page.paper)) >= LEAST_CONTRAST}
 
 
-def is_number_readable(page, ball):
-    box = page.box(ball)
-    pairs = zip(page.picture(box), picture_with(page, box, ball, "font-size", "0"))
+def is_readable(page, text):
+    box = page.box(text)
+    pairs = zip(page.picture(box), picture_with(page, box, text, "-webkit-text-fill-color", "transparent"))
     return sum(contrast(shown, hidden) >= 4.5 for shown, hidden in pairs if shown != hidden) >= 6
 
 
@@ -111,7 +111,7 @@ def check_the_first_trio(page, look):
         expect(len(shape) >= LEAST_PIXELS, f"{look}: {name} can't be seen")
     for name in balls:
         text = page.run(f"document.querySelector({json.dumps(note(name))}).innerText")
-        expect(text == "1" and is_number_readable(page, f"{note(name)} span"), f"{look}: {name} doesn't show its 1")
+        expect(text == "1" and is_readable(page, f"{note(name)} span"), f"{look}: {name} doesn't show its 1")
     for some, others in itertools.combinations([dots, spots, balls], 2):
         expect(all(are_unlike(a, b) for a in some.values() for b in others.values()),
                f"{look}: {' '.join(some)} look like {' '.join(others)}")
@@ -139,7 +139,9 @@ def check_every_mark(page, look):
             page.click(note(name))
     page.press("h")
     page.wait_for("['.faint', '.steady', '.ring', '.miss', '.circled', '.restored'].every(it => document.querySelector(it))")
-    check(".grid :not(svg, :has(*), .rulings line), .tray .ball, .keys .black")
+    check(".grid :not(svg, :has(*), .rulings line), .keys .black")
+    for text in one_of_each_kind(page, ".tray .ball, .tray [aria-pressed=true] .summary" if look in FORCED else ".tray .ball"):
+        expect(is_readable(page, text), f"{look}: {text} can't be read")
 
     page.open("quartet-1")
     page.press("h")
@@ -153,7 +155,7 @@ def check_every_mark(page, look):
         page.click(note(plain))
     check(".note .ball")
     for ball in one_of_each_kind(page, ".note .ball"):
-        expect(is_number_readable(page, ball), f"{look}: {ball} doesn't show its number")
+        expect(is_readable(page, ball), f"{look}: {ball} doesn't show its number")
 
 
 def check_the_focus(page, look):
