@@ -1,6 +1,9 @@
-import test_tabs { css, open_tab, wait }
-import ./playing { Ear, heard, note, solve_the_trio, tap_notes }
+import test_tabs { BrowserTab, css, open_tab, wait }
+import ./coloring { Color }
+import ./playing { Ear, ear_time, heard, note, note_on, solve_the_trio, soundings, tap_notes }
+import ./setter
 import ./speaker { Speaker }
+import ./voices { Tone }
 
 with test_tabs, Speaker = Ear {}
 
@@ -77,4 +80,51 @@ test "a note is sent a little early, with a delay that makes up for it" {
   // The first note is due after 450 ms.
   wait(420ms)
   expect heard() == [:piano(9)] and 0.08 < Speaker.play.calls[0].args.delay <= 0.1
+}
+
+// Solves Octet No. 1, and gives the beat of each of its tones. No two of those are alike.
+fn solve_the_octet(tab: BrowserTab) -> Map<Tone, Int> {
+  answer = setter.set(:octet, 1)
+  var beats = Map<Tone, Int>()
+  for i, ball in answer.balls {
+    tab.press("{i + 1}")
+    for spot in ball.bounces(answer.sheet.grid) {
+      tab.click(note_on(spot))
+      beats[:bounce(spot.key, Color.all[i])] = spot.beat
+    }
+  }
+
+  tab.click("Stop")
+  wait(1s)
+  beats
+}
+
+test "at four frames a second, an Octet sounds each note once, on a steady beat" {
+  set_time_limit(120s)
+  tab = open_tab("/?puzzle=octet-1")
+  beats = solve_the_octet(tab)
+  before = soundings().size
+  tab.set_frame_rate(4)
+  tab.click("Play all")
+  wait(20s)
+  tune = soundings()[before..]
+  expect tune.size == 34 and Set.of(tune.map(it => it.tone)) == Set.of(beats.keys())
+  for i in 1..tune.size {
+    apart = beats[tune[i].tone] - beats[tune[i - 1].tone]
+    expect apart is 0 | 1 and (tune[i].at - tune[i - 1].at - 0.3 * F64(apart)).abs() <= 0.02
+  }
+}
+
+test "no note begins more than a tenth of a second after Stop or Mute" {
+  set_time_limit(120s)
+  tab = open_tab("/?puzzle=octet-1")
+  _ = solve_the_octet(tab)
+  before = soundings().size
+  tab.click("Play all")
+  wait(2500ms)
+  tab.click(each("Stop", "Mute"))
+  pressed_at = ear_time()
+  wait(5s)
+  tune = soundings()[before..]
+  expect tune.size > 10 and tune.all(it => it.at <= pressed_at + 0.1)
 }

@@ -72,10 +72,31 @@ pub fn solve_the_trio(tab: BrowserTab) {
   tap_notes(tab, "E5@1 B4@3 F4@5 C4@7 C5@3 G4@6 D4@9 E4@5 A4@7 D5@9")
 }
 
+// The tests' time in seconds. As with a real speaker's clock, it isn't the page's.
+pub fn ear_time() -> F64 { 1000.0 + F64(Clock.monotonic_micros()) / 1e6 }
+
+// A phone's sound is made a batch at a time, and its clock moves in steps as long as this.
+const batch_seconds = 0.025
+
+port Air {
+  ring(tone: Tone, at: F64)
+}
+
 pub data Ear {}
 
 pub Ear is Speaker {
-  fn play(self, _tone: Tone, _delay: F64) {}
+  fn play(self, tone: Tone, delay: F64) {
+    Air.ring(tone, (ear_time() / batch_seconds).floor() * batch_seconds + delay)
+  }
+}
+
+pub data Sounding { tone: Tone, at: F64 }
+
+// The tones that have begun, in order of time.
+pub fn soundings() -> List<Sounding> {
+  all = Air.ring.calls.map(call => Sounding { tone: call.args.tone, at: call.args.at })
+  now = ear_time()
+  all.filter(it => it.at <= now).sorted_by(it => it.at)
 }
 
 pub fn heard() -> List<Tone> { Speaker.play.calls.map(call => call.args.tone) }
