@@ -1,3 +1,4 @@
+import random
 import test_tabs { BrowserTab, css, open_tab, wait }
 import ./coloring { Color }
 import ./playing { Ear, ear_time, heard, note, note_on, solve_the_trio, soundings, tap_notes }
@@ -127,4 +128,88 @@ test "no note begins more than a tenth of a second after Stop or Mute" {
   wait(5s)
   tune = soundings()[before..]
   expect tune.size > 10 and tune.all(it => it.at <= pressed_at + 0.1)
+}
+
+// How the player has things, from this time on.
+data Setting { from: F64, tempo: Int, is_muted: Bool = false, is_hidden: Bool = false }
+
+// Plays the tune while the frame rate, the tempo, Mute and the tab's hiding change at random.
+fn meddle_with_the_tune(tab: BrowserTab, edit rng: random.Rng) -> List<Setting> {
+  var setting = Setting { from: ear_time(), tempo: 80 + 20 * rng.below(15) }
+  var settings: List<Setting> = [setting]
+  tab.type("Tempo", "{setting.tempo}")
+  tab.click("Play all")
+  while tab.is_visible("Stop") or setting.is_muted or setting.is_hidden {
+    tab.set_frame_rate([3, 4, 7, 20][rng.below(4)])
+    wait(Duration.from_ms(150 + rng.below(1200)))
+    if setting.is_hidden {
+      tab.show()
+      setting.is_hidden = false
+    } else if setting.is_muted {
+      tab.click("Unmute")
+      setting.is_muted = false
+    } else {
+      match rng.below(8) {
+        0 => {
+          tab.hide()
+          setting.is_hidden = true
+        }
+        1 => {
+          tab.click("Mute")
+          setting.is_muted = true
+        }
+        2 | 3 => {
+          setting.tempo = 80 + 20 * rng.below(15)
+          tab.type("Tempo", "{setting.tempo}")
+        }
+        else => continue
+      }
+    }
+
+    setting.from = ear_time()
+    settings.push(setting)
+  }
+
+  settings
+}
+
+fn in_force(settings: [Setting], from: F64, to: F64) -> [Setting] {
+  first = settings.find_last_where(it => it.from <= from) else 0
+  settings[first..=settings.find_last_where(it => it.from <= to) else 0]
+}
+
+test "however slow the frames, and whatever the player does, each note sounds once and in time" {
+  set_time_limit(120s)
+  var rng = random.new(each(1..=4))
+  tab = open_tab("/?puzzle=octet-1")
+  beats = solve_the_octet(tab)
+  for _ in 0..8 {
+    before = soundings().size
+    settings = meddle_with_the_tune(tab, edit rng)
+    tune = soundings()[before..]
+    expect Set.of(tune.map(it => it.tone)).size == tune.size
+    expect tune.size == 34 or settings.any(it => it.is_muted)
+
+    // Muting and hiding take a tenth of a second at most.
+    expect tune.all(sounding => {
+      in_force(settings, sounding.at - 0.11, sounding.at + 0.03)
+        .any(it => not it.is_muted and not it.is_hidden)
+    })
+
+    for i in 1..tune.size {
+      (earlier, later) = (tune[i - 1], tune[i])
+      apart = F64(beats[later.tone] - beats[earlier.tone])
+      gap = later.at - earlier.at
+
+      // A new tempo may take a second, and a hidden tab may wait for any time.
+      lately = in_force(settings, earlier.at - 1.0, later.at)
+      expect apart >= 0.0 and lately.any(it => gap >= apart * 60.0 / F64(it.tempo) - 0.02)
+      expect lately.any(it => gap <= apart * 60.0 / F64(it.tempo) + 0.02)
+        or (apart > 0.0
+          and in_force(settings, earlier.at - 0.11, later.at + 0.03).any(it => it.is_hidden))
+
+      // No beat is lost but to Mute.
+      expect apart <= 1.0 or lately.any(it => it.is_muted)
+    }
+  }
 }
