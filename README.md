@@ -65,6 +65,8 @@ A puzzle is marked "Solved" just when its coloring has been the answer at some t
 - Switching isn't a move, and keeps the ball in hand. It ends a hint, even in a puzzle that stays as it is.
 - With the switch off, every puzzle is as it was published. Switching on and off, in either order and with no move between, leaves the work as it was.
 
+A tune sounds each note once, and keeps time to within 0.02 seconds at any tempo, so long as the page is never held up for more than a third of a second. The picture may stutter. Stop and Mute let no more notes begin, and those that have begun ring on. Unmuting, a new tempo and a change of color take hold after a tenth of a second. The tune waits while its tab is hidden, and if the page is held up for over a second.
+
 With forced colors, and in print, the notes differ by shape. A plain note is a solid dot, a smudge is an outline with a hollow dot on each spot, and a colored note is a larger disc that keeps its color and its number. With forced colors the roll takes the player's own paper and ink, rings are solid, a hint's circles are dashed, and the focus on a note is square.
 
 A press that moves 10 pixels or less is a tap. Escape calls off a press, which then does nothing, wherever it has been or goes. A hint or a change of ball during a press ends its throw, and leaves it a tap only if it stays on its note.

@@ -1,15 +1,19 @@
 // Performs the tune, or one ball's part in it.
+import browser
+import tab
 import ./flight { flight_beats }
 import ./game
+import ./schedule { Schedule }
 import ./sound
 import ./tune { Part }
 
-// Tones are sent ahead with an exact delay, so that a late frame doesn't upset the rhythm.
-const lookahead_seconds = 0.1
+// Tones are sent this far ahead with exact times, so that a slow page doesn't upset the rhythm.
+const lookahead = 1s
 
 pub var part: Part? = none
 pub var position = 0.0
 pub var beats_a_minute = 200
+var timing: Schedule? = none
 
 live cues = if @part is some(playing) { tune.cues(game.work, playing) } else { [] }
 
@@ -28,6 +32,28 @@ task stop_for_another_puzzle {
   stop()
 }
 
+task follow_changes {
+  restart on @cues, @beats_a_minute, sound.is_muted
+
+  now = Clock.monotonic()
+  take_back(now)
+  send_ahead(now)
+}
+
+task wait_while_hidden {
+  restart on tab.visible
+
+  now = Clock.monotonic()
+  take_back(now)
+  resume(now)
+  send_ahead(now)
+}
+
+// A page that's being unloaded is hidden too, but its speaker goes with it, and is left alone.
+task end_with_the_page {
+  window.on_pagehide(event => if not event.persisted { @timing = none })
+}
+
 pub fn set_tempo(tempo: Int) { @beats_a_minute = tempo }
 
 pub fn toggle(wanted: Part) {
@@ -36,41 +62,62 @@ pub fn toggle(wanted: Part) {
 
 pub fn stop() {
   perform.stop()
+  break_off()
   @part = none
 }
 
 pub action perform(wanted: Part) {
   restart if running
 
+  break_off()
   @part = wanted
   beats = @cues.map(cue => cue.beat)
   if beats.min() is some(first) and beats.max() is some(last) { await play_beats(first, last) }
+  @timing = none
   @part = none
+}
+
+fn break_off() {
+  sound.hush()
+  @timing = none
 }
 
 fn play_beats(first: Int, last: Int) {
   @position = F64(first) - flight_beats
-  var next = first
-  var last_frame = await Window.next_frame()
-  while @position < F64(last) + flight_beats {
-    now = await Window.next_frame()
-
-    // A hidden tab gets no frames, so the tune waits for the player to come back.
-    @position += min((now - last_frame) / 1000.0, lookahead_seconds) / seconds_a_beat()
-    last_frame = now
-    while seconds_until(next) <= lookahead_seconds {
-      sound_beat(next)
-      next += 1
-    }
+  _ = await Window.next_frame()
+  sound.reset_clock()
+  @timing = Schedule(first, last, @beats_a_minute, Clock.monotonic())
+  loop {
+    now = Clock.monotonic()
+    send_ahead(now)
+    schedule = @timing else return
+    @position = schedule.position(now)
+    if @position >= schedule.end { return }
+    _ = await Window.next_frame()
   }
 }
 
-fn sound_beat(beat: Int) {
-  for cue in @cues.filter(it => it.beat == beat) {
-    sound.play(cue.tone, delay: max(seconds_until(beat), 0.0))
+fn send_ahead(now: MonotonicTime) {
+  if not tab.visible { return }
+
+  // If the page was held up for longer than the lookahead, the tune waits rather than rushes.
+  if @timing?.is_due(now) == true { resume(now) }
+  edit schedule = @timing else return
+  due = schedule.send(now + lookahead)
+  for (beat, time) in due {
+    for cue in @cues.filter(it => it.beat == beat) { sound.play_at(cue.tone, time) }
   }
 }
 
-fn seconds_until(beat: Int) -> F64 { (F64(beat) - @position) * seconds_a_beat() }
+// A beat that's about to sound is left alone, since there may be no time to send it again.
+fn take_back(now: MonotonicTime) {
+  edit schedule = @timing else return
+  schedule.take_back(now + sound.notice, @beats_a_minute)
+  sound.take_back(now + sound.notice)
+}
 
-fn seconds_a_beat() -> F64 { 60.0 / F64(@beats_a_minute) }
+fn resume(now: MonotonicTime) {
+  edit schedule = @timing else return
+  schedule.resume(@position, now)
+  sound.reset_clock()
+}

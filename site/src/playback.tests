@@ -74,13 +74,61 @@ test "the playhead is on the line of the beat that's sounding" {
   expect (head.y + head.height - dot.y - dot.height / 2.0).abs() < dot.height / 8.0
 }
 
-test "a note is sent a little early, with a delay that makes up for it" {
+test "a note is sent early, and sounds on its beat" {
   tab = open_tab("/")
   tab.click("Play all")
+  clicked_at = ear_time()
+  wait(100ms)
+  expect Speaker.play.calls[0].args.tone == :piano(9) and heard().is_empty()
 
   // The first note is due after 450 ms.
-  wait(420ms)
-  expect heard() == [:piano(9)] and 0.08 < Speaker.play.calls[0].args.delay <= 0.1
+  wait(400ms)
+  expect heard() == [:piano(9)] and (soundings()[0].at - clicked_at - 0.45).abs() < 0.03
+}
+
+// In these, beat 1 sounds after 450 ms, beat 3 after 1,050 ms and beat 5 after 1,650 ms.
+test "a note that's colored just before its beat sounds once, on its ball's instrument" {
+  tab = open_tab("/")
+  tab.click("Play all")
+  wait(850ms)
+  tap_notes(tab, "B4@3")
+  wait(500ms)
+  expect heard() == [:piano(9), :bounce(6, :red), :bounce(6, :red), :piano(7)]
+}
+
+test "muting and unmuting take hold by the next beat, from any tab" {
+  tab = open_tab("/")
+  muter = if each(true, false) { tab } else { open_tab("/") }
+  tab.click("Play all")
+  wait(850ms)
+  muter.click("Mute")
+  wait(600ms)
+  muter.click("Unmute")
+  wait(350ms)
+  expect heard() == [:piano(9), :piano(2), :thud]
+}
+
+test "a hidden tab waits, and then goes on from where it was" {
+  tab = open_tab("/")
+  tab.click("Play all")
+  wait(850ms)
+  tab.hide()
+  wait(1m)
+  tab.show()
+  wait(100ms)
+  expect heard() == [:piano(9)]
+  wait(200ms)
+  expect heard() == [:piano(9), :piano(6), :piano(7)]
+}
+
+test "another part cuts off the one that's playing" {
+  tab = open_tab("/")
+  tap_notes(tab, "D5@9")
+  tab.click("Play all")
+  wait(850ms)
+  tab.click("Hear the red ball alone")
+  wait(5s)
+  expect heard() == [:bounce(8, :red), :piano(9), :bounce(8, :red)]
 }
 
 // Solves Octet No. 1, and gives the beat of each of its tones. No two of those are alike.

@@ -78,25 +78,30 @@ pub fn ear_time() -> F64 { 1000.0 + F64(Clock.monotonic_micros()) / 1e6 }
 // A phone's sound is made a batch at a time, and its clock moves in steps as long as this.
 const batch_seconds = 0.025
 
-port Air {
-  ring(tone: Tone, at: F64)
-}
-
 pub data Ear {}
 
 pub Ear is Speaker {
-  fn play(self, tone: Tone, delay: F64) {
-    Air.ring(tone, (ear_time() / batch_seconds).floor() * batch_seconds + delay)
-  }
+  fn now(self) -> F64 { (ear_time() / batch_seconds).floor() * batch_seconds }
+
+  fn play(self, _tone: Tone, _start: F64) {}
+
+  fn take_back(self, _after: F64) {}
 }
 
 pub data Sounding { tone: Tone, at: F64 }
 
-// The tones that have begun, in order of time.
+// The tones that have begun, and weren't taken back, in order of time.
 pub fn soundings() -> List<Sounding> {
-  all = Air.ring.calls.map(call => Sounding { tone: call.args.tone, at: call.args.at })
-  now = ear_time()
-  all.filter(it => it.at <= now).sorted_by(it => it.at)
+  (now, recalls) = (ear_time(), Speaker.take_back.calls)
+  Speaker.play.calls
+    .filter(sent => sent.args.start <= now)
+    .filter(
+      sent => not recalls.any(
+        it => it.start_index > sent.start_index and sent.args.start > it.args.after
+      )
+    )
+    .map(sent => Sounding { tone: sent.args.tone, at: sent.args.start })
+    .sorted_by(it => it.at)
 }
 
-pub fn heard() -> List<Tone> { Speaker.play.calls.map(call => call.args.tone) }
+pub fn heard() -> List<Tone> { soundings().map(it => it.tone) }

@@ -8,22 +8,39 @@ const silence = 0.0001
 const echo_volume = 0.25
 const echo_seconds = 1.4
 
+// Times are in seconds, on the speaker's own clock.
 pub port Speaker {
-  // The delay is in seconds.
-  play(tone: Tone, delay: F64)
+  now() -> F64
+  play(tone: Tone, start: F64)
+
+  // The tones that were to start after this time are never heard. The others ring on.
+  take_back(after: F64)
 }
 
 pub data Synthesizer {}
 
 pub Synthesizer is Speaker {
-  fn play(self, tone: Tone, delay: F64) {
+  fn now(self) -> F64 { open_hall()?.context.current_time else 0.0 }
+
+  fn play(self, tone: Tone, start: F64) {
     hall = open_hall() else return
-    start = hall.context.current_time + delay
-    for wave in tone.waves() { ring(wave, start, hall) }
+    now = hall.context.current_time
+    speaker.waiting.retain(it => it.start > now)
+    for wave in tone.waves() {
+      speaker.waiting.push(Waiting { start, oscillator: ring(wave, start, hall) })
+    }
+  }
+
+  fn take_back(self, after: F64) {
+    for it in speaker.waiting.filter(it => it.start > after) { it.oscillator.stop(0) }
+    speaker.waiting.retain(it => it.start <= after)
   }
 }
 
+data Waiting { start: F64, oscillator: OscillatorNode }
+
 var output: GainNode? = none
+var waiting: List<Waiting> = []
 
 // A browser allows sound only after a click or a key press, so this waits for the first note.
 fn open_hall() -> GainNode? {
@@ -67,7 +84,7 @@ fn fading_noise(context: BaseAudioContext) -> AudioBuffer {
   buffer
 }
 
-fn ring(wave: Wave, start: F64, hall: GainNode) {
+fn ring(wave: Wave, start: F64, hall: GainNode) -> OscillatorNode {
   oscillator = OscillatorNode(hall.context, frequency: wave.hertz)
   envelope = GainNode(hall.context, gain: 0)
   envelope.gain.set_value_at_time(0, start)
@@ -77,4 +94,5 @@ fn ring(wave: Wave, start: F64, hall: GainNode) {
   envelope.connect(hall)
   oscillator.start(start)
   oscillator.stop(start + wave.decay)
+  oscillator
 }

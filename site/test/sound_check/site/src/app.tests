@@ -26,6 +26,8 @@ test "the red ball's A4 is silent for its delay, and then strongest at 440 Hz" w
   tab = open_tab("/")
   tab.click("Play the red ball's A4 in half a second")
   samples = json.decode<List<F64>>(tab.downloads()[0].text())
+
+  // The tone that was taken back would have begun at 1,250 ms.
   expect between(samples, 0, 1500).all(sample => sample == 0.0)
 
   // The limiter looks ahead, which holds the sound back by 6 ms.
