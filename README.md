@@ -8,17 +8,13 @@ A musical logic puzzle. A juggler has sent balls bouncing along a giant keyboard
 - **Hint** points out a mistake, or else the next deduction, a little at a time, with each false alignment that it rules out.
 - **Extra smudge** hides one more note, to make a puzzle harder without moving up a level.
 
-There are four levels, from three balls to eight, with 999 puzzles each. The address names the puzzle, and the browser keeps your work.
+There are four levels, from three balls to eight, with 999 numbered puzzles each. The address names the puzzle, and the browser keeps your work.
 
     stet run --watch       # serves it at http://127.0.0.1:8080, with Node 22.15 or later
     stet test --scripts    # takes a few minutes, and some of the tests need Chromium
     stet prove
 
 It's written in Stet, whose pages are experimental. It has been tried only in Chromium. The tests read the labels and the focus that a screen reader would use, but it hasn't been tried with one.
-
-## A question for the owner
-
-Should the extra smudge pass over a note that would make the puzzle unfair? The ticket takes the first note that has room. In 640 of the 3,996 puzzles, hiding that one would break rule 3 below: 339 would have a second solution, as Trio No. 46 would, and in the rest the hints would get stuck, as in Octet No. 2. So the page keeps the rule, and takes the next note that will do. Only Quartet No. 289 has none, and stays as it is.
 
 ## The rules
 
@@ -41,7 +37,7 @@ A color with two or more notes is judged by the sheet alone, never by the answer
 
 A tap gives a note to the ball in hand, and a ball that becomes steady is passed on for the next: the first unused color, or else the first that isn't steady. But a ball's last three notes are steady too, so one that could have more bounces stays in hand for another tap. That note joins it if it fits, and otherwise begins the next ball.
 
-A drag names a ball's first note and its second, and is refused unless that very ball is allowed, and isn't crossed out. It completes a color whose notes are all on its path. Failing that it takes an unused color: the chosen one if that's unused, and else the first. So while a color is unused, a drag changes no note but those that its ball plays, even in a color that's out of step. With none unused, it replaces one that's out of step or has a note that the ball plays, trying the chosen color first, and if there's no such color, the chosen one. "Show me" throws by the same rule.
+A drag names a ball's first note and its second, and is refused unless that very ball is allowed, and isn't crossed out. It completes a color whose notes are all on its path. Failing that it takes an unused color: the chosen one if that's unused, and else the first. So while a color is unused, a drag changes no note but those that its ball plays, even in a color that's out of step. With none unused, it replaces one that's out of step or has a note that the ball plays, trying the chosen color first, and if there's no such color, the chosen one. A steady ball that lingers in hand counts as passed on here, so the chosen color is then the next, and the ball that was just finished is spared. "Show me" throws by the same rule.
 
 "Cross out" empties a steady color, puts it in hand, and crosses out that exact ball, true or not. Its tail, or a longer ball on its line, is another ball. Crossed-out balls are drawn faintly, and listed in reading order (beat, then key) of their first bounces, and then of their second. "Restore" takes one off the list, and colors nothing. Both are moves, and Start over clears the list too.
 
@@ -61,6 +57,7 @@ A puzzle is marked "Solved" just when its coloring has been the answer at some t
 
 - The smudge is three keys wide, on one beat, and hides one plain note: its left spot in No. 1, its middle in No. 2, its right in No. 3, and so on round.
 - It's on the first plain note in reading order that will do, and if none will, the puzzle stays as it is. A note will do if it has room, and the puzzle still has one solution that the hints can reach. It has room if the other two spots are clean paper on the grid, and none of the three touches another smudge, even at a corner.
+- So a note with room is passed over if hiding it would be unfair, as in Trio No. 46, which would have a second solution. Only Quartet No. 289 has no note that will do, and stays as it is.
 - A puzzle has one coloring, one crossed-out list and one "Solved", whichever way the switch is. With it off, a color on one of the two added spots, or a crossed-out ball that lands on one, is left out, and the next move in that puzzle drops it for good.
 - Switching isn't a move, and keeps the ball in hand. It ends a hint, even in a puzzle that stays as it is.
 - With the switch off, every puzzle is as it was published. Switching on and off, in either order and with no move between, leaves the work as it was.
@@ -75,7 +72,8 @@ Of the shortcuts, only Undo and Redo repeat while they're held. Undo starts afre
 
 ## Limits
 
-- A crash of the browser can lose the last moves. Each is saved at once, but the browser writes to disk later.
+- A crash of the browser can lose about a minute of play, "Solved" included. Each move is saved at once, but the browser writes to disk later.
+- Trio has 916 different puzzles, since 83 of its numbers repeat an earlier one. The other levels have no repeats.
 - A save that can't be read is set aside, under the key "progress.unread", and play starts afresh.
 - A tab that's still running a version from before crossing out drops the crossed-out balls when it saves. One from before the extra smudge plays as if the switch were off.
 - A link names the puzzle and not the switch, so whoever opens it has their own setting.
@@ -111,7 +109,7 @@ The last two are checked each time that a puzzle is set, with or without the ext
 - After a tap, a ball stays in hand as long as it could have another bounce, and a note that fits it goes to it. A steady ball that's passed on gives way to an unused color, if there is one.
 - A drag is accepted just when the ball that begins with its two notes is allowed, and isn't crossed out.
 - Throwing that ball makes one color steady, and takes from the others only the notes that it plays. While a color is unused, it changes no other note at all.
-- A throw completes a color whose notes are all on its path. Failing that, it takes the chosen color if that's unused, or else the first unused one. With none unused, it replaces one that's out of step or has a note that the ball plays, or else the chosen one. But the page doesn't always treat the color that it shows as the chosen one (bug 3 in REVIEWS.md).
+- A throw completes a color whose notes are all on its path. Failing that, it takes the chosen color if that's unused, or else the first unused one. With none unused, it replaces one that's out of step or has a note that the ball plays, or else the chosen one. That a lingering ball is passed on first is only tested.
 
 **Crossing out** (coloring)
 

@@ -1,5 +1,7 @@
 # Reviews
 
+Bugs 1, 4, 5 and 6 have since been fixed, and so have the advice and the printed puzzle in the second review's list. The questions that the owner has answered are left out, and README.md gives each answer as a rule or a limit.
+
 ## 2027-01-09, of ff46956
 
 "E5@1" is E5 on beat 1. Everything here was seen in the built page, in Chromium, or counted from the setter's own puzzles.
@@ -12,21 +14,12 @@
 - Right: the notes and smudges show. SPEC.md has them "as dots on a grid", and the game can't be played without them.
 - Seen: a grid with no dots and no smudges. A note is just a small gap in the ruled lines, and nothing shows which spots make up a smudge. The rest of the page is drawn, and nothing says that anything is missing.
 
-**2. 83 of the Trio puzzles repeat an earlier one.**
+**2. 83 of the Trio puzzles repeat an earlier one.** The owner keeps them.
 
-- Input: open Trio No. 29 and No. 67, or No. 386 and No. 390.
-- Right: different puzzles. README.md says that each level has 999.
-- Seen: the same notes and the same smudge, on the same spots. Trio has 916 different puzzles, and Nos. 147, 174, 286 and 899 are all one. The other levels have no repeats. Mending this would change published puzzles, so the owner may prefer to change the number in README.md.
-
-**3. With no color unused, a drag can replace a color other than the chosen one.**
-
-- Input: in Trio No. 1, choose blue and tap C5@3. Choose gold and tap G4@6. Choose red and tap B4@3, F4@5 and C4@7. Red still shows as chosen. Drag from E4@5 to A4@7.
-- Right: red is replaced. No color is unused, out of step or on a note that the ball plays, and README.md says that a drag then replaces "the chosen one".
-- Seen: blue is replaced, and C5@3 loses its color. Pressing "Red ball" just before the drag, when it's already chosen, makes the same drag replace red. Undo brings the note back.
+**3. With no color unused, a drag can replace a color other than the one that shows as chosen.** The owner says that this is right, since it spares the ball that was just finished.
 
 ### For the owner to decide
 
-- **README.md's question about the extra smudge overstates its case.** It says that the ticket's note would break rule 3 in 640 puzzles. In 234 of them, there would be one solution, and deduction as README.md defines it would find it. Only the hints, which look one move ahead, would get stuck. Its own example is one: in Octet No. 2 the ticket's smudge is D5@3 to F5@3, and the page's is F4@7 to A4@7. Of the other 406, 339 would have a second solution, and 67 would have one that deduction can't reach.
 - **A second tap doesn't always rub a note out,** though "How to play" says that it does. In Trio No. 1, tap E5@1, B4@3, F4@5 and C4@7, and then C4@7 again. It turns blue, since the finished ball was passed on.
 - **With no color unused, "begin the next ball" can spoil an earlier one.** In Trio No. 1, give blue C5@3 and G4@6, gold E4@5, and red B4@3, F4@5 and C4@7. The advice says to begin the next ball. A tap on A4@7 goes to blue, which is then out of step.
 - **Start over is easily made final.** It doesn't ask first, and after it, switching "Extra smudge" or a look at the next puzzle leaves no Undo.
@@ -68,7 +61,6 @@ The code is the same, so bugs 1 to 3 still stand, and the numbers go on from the
 
 ### For the owner to decide
 
-- **A crash can lose whole puzzles, with their "Solved".** README.md says "the last moves". I solved Trio Nos. 1 to 12 in about half a minute, waited 20 seconds, and killed Chromium. Only two were still solved, both times that I tried. After a wait of 70 seconds, or a normal close, all 12 were. So about a minute of play is at risk.
 - **Tapping the right balls, each from its first note, can spoil one.** README.md lists this limit, and it can happen in 851 puzzles. In Trio No. 41, tap A4@5, B4@7 and C5@9, which is a true ball. The advice offers "begin the next ball", but that ball's F4@1 and E4@2 both go to red, which is then out of step.
 - **A reload changes the ball in hand.** In Trio No. 1, tap E5@1 and B4@3, reload, and tap red's ring on F4@5. It turns blue. The tray does show blue as chosen.
 - **The advice can miss the real trouble.** In Quartet No. 1, drag from D4@1 to A4@3, E4@1 to D4@2, G4@3 to B4@5, and G4@5 to F4@7. It says "Some ball starts earlier, or follows a false alignment", but red is a true ball from its first note, and only lacks the bounces between.

@@ -182,6 +182,19 @@ test "with no color unused, a throw replaces one that it rules out, or else the 
   expect numbers(tab) == expected
 }
 
+test "a steady ball that lingers in hand counts as passed on, so a throw spares it" {
+  tab = open_tab("/")
+  for (ball, notes) in [("Blue", "C5@3"), ("Gold", "G4@6"), ("Red", "B4@3 F4@5 C4@7")] {
+    tab.click("{ball} ball")
+    tap_notes(tab, notes)
+  }
+
+  throw(tab, note("E4", 5), note("A4", 7))
+  expect summaries(tab)
+    == ["3 keys left every 2 beats", "3 keys right every 2 beats", "One bounce so far"]
+  expect numbers(tab) == ".1.21..312.2"
+}
+
 test "a finger can throw a ball, and then tap a note" {
   tab = open_blank_tab()
   tab.add_touch_screen()
