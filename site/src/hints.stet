@@ -367,14 +367,6 @@ fn stranded_note(puzzle: Puzzle, work: Coloring, ball: Ball) -> Int? {
 proof fn finished_notes_are_taken(puzzle: Puzzle, work: Coloring, found: [Ball], note: Int) {
   require are_found(puzzle, work, found)
   claim is_finished(puzzle, work, note) == is_taken(puzzle.sheet, found, note)
-
-  if found.first_where(own => puzzle.sheet.played_by(own).has(note)) is some(own) {
-    prove puzzle.balls.has(own) and any color: Color { is_complete(work, own, color) }
-  } else {
-    prove every own in puzzle.balls {
-      not found.has(own) or not puzzle.sheet.played_by(own).has(note)
-    }
-  }
 }
 
 // The note's own ball is allowed, and shares no note with another true ball.
