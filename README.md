@@ -11,7 +11,7 @@ A musical logic puzzle. A juggler has sent balls bouncing along a giant keyboard
 There are four levels, from three balls to eight, with 999 numbered puzzles each. The address names the puzzle, and the browser keeps your work.
 
     stet run --watch       # serves it at http://127.0.0.1:8080, with Node 22.15 or later
-    stet test --scripts    # takes a few minutes, and some of the tests need Chromium
+    stet test --scripts    # takes a few minutes, and some of the tests need Chromium and Python 3
     stet prove
 
 It's written in Stet, whose pages are experimental. It has been tried only in Chromium. The tests read the labels and the focus that a screen reader would use, but it hasn't been tried with one.
@@ -159,19 +159,26 @@ These are tested on samples:
 - That a drag and "Show me" throw in the color that's given, and which color that is when none is unused and several could be replaced.
 - That "Cross out" empties its color and puts it in hand, and that Undo, Start over and other tabs follow the list.
 - That switching "Extra smudge", in either of two tabs, ends a hint, starts Undo afresh and leaves the saved work alone, and that the next move drops what's left out.
+- That when every ball is steady and notes are left, one of the advice's two causes is so.
+- That a press is a tap only if it stays on its note and isn't called off, by mouse and by finger.
+- That a tune sounds each note once and in time, at frame rates down to three a second, while the tempo, Mute and the tab's hiding change at random.
 - All that the page draws, says, plays and saves, which includes a hint's words and circles.
 
-The page's tests check which tones are asked for and when. site/test/sound.sh, which needs `--scripts`, records one of them from the real synthesizer in Chromium: the red ball's A4 is silent for its delay, and then strongest at 440 Hz. No test listens to the other instruments, or wakes a sound that a phone has suspended.
+The page's tests check which tones are asked for and when. Three scripts in site/test, which need `--scripts`, go further in Chromium:
+
+- sound.sh records the real synthesizer. The red ball's A4 is silent until its time, and then strongest at 440 Hz, and a tone that's taken back is never heard. No test listens to the other instruments, or wakes a sound that a phone has suspended.
+- beat.py plays a solved Octet with the processor slowed six times, and checks the times that Web Audio is given. It reports a skip if the beat fails on a machine so busy that the page is held up for over two thirds of a second.
+- contrast.py reads the pixels of each kind of mark with forced colors, light and dark, and of the notes in print. The forced colors are Chromium's emulation, and the print is its print styles with the backgrounds taken out.
 
 ## The code
 
-It's all in site/src, apart from the sound check in site/test.
+It's all in site/src, apart from those scripts.
 
 | Part | Files |
 |-|-|
 | The rules | ball, sheet, candidates, deduction, puzzle, trail, coloring, hand, answer |
 | Setting and hinting | level, puzzle_id, setter, extra_smudge, walkthrough (with its lemmas in proofs/), hints |
-| Other plain functions | pitch, voices, tune, flight, layout, words, progress |
+| Other plain functions | pitch, voices, tune, schedule, flight, layout, words, progress |
 | The page's state | game, aim, coach, playback, sound, speaker, commands |
 | Views | app, masthead, stage, keyboard, roll, trail_view, desk, toolbar, tray, crossed_out, help |
 
