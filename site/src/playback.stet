@@ -1,6 +1,5 @@
 // Performs the tune, or one ball's part in it.
 import browser
-import tab
 import ./flight { flight_beats }
 import ./game
 import ./schedule { Schedule }
@@ -41,12 +40,13 @@ task follow_changes {
 }
 
 task wait_while_hidden {
-  restart on tab.visible
-
-  now = Clock.monotonic()
-  take_back(now)
-  resume(now)
-  send_ahead(now)
+  loop {
+    await Window.wait_for(["visibilitychange"])
+    now = Clock.monotonic()
+    take_back(now)
+    resume(now)
+    send_ahead(now)
+  }
 }
 
 // A page that's being unloaded is hidden too, but its speaker goes with it, and is left alone.
@@ -98,7 +98,7 @@ fn play_beats(first: Int, last: Int) {
 }
 
 fn send_ahead(now: MonotonicTime) {
-  if not tab.visible { return }
+  if not Window.is_visible() { return }
 
   // If the page was held up for longer than the lookahead, the tune waits rather than rushes.
   if @timing?.is_due(now) == true { resume(now) }
