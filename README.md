@@ -35,7 +35,7 @@ A color with two or more notes is judged by the sheet alone, never by the answer
 - It's **steady** if its spots are exactly one allowed ball's bounces.
 - Otherwise it's **unfinished**. Of the fitting balls that aren't crossed out, the page draws the one with the fewest bounces, and on a tie the one that starts latest.
 
-A tap gives a note to the ball in hand, and a ball that becomes steady is passed on for the next: the first unused color, or else the first that isn't steady. But a ball's last three notes are steady too, so one that could have more bounces stays in hand for another tap. That note joins it if it fits, and otherwise begins the next ball.
+A tap gives a note to the ball in hand, and a ball that becomes steady is passed on for the next: the first unused color, or else the first that isn't steady. But a ball's last three notes are steady too, so one that could have more bounces stays in hand for another tap. That note joins it if it fits, and otherwise begins the next ball. A second tap rubs a note out, unless its ball has been passed on. A puzzle opens with the first unused color in hand, or else the first that isn't steady.
 
 A drag names a ball's first note and its second, and is refused unless that very ball is allowed, and isn't crossed out. It completes a color whose notes are all on its path. Failing that it takes an unused color: the chosen one if that's unused, and else the first. So while a color is unused, a drag changes no note but those that its ball plays, even in a color that's out of step. With none unused, it replaces one that's out of step or has a note that the ball plays, trying the chosen color first, and if there's no such color, the chosen one. A steady ball that lingers in hand counts as passed on here, so the chosen color is then the next, and the ball that was just finished is spared. "Show me" throws by the same rule.
 
@@ -66,9 +66,9 @@ A tune sounds each note once, and keeps time to within 0.02 seconds at any tempo
 
 With forced colors, and in print, the notes differ by shape. A plain note is a solid dot, a smudge is an outline with a hollow dot on each spot, and a colored note is a larger disc that keeps its color and its number. With forced colors the roll takes the player's own paper and ink, rings are solid, a hint's circles are dashed, and the focus on a note is square.
 
-A press that moves 10 pixels or less is a tap. Escape calls off a press, which then does nothing, wherever it has been or goes. A hint or a change of ball during a press ends its throw, and leaves it a tap only if it stays on its note.
+A press is made with the mouse or a finger, so Escape doesn't call off a held Space. A press that moves 10 pixels or less is a tap. Escape calls off a press, which then does nothing, wherever it has been or goes. A hint or a change of ball during a press ends its throw, and leaves it a tap only if it stays on its note.
 
-Of the shortcuts, only Undo and Redo repeat while they're held. Undo starts afresh on a reload, on leaving the puzzle, on switching "Extra smudge", and when another tab changes the same puzzle.
+The shortcuts follow the keyboard's layout. Only Undo and Redo repeat while they're held. Undo starts afresh on a reload, on leaving the puzzle, on switching "Extra smudge", and when another tab changes the same puzzle.
 
 ## Limits
 
@@ -78,6 +78,7 @@ Of the shortcuts, only Undo and Redo repeat while they're held. Undo starts afre
 - A tab that's still running a version from before crossing out drops the crossed-out balls when it saves. One from before the extra smudge plays as if the switch were off.
 - A link names the puzzle and not the switch, so whoever opens it has their own setting.
 - When a ball that could be longer is in hand, a note that fits it joins it, even if it's another ball's. Choosing the next color first avoids that.
+- Printed with background graphics, some words outside the roll are dark on dark.
 
 ## What's proved
 
