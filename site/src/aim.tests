@@ -1,27 +1,24 @@
 import test_tabs { BrowserTab, css, open_blank_tab, open_tab }
-import ./playing { Ear, heard, note, numbers, status, summaries, tap_notes }
+import ./playing { Ear, drag_notes, heard, note, numbers, status, summaries, tap_notes }
 import ./speaker { Speaker }
 
 with test_tabs
 
-fn aim_at(tab: BrowserTab, from: Str, to: Str) {
-  tab.hover(from)
+// Begins a drag with the mouse, and doesn't let go.
+fn aim_at(tab: BrowserTab, ends: Str) {
+  (from, some(to)) = ends.cut(' ') else panic("a drag has two ends")
+  tab.hover(note(from))
   tab.pointer_down()
-  tab.point_at(to, 25, 20)
-}
-
-fn throw(tab: BrowserTab, from: Str, to: Str) {
-  aim_at(tab, from, to)
-  tab.pointer_up()
+  tab.point_at(note(to), 25, 20)
 }
 
 test "a drag in either direction colors a whole ball, as one move" {
   tab = open_tab("/")
-  aim_at(tab, note("E5", 1), note("B4", 3))
+  aim_at(tab, "E5@1 B4@3")
   expect status(tab) == "3 keys left every 2 beats. That fits, so let go to throw it."
   expect tab.count(css(".ring")) == 4 and numbers(tab) == "............"
   tab.pointer_up()
-  throw(tab, note("A4", 7), note("E4", 5))
+  drag_notes(tab, "A4@7 E4@5")
   expect numbers(tab) == "11.21...12.2"
   tab.click("Undo")
   expect numbers(tab) == "11..1...1..."
@@ -29,7 +26,7 @@ test "a drag in either direction colors a whole ball, as one move" {
 
 test "a throw that misses colors nothing, and says why until the next move" {
   tab = open_tab("/")
-  throw(tab, note("E5", 1), note("C5", 3))
+  drag_notes(tab, "E5@1 C5@3")
   expect status(tab) == "That ball would land on F4 on beat 7, where there's no note."
   expect numbers(tab) == "............" and tab.count(css(".miss")) == 1
   tap_notes(tab, "E5@1")
@@ -38,30 +35,30 @@ test "a throw that misses colors nothing, and says why until the next move" {
 
 test "a drag means a ball's first two notes, so its last two are refused" {
   tab = open_tab("/")
-  throw(tab, note("A4", 7), note("D5", 9))
+  drag_notes(tab, "A4@7 D5@9")
   expect status(tab) == "That ball would leave the grid after two bounces, and it needs three."
   expect numbers(tab) == "............"
 }
 
 test "a drag is called off by Escape, by clean paper, or by coming back" {
   tab = open_tab("/")
-  aim_at(tab, note("E5", 1), note("B4", 3))
+  aim_at(tab, "E5@1 B4@3")
   match each("escape", "paper", "back") {
     "escape" => tab.press("escape")
     "paper" => tab.point_at(css(".grid"), 5, 5)
-    else => tab.point_at(note("E5", 1), 25, 20)
+    else => tab.point_at(note("E5@1"), 25, 20)
   }
 
   tab.pointer_up()
   expect numbers(tab) == "............" and tab.count(css(".path")) == 0
-  tab.press_in(note("E5", 1), "enter")
+  tab.press_in(note("E5@1"), "enter")
   expect numbers(tab) == "1..........."
 }
 
 test "Escape calls off a press that hasn't moved" with Speaker = Ear {} {
   tab = open_tab("/")
-  for let_go_at in [note("E5", 1), note("B4", 3)] {
-    tab.point_at(note("E5", 1), 25, 20)
+  for let_go_at in [note("E5@1"), note("B4@3")] {
+    tab.point_at(note("E5@1"), 25, 20)
     tab.pointer_down()
     tab.press("escape")
     tab.point_at(let_go_at, 25, 20)
@@ -74,8 +71,8 @@ test "Escape calls off a press that hasn't moved" with Speaker = Ear {} {
 }
 
 fn press_first_note(tab: BrowserTab, by_finger: Bool) {
-  if by_finger { return tab.finger_down(note("E5", 1), 25, 20) }
-  tab.point_at(note("E5", 1), 25, 20)
+  if by_finger { return tab.finger_down(note("E5@1"), 25, 20) }
+  tab.point_at(note("E5@1"), 25, 20)
   tab.pointer_down()
 }
 
@@ -93,7 +90,7 @@ test "a press is a tap only if it stays on its note and isn't called off" with S
     }
 
     (to, x) = (
-      if step == "away" { note("B4", 3) } else { note("E5", 1) },
+      if step == "away" { note("B4@3") } else { note("E5@1") },
       if step == "slip" { 28.0 } else { 25.0 },
     )
     if by_finger { tab.finger_move(to, x, 20) } else { tab.point_at(to, x, 20) }
@@ -108,17 +105,17 @@ test "a press is a tap only if it stays on its note and isn't called off" with S
 
   expect numbers(tab) == "............" and heard().is_empty() and tab.is_disabled("Undo")
   expect tab.count(css(".path")) == 0
-  tab.press_in(note("B4", 3), "enter")
-  if by_finger { tab.tap(note("E5", 1)) } else { tab.click(note("E5", 1)) }
+  tab.press_in(note("B4@3"), "enter")
+  if by_finger { tab.tap(note("E5@1")) } else { tab.click(note("E5@1")) }
   expect numbers(tab) == "{in_hand}{in_hand}.........."
 }
 
 test "a throw that lengthens a ball keeps its color, and any other spares a steady ball" {
   tab = open_tab("/")
-  throw(tab, note("B4", 3), note("F4", 5))
-  throw(tab, note("E5", 1), note("B4", 3))
+  drag_notes(tab, "B4@3 F4@5")
+  drag_notes(tab, "E5@1 B4@3")
   tab.click("Red ball")
-  throw(tab, note("E4", 5), note("A4", 7))
+  drag_notes(tab, "E4@5 A4@7")
   expect numbers(tab) == "11.21...12.2"
 }
 
@@ -126,7 +123,7 @@ test "while a color is unused, a throw spares the chosen one, even if it's out o
   (tapped, expected) = each(("A4@7 D5@9", "22..2...21.1"), ("G4@6 A4@7", "22..2..121.."))
   tab = open_tab("/")
   tap_notes(tab, tapped)
-  throw(tab, note("E5", 1), note("B4", 3))
+  drag_notes(tab, "E5@1 B4@3")
   expect numbers(tab) == expected
 }
 
@@ -136,7 +133,7 @@ const three_right_and_a_slip = "E5@1 B4@3 F4@5 G4@6"
 test "a throw takes just its own note from a color that's out of step, which stays in hand" {
   tab = open_tab("/")
   tap_notes(tab, three_right_and_a_slip)
-  aim_at(tab, note("C5", 3), note("G4", 6))
+  aim_at(tab, "C5@3 G4@6")
   expect tab.count(css(".color-blue .ring")) == 3
   tab.pointer_up()
   expect summaries(tab)
@@ -147,7 +144,7 @@ test "a throw takes just its own note from a color that's out of step, which sta
 test "a throw that doesn't cross a color that's out of step leaves it all its notes" {
   tab = open_tab("/")
   tap_notes(tab, three_right_and_a_slip)
-  throw(tab, note("E4", 5), note("A4", 7))
+  drag_notes(tab, "E4@5 A4@7")
   expect summaries(tab) == ["Out of step", "3 keys right every 2 beats", "Still in the air"]
   expect numbers(tab) == "11.21..1.2.2"
 }
@@ -160,7 +157,7 @@ test "with no color unused, a throw replaces the chosen one if it's out of step"
   tab.click("Gold ball")
   tap_notes(tab, "D4@9")
   tab.click("Red ball")
-  throw(tab, note("E4", 5), note("A4", 7))
+  drag_notes(tab, "E4@5 A4@7")
   expect summaries(tab) == ["3 keys right every 2 beats", "One bounce so far", "One bounce so far"]
 }
 
@@ -178,7 +175,7 @@ test "with no color unused, a throw replaces one that it rules out, or else the 
     tap_notes(tab, notes)
   }
 
-  throw(tab, note("E5", 1), note("B4", 3))
+  drag_notes(tab, "E5@1 B4@3")
   expect numbers(tab) == expected
 }
 
@@ -189,7 +186,7 @@ test "a steady ball that lingers in hand counts as passed on, so a throw spares 
     tap_notes(tab, notes)
   }
 
-  throw(tab, note("E4", 5), note("A4", 7))
+  drag_notes(tab, "E4@5 A4@7")
   expect summaries(tab)
     == ["3 keys left every 2 beats", "3 keys right every 2 beats", "One bounce so far"]
   expect numbers(tab) == ".1.21..312.2"
@@ -199,19 +196,19 @@ test "a finger can throw a ball, and then tap a note" {
   tab = open_blank_tab()
   tab.add_touch_screen()
   tab.visit("/")
-  tab.finger_down(note("E5", 1), 25, 20)
-  tab.finger_move(note("B4", 3), 25, 20)
+  tab.finger_down(note("E5@1"), 25, 20)
+  tab.finger_move(note("B4@3"), 25, 20)
   tab.finger_up()
-  tab.tap(note("C5", 3))
+  tab.tap(note("C5@3"))
   expect numbers(tab) == "112.1...1..."
 }
 
 test "a click that slips over the edge of its spot is still a tap" {
   tab = open_tab("/")
-  edge = tab.bounding_box(note("F4", 5)).width
-  tab.point_at(note("F4", 5), edge - 2.0, 20)
+  edge = tab.bounding_box(note("F4@5")).width
+  tab.point_at(note("F4@5"), edge - 2.0, 20)
   tab.pointer_down()
-  tab.point_at(note("F4", 5), edge + 2.0, 20)
+  tab.point_at(note("F4@5"), edge + 2.0, 20)
   tab.pointer_up()
   expect numbers(tab) == "....1......."
 }
@@ -224,7 +221,7 @@ test "on a small phone, a finger that rolls any way is a tap, and the shortest d
   tab.add_touch_screen()
   tab.visit("/?puzzle=octet-1")
   tab.resize(340, 700)
-  spot = note("D5", 6)
+  spot = note("D5@6")
   cell = tab.bounding_box(spot)
   for way in 0..9 {
     (across, down) = (F64(way % 3 - 1), F64(way / 3 - 1))
@@ -235,14 +232,14 @@ test "on a small phone, a finger that rolls any way is a tap, and the shortest d
     tab.finger_up()
 
     // If the finger ends on another spot, it's the browser that picks which of the two is clicked.
-    last = note(if across > 0.0 { "E5" } else { "D5" }, if down > 0.0 { 7 } else { 6 })
+    last = note("{if across > 0.0 { "E5" } else { "D5" }}@{if down > 0.0 { 7 } else { 6 }}")
     expect tab.count(css(".note .ball")) == 1
     expect tab.texts(spot) == ["1"] or tab.texts(last) == ["1"]
     tab.click("Undo")
   }
 
-  tab.finger_down(note("G4", 1), cell.width / 2.0, cell.height / 2.0)
-  tab.finger_move(note("F4", 2), cell.width / 2.0, cell.height / 2.0)
+  tab.finger_down(note("G4@1"), cell.width / 2.0, cell.height / 2.0)
+  tab.finger_move(note("F4@2"), cell.width / 2.0, cell.height / 2.0)
   tab.finger_up()
   expect tab.count(css(".note .ball")) == 5
 }

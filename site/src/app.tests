@@ -22,11 +22,11 @@ test "each note is drawn on its key and beat, and the smudge over its spots" {
   tab = open_tab("/")
   expect tab.count(css(".note")) == 12 and tab.count(css(".note.smudged")) == 3
   grid = tab.bounding_box(css(".grid"))
-  dot = tab.bounding_box(note("A4", 7))
+  dot = tab.bounding_box(note("A4@7"))
   expect (dot.x - grid.x - grid.width * 5.0 / 10.0).abs() < 1.0
   expect (dot.y - grid.y - grid.height * 6.0 / 9.0).abs() < 1.0
   smudge = tab.bounding_box(css(".smudge"))
-  middle = tab.bounding_box(note("G4", 5))
+  middle = tab.bounding_box(note("G4@5"))
   expect (smudge.x + smudge.width / 2.0 - middle.x - middle.width / 2.0).abs() < 1.0
   expect (smudge.y + smudge.height / 2.0 - middle.y - middle.height / 2.0).abs() < 1.0
 }

@@ -121,6 +121,7 @@ test "the fingerprints cover every puzzle, and links still name the same levels"
 test "a link opens the puzzle that was published" with test_tabs {
   tab = open_tab("/?puzzle=quartet-999")
   keys = List.filled_by(11, key => pitch.name(key))
-  beats = List.filled_by(11, i => keys.filter(key => tab.count(note(key, i + 1)) > 0).join(" "))
+  beats =
+    List.filled_by(11, i => keys.filter(key => tab.count(note("{key}@{i + 1}")) > 0).join(" "))
   expect beats.join("/") == "E4/E5/G4//E4 A4 B4 C5/E4/E4 B4 C5 D5/D4 A4 C5 D5/C5 F5//C4 F4 D5"
 }

@@ -18,7 +18,7 @@ test "a hint circles a note, then tells its ball's stride, and then colors it" {
   tap_notes(tab, "E4@5")
   tab.click("Hint")
   expect status(tab) == "Only one ball can still play C5 on beat 3. Can you find it?"
-  (ring, target) = (tab.bounding_box(css(".circled")), tab.bounding_box(note("C5", 3)))
+  (ring, target) = (tab.bounding_box(css(".circled")), tab.bounding_box(note("C5@3")))
   expect (ring.x - target.x).abs() < 1.0 and (ring.y - target.y).abs() < 1.0
   tab.click("Tell me more")
   expect status(tab) == "The ball that plays C5 on beat 3 goes 3 keys left every 3 beats."
@@ -52,7 +52,7 @@ test "a hint passes over a false alignment that strands no note, for one that do
   tab.click("Hint")
   expect status(tab)
     == "The gold ball follows a false alignment. Keep it, and in the end no ball is left for E5 on beat 1."
-  expect tab.count(css(".circled")) == 1 and surrounds(tab, first_loop, note("E5", 1))
+  expect tab.count(css(".circled")) == 1 and surrounds(tab, first_loop, note("E5@1"))
 }
 
 test "a false alignment gets no circle until it strands a note, as a finished ball can make it" {
@@ -66,7 +66,7 @@ test "a false alignment gets no circle until it strands a note, as a finished ba
   tab.click("Hint")
   expect status(tab)
     == "The red ball follows a false alignment. Keep it, and in the end no ball is left for B4 on beat 7."
-  expect tab.count(css(".circled")) == 1 and surrounds(tab, first_loop, note("B4", 7))
+  expect tab.count(css(".circled")) == 1 and surrounds(tab, first_loop, note("B4@7"))
 }
 
 test "a hint names a smudge's wrong spot, and circles just that spot" {
@@ -74,7 +74,7 @@ test "a hint names a smudge's wrong spot, and circles just that spot" {
   tap_notes(tab, "G4@5")
   tab.click("Hint")
   expect status(tab) == "This smudge's note isn't G4 on beat 5."
-  expect tab.count(css(".circled")) == 1 and surrounds(tab, first_loop, note("G4", 5))
+  expect tab.count(css(".circled")) == 1 and surrounds(tab, first_loop, note("G4@5"))
 }
 
 test "a hint names two notes that shouldn't share a color, and circles both" {
@@ -82,8 +82,8 @@ test "a hint names two notes that shouldn't share a color, and circles both" {
   tap_notes(tab, "E5@1 C5@3")
   tab.click("Hint")
   expect status(tab) == "E5 on beat 1 and C5 on beat 3 belong to different balls."
-  expect tab.count(css(".circled")) == 2 and surrounds(tab, first_loop, note("E5", 1))
-  expect surrounds(tab, second_loop, note("C5", 3))
+  expect tab.count(css(".circled")) == 2 and surrounds(tab, first_loop, note("E5@1"))
+  expect surrounds(tab, second_loop, note("C5@3"))
 }
 
 test "a hint names two notes that should share a color, and circles both" {
@@ -93,8 +93,8 @@ test "a hint names two notes that should share a color, and circles both" {
   tap_notes(tab, "B4@3")
   tab.click("Hint")
   expect status(tab) == "E5 on beat 1 and B4 on beat 3 belong to the same ball."
-  expect tab.count(css(".circled")) == 2 and surrounds(tab, first_loop, note("E5", 1))
-  expect surrounds(tab, second_loop, note("B4", 3))
+  expect tab.count(css(".circled")) == 2 and surrounds(tab, first_loop, note("E5@1"))
+  expect surrounds(tab, second_loop, note("B4@3"))
 }
 
 test "the hints finish right work in the colors that it has" {
@@ -177,16 +177,15 @@ test "a hint shows each rival and the note that it strands, and then the gait" {
   tab.click("Tell me more")
   expect status(tab)
     == "From C6 on beat 1, 6 keys left every 4 beats: that would leave A4 on beat 7 with no ball."
-  expect rings(tab, level: :octet) == "C6@1 D5@5 E4@9" and surrounds(tab, first_loop, note("A4", 7))
+  expect rings(tab, level: :octet) == "C6@1 D5@5 E4@9" and surrounds(tab, first_loop, note("A4@7"))
   tab.click("Tell me more")
   expect status(tab)
     == "From C6 on beat 1, 7 keys left every 6 beats: that would leave G4 on beat 7 with no ball."
-  expect rings(tab, level: :octet) == "C6@1 C5@7 C4@13"
-    and surrounds(tab, first_loop, note("G4", 7))
+  expect rings(tab, level: :octet) == "C6@1 C5@7 C4@13" and surrounds(tab, first_loop, note("G4@7"))
   expect tab.count(css(".circled")) == 1 and tab.is_visible("Cross it out")
   tab.click("Tell me more")
   expect status(tab) == "The ball that plays C6 on beat 1 goes 3 keys left every 2 beats."
-  expect rings(tab, level: :octet) == "" and surrounds(tab, first_loop, note("C6", 1))
+  expect rings(tab, level: :octet) == "" and surrounds(tab, first_loop, note("C6@1"))
   expect not tab.is_visible("Cross it out")
   tab.click("Show me")
   expect summaries(tab)[0] == "3 keys left every 2 beats" and entries(tab).is_empty()
@@ -200,7 +199,7 @@ test "a rival can be crossed out, which ends the hint, and the next hint leaves 
     == "From D4 on beat 1, 4 keys right every 2 beats: that would leave F4 on beat 2 with no ball."
   expect rings(tab, level: :quartet) == "D4@1 A4@3 E5@5"
     and tab.count(css(".color-hint .path")) == 1
-  expect surrounds(tab, first_loop, note("F4", 2))
+  expect surrounds(tab, first_loop, note("F4@2"))
   tab.click("Cross it out")
   expect entries(tab) == ["From D4 on beat 1, 4 keys right every 2 beats"]
   expect tab.count(css(".circled")) == 0 and rings(tab, level: :quartet) == ""

@@ -8,7 +8,7 @@ test "the game can be played by keys, which pick only the level's own balls" {
   tab = open_tab("/")
   tab.press("3")
   tab.press("4")
-  tab.press_in(note("B4", 3), "space")
+  tab.press_in(note("B4@3"), "space")
   expect numbers(tab) == ".3.........."
   tab.press("ctrl+z")
   expect numbers(tab) == "............"
@@ -31,7 +31,7 @@ test "holding H gives one hint, and not the whole answer" {
 
 test "a key that's held does what one press does, wherever the focus is" {
   set_time_limit(120s)
-  target = each("Hint", "Play all", "Mute", "Blue ball", note("C5", 3))
+  target = each("Hint", "Play all", "Mute", "Blue ball", note("C5@3"))
   key = each("h", "p", "s", "2", "enter", "space")
   (pressed, held) = (open_tab("/"), open_tab("/", browser: "other"))
   for tab in [pressed, held] {

@@ -4,7 +4,7 @@ import test_tabs { BrowserTab, css, open_blank_tab, open_tab }
 import ./coloring { Color, Coloring }
 import ./model { allowed_routes }
 import ./playing {
-  Ear, cross_out_by_taps, drag_notes, entries, numbers, rings, status, summaries, tap_notes,
+  Ear, cross_out_by_taps, drag_notes, entries, note, numbers, rings, status, summaries, tap_notes,
 }
 import ./progress { Progress }
 import ./puzzle_id { PuzzleId }
@@ -214,7 +214,7 @@ test "two tabs that take turns at random show the same work, and undo just their
       ["Start over"]
     } else {
       tab.click("Red ball")
-      balls[rng.below(balls.size)].split(' ').list().map(word => word.replace("@", " on beat "))
+      balls[rng.below(balls.size)].split(' ').list().map(name => note(name))
     }
 
     if turn != mover { seen = [before] }

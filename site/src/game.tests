@@ -2,7 +2,7 @@ import random
 import test_tabs { css, open_tab }
 import ./level { Level }
 import ./playing {
-  Ear, drag_notes, note_on, numbers, rings, solve_the_trio, status, summaries, tap_notes,
+  Ear, drag_notes, name_of, note, numbers, rings, solve_the_trio, status, summaries, tap_notes,
 }
 import ./speaker { Speaker }
 
@@ -79,8 +79,8 @@ test "a ball's notes get the chosen color, in any order and with any second thou
     tab.press("{i + 1}")
     for tapped, spot in spots {
       changes_of_mind = if tapped + 1 < spots.size { rng.below(2) } else { 0 }
-      for _ in 0..=2 * changes_of_mind { tab.click(note_on(spot)) }
-      expect tab.texts(note_on(spot)) == ["{i + 1}"]
+      for _ in 0..=2 * changes_of_mind { tab.click(note(name_of(spot))) }
+      expect tab.texts(note(name_of(spot))) == ["{i + 1}"]
     }
   }
 

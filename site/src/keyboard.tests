@@ -13,7 +13,7 @@ test "Tab stops once on the piano, on its way to the notes" {
   tab.press("enter")
   expect heard() == [:piano(0)]
   tab.press("tab")
-  expect tab.is_focused(note("E5", 1))
+  expect tab.is_focused(note("E5@1"))
 }
 
 test "the arrows reach every piano key, and no other control is kept from Tab" {

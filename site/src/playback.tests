@@ -1,7 +1,7 @@
 import random
 import test_tabs { BrowserTab, css, open_tab, wait }
 import ./coloring { Color }
-import ./playing { Ear, ear_time, heard, note, note_on, solve_the_trio, soundings, tap_notes }
+import ./playing { Ear, ear_time, heard, name_of, note, solve_the_trio, soundings, tap_notes }
 import ./setter
 import ./speaker { Speaker }
 import ./voices { Tone }
@@ -53,7 +53,7 @@ test "the keys and the notes light up on their beat, at the chosen tempo" {
   wait(300ms)
   expect heard().size == 3 and tab.texts(css(".struck")) == ["B4", "C5"]
   expect tab.count(css(".ringing")) == 2
-  expect tab.attribute(note("C5", 3), "class")?.contains("ringing") == true
+  expect tab.attribute(note("C5@3"), "class")?.contains("ringing") == true
 }
 
 test "Stop silences the rest, and so does leaving the puzzle" {
@@ -70,7 +70,7 @@ test "the playhead is on the line of the beat that's sounding" {
   tab.type("Tempo", "120")
   tab.click("Play all")
   wait(2770ms)
-  (head, dot) = (tab.bounding_box(css(".playhead")), tab.bounding_box(note("E4", 5)))
+  (head, dot) = (tab.bounding_box(css(".playhead")), tab.bounding_box(note("E4@5")))
   expect (head.y + head.height - dot.y - dot.height / 2.0).abs() < dot.height / 8.0
 }
 
@@ -138,7 +138,7 @@ fn solve_the_octet(tab: BrowserTab) -> Map<Tone, Int> {
   for i, ball in answer.balls {
     tab.press("{i + 1}")
     for spot in ball.bounces(answer.sheet.grid) {
-      tab.click(note_on(spot))
+      tab.click(note(name_of(spot)))
       beats[:bounce(spot.key, Color.all[i])] = spot.beat
     }
   }

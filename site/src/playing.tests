@@ -1,4 +1,5 @@
-// Helpers for the page tests. Most of those play Trio No. 1, which is this puzzle.
+// Helpers for the page tests, which name E5 on beat 1 "E5@1", and several notes "E5@1 B4@3". Most
+// of those tests play Trio No. 1, which is this puzzle.
 //
 //             C4 D4 E4 F4 G4 A4 B4 C5 D5 E5
 //     beat 1   .  .  .  .  .  .  .  .  .  a
@@ -17,16 +18,19 @@ import ./level { Level }
 import ./pitch
 import ./speaker { Speaker }
 import ./voices { Tone }
-import ./words
 
-// The target for a note's button, as in note("E5", 1).
-pub fn note(key: Str, beat: Int) -> Text { css(".note[aria-label='{key} on beat {beat}']") }
+pub fn name_of(spot: Spot) -> Text { "{pitch.name(spot.key)}@{spot.beat + 1}" }
 
-pub fn note_on(spot: Spot) -> Text { css(".note[aria-label='{words.place(spot)}']") }
+// The target for a note's button, which is its label.
+pub fn note(name: Str) -> Text { name.replace("@", " on beat ") }
 
-// Taps notes that are written as in "E5@1 B4@3".
-pub fn tap_notes(tab: BrowserTab, notes: Str) {
-  for word in notes.split(' ') { tab.click(word.replace("@", " on beat ")) }
+pub fn tap_notes(tab: BrowserTab, names: Str) {
+  for name in names.split(' ') { tab.click(note(name)) }
+}
+
+pub fn drag_notes(tab: BrowserTab, ends: Str) {
+  (from, some(to)) = ends.cut(' ') else panic("a drag has two ends")
+  tab.drag(note(from), note(to))
 }
 
 pub fn status(tab: BrowserTab) -> Text { tab.texts(css(".prompter p")).join("") }
@@ -35,16 +39,10 @@ pub fn summaries(tab: BrowserTab) -> List<Text> { tab.texts(css(".summary")) }
 
 pub fn entries(tab: BrowserTab) -> List<Text> { tab.texts(css(".crossed-out .name")) }
 
-// Drags between two notes that are written as in "E5@1 B4@3".
-pub fn drag_notes(tab: BrowserTab, notes: Str) {
-  ends = notes.split(' ').list().map(word => word.replace("@", " on beat "))
-  tab.drag(ends[0], ends[1])
-}
-
 // This needs no Chromium, as a drag would. The red ball has to be unused.
-pub fn cross_out_by_taps(tab: BrowserTab, notes: Str) {
+pub fn cross_out_by_taps(tab: BrowserTab, names: Str) {
   tab.click("Red ball")
-  tap_notes(tab, notes)
+  tap_notes(tab, names)
   tab.click("Cross out the red ball")
 }
 
@@ -53,14 +51,14 @@ pub fn numbers(tab: BrowserTab) -> Text {
   tab.texts(css(".note")).map(text => if text.is_empty() { "." } else { text }).join("")
 }
 
-// The spots that have a ring, in reading order, written as in "E5@1 B4@3".
+// The spots that have a ring, in reading order.
 pub fn rings(tab: BrowserTab, level: Level = :trio) -> Text {
   var ringed = List<Text>()
   for beat in 0..level.beats {
     for key in 0..level.keys {
       (x, y) = (layout.x(level.grid(), key), layout.y(level.grid(), beat))
       if tab.count(css(".ring[cx='{x}%'][cy='{y}%']")) > 0 {
-        ringed.push("{pitch.name(key)}@{beat + 1}")
+        ringed.push(name_of(Spot { beat, key }))
       }
     }
   }

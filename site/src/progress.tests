@@ -1,6 +1,6 @@
 import random
 import test_tabs { css, open_blank_tab, open_tab, wait }
-import ./playing { Ear, heard, note, numbers, solve_the_trio, status, tap_notes }
+import ./playing { Ear, drag_notes, heard, note, numbers, solve_the_trio, status, tap_notes }
 import ./speaker { Speaker }
 
 with test_tabs, Speaker = Ear {}
@@ -61,8 +61,8 @@ test "a solved puzzle stays marked after starting over, and can be solved again"
 test "a drag can earn the mark, and another can't take it away" {
   tab = open_tab("/")
   tap_notes(tab, "E5@1 B4@3 F4@5 C4@7 C5@3 G4@6 D4@9")
-  tab.drag(note("E4", 5), note("A4", 7))
-  tab.drag(note("E5", 1), note("A4", 5))
+  drag_notes(tab, "E4@5 A4@7")
+  drag_notes(tab, "E5@1 A4@5")
   expect numbers(tab) == "1.23..12.313" and tab.is_visible("Solved")
 }
 
@@ -129,7 +129,7 @@ test "throwing a ball that's already there isn't a move, so Redo is kept" {
   tab = open_tab("/")
   tap_notes(tab, "D5@9 A4@7 E4@5 C5@3")
   tab.click("Undo")
-  tab.drag(note("E4", 5), note("A4", 7))
+  drag_notes(tab, "E4@5 A4@7")
   expect tab.is_enabled("Redo")
   tab.click("Undo")
   expect numbers(tab) == ".........1.1"
@@ -138,20 +138,18 @@ test "throwing a ball that's already there isn't a move, so Redo is kept" {
 test "Undo and Redo go through just the colorings that were seen, whatever other puzzles do" {
   set_time_limit(120s)
   var rng = random.new(each(1..=3))
-  throws = [(note("E5", 1), note("B4", 3)), (note("C5", 3), note("G4", 6))]
+  throws = ["E5@1 B4@3", "C5@3 G4@6"]
   taps = ["E5@1", "G4@5", "G4@6", "D5@9"]
   (tab, elsewhere) = (open_tab("/"), open_tab("/?puzzle=quartet-1"))
   var seen: List<Text> = [numbers(tab)]
   for step in 0..12 {
-    if step % 3 == 0 {
-      elsewhere.click(["D4 on beat 1", "Start over"][step / 3 % 2])
-    }
+    if step % 3 == 0 { elsewhere.click([note("D4@1"), "Start over"][step / 3 % 2]) }
 
-    (from, to) = throws[rng.below(throws.size)]
+    ends = throws[rng.below(throws.size)]
     match rng.below(8) {
       0 => if tab.is_enabled("Start over") { tab.click("Start over") }
       1 | 2 => tap_notes(tab, taps[rng.below(taps.size)])
-      else => tab.drag(from, to)
+      else => drag_notes(tab, ends)
     }
 
     if seen.last() != numbers(tab) { seen.push(numbers(tab)) }

@@ -1,14 +1,12 @@
 import test_tabs { BrowserTab, open_tab }
-import ./playing { Ear, tap_notes }
+import ./playing { Ear, note, tap_notes }
 import ./speaker { Speaker }
 
 with test_tabs, Speaker = Ear {}
 
-// What a screen reader adds to each name, for notes that are written as in "E5@1 B4@3".
-fn descriptions(tab: BrowserTab, notes: Str) -> List<Text?> {
-  notes.split(' ').list().map(word => {
-    tab.attribute(word.replace("@", " on beat "), "aria-description")
-  })
+// What a screen reader adds to each note's label.
+fn descriptions(tab: BrowserTab, names: Str) -> List<Text?> {
+  names.split(' ').list().map(name => tab.attribute(note(name), "aria-description"))
 }
 
 test "a screen reader is told which notes have a ball, and which are smudged" {

@@ -14,5 +14,5 @@ test "only the soloist flies, and it lands on the key above its note" with test_
   key = tab.bounding_box("C5")
   expect key.x < ball.x and ball.x + ball.width < key.x + key.width
   expect (key.y - ball.y - ball.height).abs() < 10.0
-  expect (key.x - tab.bounding_box(note("C5", 3)).x).abs() < 1.0
+  expect (key.x - tab.bounding_box(note("C5@3")).x).abs() < 1.0
 }

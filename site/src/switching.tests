@@ -11,11 +11,8 @@ with test_tabs, Speaker = Ear {}
 
 const switch = "Extra smudge"
 
-// These spots are written as in "E5@1 B4@3".
-fn are_smudged(tab: BrowserTab, spots: Str) -> Bool {
-  spots.split(' ').all(word => {
-    tab.count(css(".note.smudged[aria-label='{word.replace("@", " on beat ")}']")) == 1
-  })
+fn are_smudged(tab: BrowserTab, names: Str) -> Bool {
+  names.split(' ').all(name => tab.count(css(".note.smudged[aria-label='{note(name)}']")) == 1)
 }
 
 test "the switch is off at first, and adds one smudge that's drawn like the other" {
@@ -23,10 +20,10 @@ test "the switch is off at first, and adds one smudge that's drawn like the othe
   expect not tab.is_checked(switch) and tab.count(css(".smudge")) == 1
   tab.click(switch)
   expect are_smudged(tab, "C5@3 D5@3 E5@3 F4@5 G4@5 A4@5") and tab.count(css(".smudged")) == 6
-  expect tab.attribute(note("E5", 1), "aria-description") == "No ball"
-  expect tab.attribute(note("B4", 3), "aria-description") == "No ball"
+  expect tab.attribute(note("E5@1"), "aria-description") == "No ball"
+  expect tab.attribute(note("B4@3"), "aria-description") == "No ball"
   [added, own] = tab.bounding_boxes(css(".smudge")) else panic("there are two smudges")
-  middle = tab.bounding_box(note("D5", 3))
+  middle = tab.bounding_box(note("D5@3"))
   expect (added.width - own.width).abs() < 1.0 and (added.height - own.height).abs() < 1.0
   expect (added.x + added.width / 2.0 - middle.x - middle.width / 2.0).abs() < 1.0
   expect (added.y + added.height / 2.0 - middle.y - middle.height / 2.0).abs() < 1.0
@@ -105,7 +102,7 @@ test "switching ends a hint, and the next is about the puzzle as it now is" {
   expect status(tab) == "Only one ball can still play E4 on beat 5. Can you find it?"
   tab.click(switch)
   expect status(tab).starts_with("3 balls played") and tab.count(css(".circled")) == 0
-  expect tab.attribute(note("C5", 3), "aria-description") == "No ball"
+  expect tab.attribute(note("C5@3"), "aria-description") == "No ball"
   tab.click("Hint")
   expect status(tab) == "Only one ball can still play C5 on beat 3. Can you find it?"
 }
@@ -155,12 +152,12 @@ test "only a move in the same puzzle drops what's left out, and Undo doesn't bri
   tab.click(switch)
   cross_out_by_taps(tab, "D5@3 G4@5 C4@7")
   tap_notes(tab, "E5@3")
-  for label in [switch, "Hint", "Blue ball", "Quartet", "D4 on beat 1", "Trio"] { tab.click(label) }
+  for label in [switch, "Hint", "Blue ball", "Quartet", note("D4@1"), "Trio"] { tab.click(label) }
 
   tab.reload()
   tab.click(switch)
   expect numbers(tab) == "....1........." and entries(tab).size == 1
-  for label in [switch, "E5 on beat 1", "Undo", switch] { tab.click(label) }
+  for label in [switch, note("E5@1"), "Undo", switch] { tab.click(label) }
 
   expect numbers(tab) == ".............." and entries(tab).is_empty()
 }
@@ -185,8 +182,8 @@ test "after any moves in two tabs, switching there and back changes nothing that
   for _ in 0..8 {
     tab = tabs[rng.below(2)]
     if rng.below(3) == 0 { tab.click(switch) }
-    for word in runs[rng.below(runs.size)].split(' ') {
-      if tab.is_visible(word.replace("@", " on beat ")) { tap_notes(tab, word) }
+    for name in runs[rng.below(runs.size)].split(' ') {
+      if tab.is_visible(note(name)) { tap_notes(tab, name) }
     }
 
     if tab.is_visible("Cross out the red ball") { tab.click("Cross out the red ball") }
