@@ -1,5 +1,6 @@
 import test_tabs { BrowserTab, css, open_blank_tab, open_tab }
-import ./playing { Ear, drag_notes, heard, note, numbers, status, summaries, tap_notes }
+import ./ear { Ear, heard }
+import ./playing { drag_notes, in_hand, note, numbers, status, summaries, tap_notes }
 import ./speaker { Speaker }
 
 with test_tabs
@@ -97,9 +98,9 @@ test "a press is a tap only if it stays on its note and isn't called off" with S
   }
 
   if by_finger { tab.finger_up() } else { tab.pointer_up() }
-  in_hand = if key == "2" { "2" } else { "1" }
+  number = if key == "2" { "2" } else { "1" }
   if key != "escape" and not steps.contains("away") {
-    expect numbers(tab) == "{in_hand}..........."
+    expect numbers(tab) == "{number}..........."
     return
   }
 
@@ -107,7 +108,7 @@ test "a press is a tap only if it stays on its note and isn't called off" with S
   expect tab.count(css(".path")) == 0
   tab.press_in(note("B4@3"), "enter")
   if by_finger { tab.tap(note("E5@1")) } else { tab.click(note("E5@1")) }
-  expect numbers(tab) == "{in_hand}{in_hand}.........."
+  expect numbers(tab) == "{number}{number}.........."
 }
 
 test "a throw that lengthens a ball keeps its color, and any other spares a steady ball" {
@@ -138,7 +139,7 @@ test "a throw takes just its own note from a color that's out of step, which sta
   tab.pointer_up()
   expect summaries(tab)
     == ["3 keys left every 2 beats…", "3 keys left every 3 beats", "Still in the air"]
-  expect numbers(tab) == "112.1..2..2." and tab.attribute("Red ball", "aria-pressed") == "true"
+  expect numbers(tab) == "112.1..2..2." and in_hand(tab) == "Red ball"
 }
 
 test "a throw that doesn't cross a color that's out of step leaves it all its notes" {

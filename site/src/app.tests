@@ -1,5 +1,6 @@
 import test_tabs { css, open_tab }
-import ./playing { Ear, note }
+import ./ear { Ear }
+import ./playing { note }
 
 with test_tabs
 

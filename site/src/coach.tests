@@ -1,6 +1,9 @@
 import test_tabs { BrowserTab, css, open_tab }
+import ./ear { Ear }
 import ./level { Level }
-import ./playing { Ear, drag_notes, entries, note, numbers, rings, status, summaries, tap_notes }
+import ./playing {
+  drag_notes, entries, in_hand, note, numbers, rings, status, summaries, tap_notes,
+}
 import ./speaker { Speaker }
 
 with test_tabs, Speaker = Ear {}
@@ -218,7 +221,7 @@ test "Cross it out takes the rival that's shown, by keys too, and changes no col
   expect tab.is_focused("Cross it out")
   tab.press("enter")
   expect entries(tab) == ["From C6 on beat 1, 7 keys left every 6 beats"] and tab.is_focused("Hint")
-  expect numbers(tab) == before and tab.attribute("Teal ball", "aria-pressed") == "true"
+  expect numbers(tab) == before and in_hand(tab) == "Teal ball"
   tab.press("enter")
   expect status(tab).starts_with("2 balls could play C6 on beat 1")
   tab.click("Undo")

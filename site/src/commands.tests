@@ -1,5 +1,6 @@
 import test_tabs { BrowserTab, open_tab }
-import ./playing { Ear, note, numbers, status, tap_notes }
+import ./ear { Ear }
+import ./playing { note, numbers, status, tap_notes }
 import ./speaker { Speaker }
 
 with test_tabs, Speaker = Ear {}

@@ -2,9 +2,11 @@ import json
 import random
 import test_tabs { BrowserTab, css, open_blank_tab, open_tab }
 import ./coloring { Color, Coloring }
+import ./ear { Ear }
 import ./model { allowed_routes }
 import ./playing {
-  Ear, cross_out_by_taps, drag_notes, entries, note, numbers, rings, status, summaries, tap_notes,
+  ShownWork, cross_out_by_taps, drag_notes, entries, in_hand, note, numbers, rings, shown_work,
+  status, summaries, tap_notes,
 }
 import ./progress { Progress }
 import ./puzzle_id { PuzzleId }
@@ -30,7 +32,7 @@ test "crossing out empties just that color, puts it in hand, and lists and draws
   expect not tab.is_visible("Cross out the blue ball") and tab.count(css(".faint")) == 0
   tap_notes(tab, "D4@9 C5@3")
   tab.click("Cross out the blue ball")
-  expect numbers(tab) == "..31.....1.1" and tab.attribute("Blue ball", "aria-pressed") == "true"
+  expect numbers(tab) == "..31.....1.1" and in_hand(tab) == "Blue ball"
   expect entries(tab) == [decoy] and tab.texts(css("h3[aria-live]")) == ["1 ball crossed out"]
   expect tab.count(css(".faint[x1='95%'][y1^='5.55'][x2='15%'][y2^='94.4']")) == 1
 
@@ -46,7 +48,7 @@ test "the list is in reading order, and Restore removes just its own entry" {
   tap_notes(tab, "C5@3")
   tab.click("Restore: {true_ball}")
   expect entries(tab) == [decoy, tail] and tab.count(css(".faint")) == 2
-  expect numbers(tab) == "..3........." and tab.attribute("Gold ball", "aria-pressed") == "true"
+  expect numbers(tab) == "..3........." and in_hand(tab) == "Gold ball"
   tab.click("Undo")
   expect entries(tab) == [true_ball, decoy, tail]
 }
@@ -130,7 +132,7 @@ test "a drag that names a crossed-out ball is refused, even after a reload" {
   drag_notes(tab, "D4@1 A4@3")
   tab.click("Cross out the red ball")
   expect summaries(tab) == List.filled(4, "Still in the air")
-  expect tab.attribute("Red ball", "aria-pressed") == "true"
+  expect in_hand(tab) == "Red ball"
   expect entries(tab) == ["From D4 on beat 1, 4 keys right every 2 beats"]
   tab.reload()
   drag_notes(tab, "D4@1 A4@3")
@@ -163,7 +165,7 @@ test "a color that only crossed-out balls fit says so, and the advice says why, 
   expect status(tab)
     == "You crossed out every ball that fits the red notes. Restore one, or tap a note again to rub it out."
   tap_notes(tab, "D4@9")
-  expect summaries(tab)[0] == "Crossed out" and tab.attribute("Blue ball", "aria-pressed") == "true"
+  expect summaries(tab)[0] == "Crossed out" and in_hand(tab) == "Blue ball"
   expect status(tab) == "7 notes have no ball yet. The red ball is one that you crossed out."
   tab.click("Restore: {decoy}")
   expect summaries(tab)[0] == "4 keys left every 4 beats"
@@ -195,22 +197,20 @@ test "a tail stays in hand for another tap, though the longer ball is crossed ou
   expect numbers(tab) == "11..1...1..." and summaries(tab)[0] == "Crossed out"
 }
 
-fn shown_work(tab: BrowserTab) -> (Text, List<Text>) { (numbers(tab), entries(tab)) }
-
 test "two tabs that take turns at random show the same work, and undo just their own last run" {
   set_time_limit(120s)
   var rng = random.new(each(1..=10))
   tabs = [open_tab("/"), open_tab("/")]
   balls = ["B4@3 F4@5 C4@7", "E5@1 A4@5 D4@9", "E4@5 A4@7 D5@9"]
-  var mover = 0, seen: List<(Text, List<Text>)> = [shown_work(tabs[0])]
+  var mover = 0, seen: List<ShownWork> = [shown_work(tabs[0])]
   for _ in 0..12 {
     turn = if rng.below(4) == 0 { 1 - mover } else { mover }
     (tab, before) = (tabs[turn], shown_work(tabs[turn]))
     targets: List<Text> = if tab.is_visible("Cross out the red ball") {
       ["Cross out the red ball"]
-    } else if not before.1.is_empty() and rng.below(2) == 0 {
-      ["Restore: {before.1[rng.below(before.1.size)]}"]
-    } else if tab.is_enabled("Start over") and before.0 != "............" {
+    } else if not before.entries.is_empty() and rng.below(2) == 0 {
+      ["Restore: {before.entries[rng.below(before.entries.size)]}"]
+    } else if tab.is_enabled("Start over") and before.numbers != "............" {
       ["Start over"]
     } else {
       tab.click("Red ball")

@@ -1,8 +1,9 @@
 import random
 import test_tabs { css, open_tab }
+import ./ear { Ear }
 import ./level { Level }
 import ./playing {
-  Ear, drag_notes, name_of, note, numbers, rings, solve_the_trio, status, summaries, tap_notes,
+  drag_notes, in_hand, name_of, note, numbers, rings, solve_the_trio, status, summaries, tap_notes,
 }
 import ./speaker { Speaker }
 
@@ -29,7 +30,7 @@ test "a finished ball passes on to an unused color, before one that was begun ea
 
   // With none unused, it passes on to one that isn't steady.
   tap_notes(tab, "A4@7 D5@9")
-  expect tab.attribute("Red ball", "aria-pressed") == "true"
+  expect in_hand(tab) == "Red ball"
 }
 
 test "a ball that's tapped from the bottom up has one color" {
@@ -41,7 +42,7 @@ test "a ball that's tapped from the bottom up has one color" {
 test "a steady ball that could be longer stays in hand, until a note doesn't fit it" {
   tab = open_tab("/")
   tap_notes(tab, "B4@3 F4@5 C4@7")
-  expect tab.attribute("Red ball", "aria-pressed") == "true"
+  expect in_hand(tab) == "Red ball"
   expect status(tab).starts_with("The red ball is steady, but could have more bounces.")
   tap_notes(tab, "C5@3 G4@6")
   expect numbers(tab) == ".12.1..21..."

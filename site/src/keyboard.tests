@@ -1,6 +1,7 @@
 import test_tabs { css, open_tab }
+import ./ear { Ear, heard }
 import ./level { Level }
-import ./playing { Ear, heard, note }
+import ./playing { note }
 import ./speaker { Speaker }
 import ./voices { Tone }
 

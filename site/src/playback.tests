@@ -1,7 +1,8 @@
 import random
 import test_tabs { BrowserTab, css, open_tab, wait }
 import ./coloring { Color }
-import ./playing { Ear, ear_time, heard, name_of, note, solve_the_trio, soundings, tap_notes }
+import ./ear { Ear, ear_time, heard, soundings }
+import ./playing { name_of, note, solve_the_trio, tap_notes }
 import ./setter
 import ./speaker { Speaker }
 import ./voices { Tone }

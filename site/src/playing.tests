@@ -16,8 +16,6 @@ import ./ball { Spot }
 import ./layout
 import ./level { Level }
 import ./pitch
-import ./speaker { Speaker }
-import ./voices { Tone }
 
 pub fn name_of(spot: Spot) -> Text { "{pitch.name(spot.key)}@{spot.beat + 1}" }
 
@@ -51,6 +49,16 @@ pub fn numbers(tab: BrowserTab) -> Text {
   tab.texts(css(".note")).map(text => if text.is_empty() { "." } else { text }).join("")
 }
 
+// What a puzzle's tabs have in common.
+pub data ShownWork { numbers: Text, entries: List<Text> }
+
+pub fn shown_work(tab: BrowserTab) -> ShownWork {
+  ShownWork { numbers: numbers(tab), entries: entries(tab) }
+}
+
+// The name of the chosen ball's button, such as "Red ball".
+pub fn in_hand(tab: BrowserTab) -> Text { tab.name_of(css(".choose[aria-pressed=true]")) }
+
 // The spots that have a ring, in reading order.
 pub fn rings(tab: BrowserTab, level: Level = :trio) -> Text {
   var ringed = List<Text>()
@@ -69,37 +77,3 @@ pub fn rings(tab: BrowserTab, level: Level = :trio) -> Text {
 pub fn solve_the_trio(tab: BrowserTab) {
   tap_notes(tab, "E5@1 B4@3 F4@5 C4@7 C5@3 G4@6 D4@9 E4@5 A4@7 D5@9")
 }
-
-// The tests' time in seconds. As with a real speaker's clock, it isn't the page's.
-pub fn ear_time() -> F64 { 1000.0 + F64(Clock.monotonic_micros()) / 1e6 }
-
-// A phone's sound is made a batch at a time, and its clock moves in steps as long as this.
-const batch_seconds = 0.025
-
-pub data Ear {}
-
-pub Ear is Speaker {
-  fn now(self) -> F64 { (ear_time() / batch_seconds).floor() * batch_seconds }
-
-  fn play(self, _tone: Tone, _start: F64) {}
-
-  fn take_back(self, _after: F64) {}
-}
-
-pub data Sounding { tone: Tone, at: F64 }
-
-// The tones that have begun, and weren't taken back, in order of time.
-pub fn soundings() -> List<Sounding> {
-  (now, recalls) = (ear_time(), Speaker.take_back.calls)
-  Speaker.play.calls
-    .filter(sent => sent.args.start <= now)
-    .filter(
-      sent => not recalls.any(
-        it => it.start_index > sent.start_index and sent.args.start > it.args.after
-      )
-    )
-    .map(sent => Sounding { tone: sent.args.tone, at: sent.args.start })
-    .sorted_by(it => it.at)
-}
-
-pub fn heard() -> List<Tone> { soundings().map(it => it.tone) }

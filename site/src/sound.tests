@@ -1,5 +1,6 @@
 import test_tabs { open_tab }
-import ./playing { Ear, heard, tap_notes }
+import ./ear { Ear, heard }
+import ./playing { tap_notes }
 
 with test_tabs, Speaker = Ear {}
 

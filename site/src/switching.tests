@@ -2,8 +2,10 @@
 // and adds D5@3 and E5@3.
 import random
 import test_tabs { BrowserTab, css, open_tab, wait }
+import ./ear { Ear, heard }
 import ./playing {
-  Ear, cross_out_by_taps, drag_notes, entries, heard, note, numbers, status, summaries, tap_notes,
+  cross_out_by_taps, drag_notes, entries, in_hand, note, numbers, shown_work, status, summaries,
+  tap_notes,
 }
 import ./speaker { Speaker }
 
@@ -187,19 +189,15 @@ test "after any moves in two tabs, switching there and back changes nothing that
     }
 
     if tab.is_visible("Cross out the red ball") { tab.click("Cross out the red ball") }
-    (shown, saved) = (shown_work(tab), tab.stored(:local, "progress"))
+    shown = (shown_work(tab), in_hand(tab), status(tab))
+    saved = tab.stored(:local, "progress")
     for _ in 0..2 {
       tabs[rng.below(2)].click(switch)
       expect tab.stored(:local, "progress") == saved and numbers(tabs[0]) == numbers(tabs[1])
     }
 
-    expect shown_work(tab) == shown
+    expect (shown_work(tab), in_hand(tab), status(tab)) == shown
   }
-}
-
-// The colors, the list, the ball in hand and the advice.
-fn shown_work(tab: BrowserTab) -> (Text, List<Text>, List<Text>, Text) {
-  (numbers(tab), entries(tab), tab.texts(css(".choose[aria-pressed=true]")), status(tab))
 }
 
 test "the advice doesn't offer another bounce that went with the extra smudge" {
