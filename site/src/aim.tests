@@ -1,6 +1,6 @@
 import test_tabs { BrowserTab, css, open_blank_tab, open_tab }
 import ./ear { Ear, heard }
-import ./playing { drag_notes, in_hand, note, numbers, status, summaries, tap_notes }
+import ./playing { drag_notes, in_hand, note, numbers, rings, status, summaries, tap_notes }
 import ./speaker { Speaker }
 
 with test_tabs
@@ -39,6 +39,45 @@ test "a drag means a ball's first two notes, so its last two are refused" {
   drag_notes(tab, "A4@7 D5@9")
   expect status(tab) == "That ball would leave the grid after two bounces, and it needs three."
   expect numbers(tab) == "............"
+}
+
+test "a throw along one beat draws no line, and says why until another ball is chosen" {
+  tab = open_tab("/")
+  drag_notes(tab, "B4@3 C5@3")
+  expect status(tab) == "A ball can't land twice on one beat." and tab.count(css(".path")) == 0
+  tab.click("Blue ball")
+  expect status(tab).starts_with("3 balls played")
+}
+
+test "over clean paper, a drag is a line to the pointer in the chosen color, with no rings" {
+  tab = open_tab("/")
+  tab.click("Gold ball")
+  tab.hover(note("E5@1"))
+  tab.pointer_down()
+
+  // This is the middle of C4@1.
+  grid = tab.bounding_box(css(".grid"))
+  tab.point_at(css(".grid"), grid.width / 20.0, grid.height / 18.0)
+  line = css(".color-gold .path")
+  for (end, percent) in [("x1", 95.0), ("y1", 5.56), ("x2", 5.0), ("y2", 5.56)] {
+    drawn = tab.attribute(line, end)?.strip_suffix("%")?.to_float() else panic("it's a percentage")
+    expect (drawn - percent).abs() < 0.25
+  }
+
+  expect tab.count(css(".path")) == 1 and rings(tab) == ""
+  tab.pointer_up()
+  expect tab.count(css(".path")) == 0 and numbers(tab) == "............"
+}
+
+test "a touch that's interrupted throws nothing, and leaves nothing drawn" {
+  tab = open_tab("/")
+  tab.finger_down(note("E5@1"), 25, 20)
+  tab.finger_move(note("B4@3"), 25, 20)
+  expect status(tab) == "3 keys left every 2 beats. That fits, so let go to throw it."
+  expect tab.count(css(".path")) == 1 and rings(tab) == "E5@1 B4@3 F4@5 C4@7"
+  tab.cancel_touch()
+  expect tab.count(css(".path")) == 0 and rings(tab) == "" and numbers(tab) == "............"
+  expect tab.is_disabled("Undo") and status(tab).starts_with("3 balls played")
 }
 
 test "a drag is called off by Escape, by clean paper, or by coming back" {

@@ -1,6 +1,6 @@
 import test_tabs { css, open_tab }
 import ./ear { Ear }
-import ./playing { note }
+import ./playing { note, status }
 
 with test_tabs
 
@@ -13,6 +13,17 @@ test "the links lead to other puzzles, and Back returns" {
   expect tab.count(css(".smudge")) == 3
   tab.back()
   expect tab.texts(css("h2")) == ["Sextet No. 1"]
+}
+
+test "a level's last puzzle leads to no later one, even when it's solved" with Speaker = Ear {} {
+  tab = open_tab("/?puzzle=trio-999")
+  expect tab.is_visible("Earlier puzzle") and not tab.is_visible("Later puzzle")
+  for _ in 0..3 {
+    for label in ["Hint", "Tell me more", "Show me"] { tab.click(label) }
+  }
+
+  expect status(tab) == "Bravo! All 10 notes have found their ball."
+  expect tab.is_visible("Solved") and not tab.is_visible("Next puzzle")
 }
 
 test "an address that names no puzzle opens the first" {

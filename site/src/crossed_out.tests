@@ -139,6 +139,16 @@ test "a drag that names a crossed-out ball is refused, even after a reload" {
   expect status(tab) == "You crossed that ball out." and tab.count(css(".note .ball")) == 0
 }
 
+test "a drag that names a crossed-out ball draws its line and its rings" {
+  tab = open_tab("/")
+  drag_notes(tab, "E5@1 A4@5")
+  tab.click("Cross out the red ball")
+  drag_notes(tab, "E5@1 A4@5")
+  expect status(tab) == "You crossed that ball out." and numbers(tab) == "............"
+  expect tab.count(css(".color-red .path[x1='95%'][y1^='5.55'][x2='15%'][y2^='94.4']")) == 1
+  expect rings(tab) == "E5@1 A4@5 D4@9" and tab.count(css(".color-red .ring")) == 3
+}
+
 test "an unfinished color is drawn as a ball that isn't crossed out, and taps are never refused" {
   tab = open_tab("/?puzzle=quartet-1")
   tap_notes(tab, "D4@1 A4@3")

@@ -61,6 +61,14 @@ test "a ball that the player chooses takes the next note, even if it's steady" {
   expect numbers(tab) == expected
 }
 
+test "a second tap on a ball that has been passed on recolors the note, and a third rubs it out" {
+  tab = open_tab("/")
+  tap_notes(tab, "E5@1 B4@3 F4@5 C4@7 C4@7")
+  expect numbers(tab) == "11..1...2..." and summaries(tab)[0] == "3 keys left every 2 beats…"
+  tap_notes(tab, "C4@7")
+  expect numbers(tab) == "11..1......." and in_hand(tab) == "Blue ball"
+}
+
 test "rubbing out the only note leaves the same ball in hand" {
   tab = open_tab("/")
   tab.click("Blue ball")

@@ -1,7 +1,7 @@
 import random
 import test_tabs { css, open_blank_tab, open_tab, wait }
 import ./ear { Ear, heard }
-import ./playing { drag_notes, numbers, solve_the_trio, status, tap_notes }
+import ./playing { drag_notes, in_hand, numbers, solve_the_trio, status, tap_notes }
 import ./speaker { Speaker }
 
 with test_tabs, Speaker = Ear {}
@@ -17,6 +17,24 @@ test "each puzzle keeps its coloring, and a new visit opens the one that was pla
   tab.reload()
   tap_notes(tab, "E5@1")
   expect numbers(tab) == "2..1.....1.1"
+}
+
+test "a puzzle opens with the first unused color in hand, or else the first that isn't steady" {
+  tab = open_tab("/")
+  tap_notes(tab, "E5@1 B4@3")
+  tab.reload()
+  expect in_hand(tab) == "Blue ball"
+  tap_notes(tab, "C5@3 G4@6")
+  tab.click("Gold ball")
+  tap_notes(tab, "E4@5")
+  tab.reload()
+  expect in_hand(tab) == "Red ball"
+  expect status(tab) == "That fits. Tap the rings to finish the red ball."
+
+  // Once red is steady, it's passed over.
+  tap_notes(tab, "F4@5 C4@7")
+  tab.reload()
+  expect in_hand(tab) == "Blue ball"
 }
 
 test "a solved puzzle is marked, and its level's link passes over it" {
