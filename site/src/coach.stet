@@ -2,12 +2,17 @@
 // ball moves, then the ball itself.
 import ./aim
 import ./game
-import ./hints { Detail, Hint }
+import ./hint_detail { Detail }
+import ./hints { Hint }
 
 pub var hint: Hint? = none
 var presses: Size = 0
 
-pub live detail: Detail = if @hint is some(hint) { hint.detail(@presses) } else { :opening }
+pub live detail: Detail = if @hint is some(hint) {
+  hint_detail.after_presses(hint, @presses)
+} else {
+  :opening
+}
 
 pub live button_label = match @hint {
   some(:step(_)) => if @detail is :gait { "Show me" } else { "Tell me more" }

@@ -8,8 +8,14 @@ import ./ball { Ball, Spot }
 import ./candidates { are_accurate, includes }
 import ./coloring { Color, Coloring, Mark, is_complete, steady_balls_are_apart }
 import ./puzzle { Puzzle, is_the_answer }
-import ./sheet { Sheet, no_note_is_shared_or_left_out }
-import ./walkthrough { Rival, Step, are_not_among, is_accurate, is_open, is_refuted, is_taken }
+import ./sheet { no_note_is_shared_or_left_out }
+import ./true_hint {
+  are_found, are_marked, crosses_a_finished_ball, follows_false, has_false_rivals, is_false_color,
+  is_finished, is_true, leaves_no_ball_for, really_strands, robs, share_a_note, strands_nothing,
+}
+import ./walkthrough { Rival, Step, are_not_among, is_open, is_refuted, is_taken }
+
+part proofs/hints
 
 pub type Hint =
   | false_alignment(color: Color, stranded: Int?)
@@ -18,132 +24,6 @@ pub type Hint =
   | same_ball(Spot, Spot)
   | really_thrown(Ball)
   | step(Step)
-
-// What each hint tells the player, set against the puzzle's answer.
-pub spec fn is_true(hint: Hint, puzzle: Puzzle, work: Coloring) -> Bool {
-  match hint {
-    :false_alignment(color, some(note)) => (any ball: Ball {
-      follows_false(puzzle, work, color, ball)
-        and robs(puzzle, ball, note)
-        and leaves_no_ball_for(puzzle, work, ball, note)
-        and every earlier in 0..note { not leaves_no_ball_for(puzzle, work, ball, earlier) }
-    }) and every earlier in Color.all[..Int(color)] { strands_nothing(puzzle, work, earlier) }
-    :false_alignment(color, none) => is_false_color(puzzle, work, color)
-      and (every earlier in Color.all[..Int(color)] { not is_false_color(puzzle, work, earlier) })
-      and every other: Color { strands_nothing(puzzle, work, other) }
-    :misplaced(spot) => (any mark in work.marks { mark.spot == spot })
-      and not is_played(puzzle, spot)
-      and any note in puzzle.sheet.notes { note.spots.has(spot) and note.is_smudge() }
-    :different_balls(a, b) => (any color: Color { are_marked(work.marks, a, color, b, color) })
-      and is_played(puzzle, a)
-      and is_played(puzzle, b)
-      and not one_ball_plays(puzzle, a, b)
-    :same_ball(a, b) => one_ball_plays(puzzle, a, b) and any color: Color {
-      any other: Color {
-        color != other and are_marked(work.marks, a, color, b, other)
-      }
-    }
-    :really_thrown(ball) => work.crossed_out.first_where(it => puzzle.balls.has(it)) == ball
-    :step(step) => puzzle.balls.has(step.ball) and any found: List<Ball> {
-      are_found(puzzle, work, found) and is_accurate(puzzle.sheet, found, work.crossed_out, step)
-    }
-  }
-}
-
-pub spec fn is_false_color(puzzle: Puzzle, work: Coloring, color: Color) -> Bool {
-  any ball: Ball { follows_false(puzzle, work, color, ball) }
-}
-
-// If the color is a false alignment, it leaves a ball for every note.
-pub spec fn strands_nothing(puzzle: Puzzle, work: Coloring, color: Color) -> Bool {
-  every ball: Ball {
-    if follows_false(puzzle, work, color, ball) {
-      every note in 0..puzzle.sheet.notes.size { not leaves_no_ball_for(puzzle, work, ball, note) }
-    }
-  }
-}
-
-pub spec fn follows_false(puzzle: Puzzle, work: Coloring, color: Color, ball: Ball) -> Bool {
-  is_complete(work, ball, color) and is_false(puzzle, ball)
-}
-
-// No one ball of the answer makes all of this ball's bounces.
-pub spec fn is_false(puzzle: Puzzle, ball: Ball) -> Bool {
-  any spot in ball.bounces(puzzle.sheet.grid) { not one_ball_plays(puzzle, ball.start, spot) }
-}
-
-// This ball doesn't play the note, and takes another note from the ball that really does.
-pub spec fn robs(puzzle: Puzzle, ball: Ball, note: Int) -> Bool {
-  played = puzzle.sheet.played_by(ball)
-  0 <= note < puzzle.sheet.notes.size and not played.has(note) and every own in puzzle.balls {
-    if puzzle.sheet.played_by(own).has(note) {
-      any other in puzzle.sheet.played_by(own) { played.has(other) }
-    }
-  }
-}
-
-// Neither this ball nor a finished true ball plays the note, and every allowed ball that could
-// shares a note with one of them. Crossing out has no say.
-pub spec fn leaves_no_ball_for(puzzle: Puzzle, work: Coloring, ball: Ball, note: Int) -> Bool {
-  sheet = puzzle.sheet
-  0 <= note < sheet.notes.size
-    and not sheet.played_by(ball).has(note)
-    and not is_finished(puzzle, work, note)
-    and every other: Ball {
-      if sheet.allows(other) and sheet.played_by(other).has(note) {
-        share_a_note(sheet, other, ball) or crosses_a_finished_ball(puzzle, work, other)
-      }
-    }
-}
-
-pub spec fn are_marked(marks: [Mark], a: Spot, a_color: Color, b: Spot, b_color: Color) -> Bool {
-  marks.has(Mark { spot: a, color: a_color }) and marks.has(Mark { spot: b, color: b_color })
-}
-
-// These are the answer's balls that the player has finished coloring.
-pub spec fn are_found(puzzle: Puzzle, work: Coloring, found: [Ball]) -> Bool {
-  every ball: Ball {
-    found.has(ball)
-      == (puzzle.balls.has(ball) and any color: Color { is_complete(work, ball, color) })
-  }
-}
-
-// The rival doesn't play its note, and any ball that could is crossed out, or shares a note with
-// the rival or with a true ball that the player has finished.
-pub spec fn really_strands(puzzle: Puzzle, work: Coloring, rival: Rival) -> Bool {
-  sheet = puzzle.sheet
-  0 <= rival.stranded < sheet.notes.size
-    and not sheet.played_by(rival.ball).has(rival.stranded)
-    and every other: Ball {
-      if sheet.allows(other) and sheet.played_by(other).has(rival.stranded) {
-        work.crossed_out.has(other)
-          or share_a_note(sheet, other, rival.ball)
-          or crosses_a_finished_ball(puzzle, work, other)
-      }
-    }
-}
-
-pub spec fn has_false_rivals(puzzle: Puzzle, work: Coloring, step: Step) -> Bool {
-  every rival in step.rivals {
-    really_strands(puzzle, work, rival) and not puzzle.balls.has(rival.ball)
-  }
-}
-
-spec fn is_finished(puzzle: Puzzle, work: Coloring, note: Int) -> Bool {
-  any own in puzzle.balls {
-    puzzle.sheet.played_by(own).has(note) and any color: Color { is_complete(work, own, color) }
-  }
-}
-
-spec fn crosses_a_finished_ball(puzzle: Puzzle, work: Coloring, ball: Ball) -> Bool {
-  any own in puzzle.balls {
-    share_a_note(puzzle.sheet, ball, own) and any color: Color { is_complete(work, own, color) }
-  }
-}
-
-spec fn share_a_note(sheet: Sheet, a: Ball, b: Ball) -> Bool {
-  any note in sheet.played_by(a) { sheet.played_by(b).has(note) }
-}
 
 // The coloring has to be of this puzzle's sheet.
 pub fn find(puzzle: Puzzle, work: Coloring) -> Hint? {
@@ -214,60 +94,6 @@ fn found_balls(puzzle: Puzzle, work: Coloring) -> List<Ball> {
   claim are_found(puzzle, work, result)
 
   work.steady_balls().filter(ball => puzzle.balls.has(ball))
-}
-
-proof fn refuted_rivals_strand(puzzle: Puzzle, work: Coloring, found: [Ball], rival: Rival) {
-  require are_found(puzzle, work, found)
-    and is_refuted(puzzle.sheet, found, work.crossed_out, rival)
-  claim really_strands(puzzle, work, rival)
-
-  // No open ball could play the note along with the rival. This is why the rest aren't open.
-  sheet = puzzle.sheet
-  prove every other: Ball {
-    if sheet.allows(other)
-        and not work.crossed_out.has(other)
-        and not is_open(sheet, found, work.crossed_out, other) {
-      crosses_a_finished_ball(puzzle, work, other)
-    }
-  } by {
-    if found.first_where(own => share_a_note(sheet, other, own)) is some(own) {
-      prove puzzle.balls.has(own) and any color: Color { is_complete(work, own, color) }
-    }
-  }
-}
-
-// The part of a hint that's being told. Only a step has more than its opening.
-pub type Detail = opening | rival(Rival) | gait
-
-// `presses` counts the times that the player has asked to be told more.
-pub fn Hint.detail(self, presses: Size) -> Detail {
-  claim (result is :opening) == (presses == 0 or self is not :step(_))
-
-  // Each rival has a press of its own, and the gait waits until they've all been shown.
-  claim if self is :step(step) {
-    (result is :gait) == (presses > step.rivals.size)
-      and every i, rival in step.rivals { presses != i + 1 or result == :rival(rival) }
-  }
-
-  :step(step) = self else return :opening
-  if presses == 0 { return :opening }
-  if step.rivals.get(presses - 1) is some(rival) { :rival(rival) } else { :gait }
-}
-
-// Each list of spots gets one loop drawn round it.
-pub fn Hint.circled(self, sheet: Sheet, detail: Detail) -> List<List<Spot>> {
-  if detail is :rival(rival) { return [sheet.notes[rival.stranded].spots] }
-  match self {
-    :false_alignment(_, some(note)) | :step(Step { note, .. }) => [sheet.notes[note].spots]
-    :misplaced(spot) => [[spot]]
-    :different_balls(a, b) | :same_ball(a, b) => [[a], [b]]
-    :false_alignment(_, none) | :really_thrown(_) => []
-  }
-}
-
-pub fn Hint.drawn(self, detail: Detail) -> Ball? {
-  if detail is :rival(rival) { return rival.ball }
-  if self is :really_thrown(ball) { ball } else { none }
 }
 
 spec fn is_a_mistake(hint: Hint, puzzle: Puzzle, work: Coloring) -> Bool {
@@ -362,33 +188,6 @@ fn stranded_note(puzzle: Puzzle, work: Coloring, ball: Ball) -> Int? {
   }
 
   none
-}
-
-proof fn finished_notes_are_taken(puzzle: Puzzle, work: Coloring, found: [Ball], note: Int) {
-  require are_found(puzzle, work, found)
-  claim is_finished(puzzle, work, note) == is_taken(puzzle.sheet, found, note)
-}
-
-// The note's own ball is allowed, and shares no note with another true ball.
-proof fn stranding_robs(puzzle: Puzzle, work: Coloring, ball: Ball, note: Int) {
-  require leaves_no_ball_for(puzzle, work, ball, note)
-  claim robs(puzzle, ball, note)
-
-  no_note_is_shared_or_left_out(puzzle.sheet, puzzle.balls)
-}
-
-// A note has just one color, so a steady ball shares none with the false one or a finished one.
-proof fn steady_balls_play_no_stranded_note(puzzle: Puzzle, work: Coloring, hint: Hint) {
-  require work.sheet == puzzle.sheet and is_true(hint, puzzle, work)
-  claim if hint is :false_alignment(_, some(note)) {
-    every ball in work.steady_balls() { not puzzle.sheet.played_by(ball).has(note) }
-  }
-
-  prove every a in work.steady_balls() {
-    every b in work.steady_balls() { a == b or not share_a_note(puzzle.sheet, a, b) }
-  } by {
-    steady_balls_are_apart(work, a, b)
-  }
 }
 
 fn wrong_mark(puzzle: Puzzle, work: Coloring) -> Hint? {

@@ -35,10 +35,10 @@ pub view Roll() {
       }
       <AimView/>
       if coach.hint is some(hint) {
-        if hint.drawn(coach.detail) is some(ball) {
+        if coach.detail.drawn(hint) is some(ball) {
           <TrailView trail={:unfinished(ball)} color={none}/>
         }
-        for i, spots in hint.circled(game.puzzle.sheet, coach.detail) key i {
+        for i, spots in coach.detail.circled(hint, game.puzzle.sheet) key i {
           <Patch spots={spots} class="circled"/>
         }
       }

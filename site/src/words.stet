@@ -2,7 +2,8 @@
 import ./ball { Ball, Spot }
 import ./coloring { Color, Coloring }
 import ./hand { Hand, could_be_longer }
-import ./hints { Detail, Hint }
+import ./hint_detail { Detail }
+import ./hints { Hint }
 import ./pitch
 import ./sheet { Note, Sheet }
 import ./trail { Fault, Trail }
