@@ -37,4 +37,3 @@ pub fn Detail.drawn(self, hint: Hint) -> Ball? {
   if self is :rival(rival) { return rival.ball }
   if hint is :really_thrown(ball) { ball } else { none }
 }
-

@@ -5,15 +5,14 @@ import ./answer {
   only_a_smudge_has_unplayed_spots, solved_means_the_answer,
 }
 import ./ball { Ball, Spot }
-import ./candidates { are_accurate, includes }
 import ./coloring { Color, Coloring, Mark, is_complete, steady_balls_are_apart }
 import ./puzzle { Puzzle, is_the_answer }
 import ./sheet { no_note_is_shared_or_left_out }
 import ./true_hint {
   are_found, are_marked, crosses_a_finished_ball, follows_false, has_false_rivals, is_false_color,
-  is_finished, is_true, leaves_no_ball_for, really_strands, robs, share_a_note, strands_nothing,
+  is_finished, is_true, really_strands, share_a_note, strands_nothing,
 }
-import ./walkthrough { Rival, Step, are_not_among, is_open, is_refuted, is_taken }
+import ./walkthrough { Step, are_not_among, is_accurate, is_open, is_taken, spares }
 
 part proofs/hints
 
@@ -79,14 +78,7 @@ fn next_step(puzzle: Puzzle, work: Coloring) -> Hint? {
     if work.is_solved() { is_the_answer(puzzle, work.steady_balls()) }
   }
 
-  prove every rival in step.rivals { really_strands(puzzle, work, rival) } by {
-    refuted_rivals_strand(puzzle, work, found, rival)
-  }
-
-  prove every rival in step.rivals { not puzzle.balls.has(rival.ball) } by {
-    no_note_is_shared_or_left_out(puzzle.sheet, puzzle.balls)
-  }
-
+  proof rivals_are_false(puzzle, work, found, step)
   :step(step)
 }
 
@@ -116,8 +108,9 @@ fn false_alignment(puzzle: Puzzle, work: Coloring) -> Hint? {
     invariant every earlier in Color.all[..i] { strands_nothing(puzzle, work, earlier) }
 
     ball = false_ball(puzzle, work, color) else continue
-    note = stranded_note(puzzle, work, ball) else continue
-    proof stranding_robs(puzzle, work, ball, note)
+    found = found_balls(puzzle, work)
+    proof false_ball_strands_unless_spared(puzzle, work, found, color, ball)
+    note = walkthrough.first_stranded(puzzle.sheet, found, ball) else continue
     return :false_alignment(color, note)
   }
 
@@ -145,46 +138,6 @@ fn false_ball(puzzle: Puzzle, work: Coloring, color: Color) -> Ball? {
     }
 
     return ball
-  }
-
-  none
-}
-
-fn stranded_note(puzzle: Puzzle, work: Coloring, ball: Ball) -> Int? {
-  claim if result is some(note) { leaves_no_ball_for(puzzle, work, ball, note) }
-  claim every earlier in 0..(result else puzzle.sheet.notes.size) {
-    not leaves_no_ball_for(puzzle, work, ball, earlier)
-  }
-
-  sheet = puzzle.sheet
-  found = found_balls(puzzle, work)
-  taken = sheet.played_by(ball) + found.flat_map(own => sheet.played_by(own))
-  open = candidates.find(sheet).filter(it => not it.notes.any(note => taken.has(note)))
-
-  // The two lists hold just the notes that are spoken for, and the balls that need none of them.
-  prove every note: Int {
-    taken.has(note) == (sheet.played_by(ball).has(note) or is_finished(puzzle, work, note))
-  } by {
-    finished_notes_are_taken(puzzle, work, found, note)
-  }
-
-  prove are_accurate(sheet, open)
-  prove every other: Ball {
-    includes(open, other)
-      == (sheet.allows(other) and every note in sheet.played_by(other) { not taken.has(note) })
-  }
-
-  prove every other: Ball {
-    includes(open, other)
-      == (sheet.allows(other)
-        and not share_a_note(sheet, other, ball)
-        and not crosses_a_finished_ball(puzzle, work, other))
-  }
-
-  for note in 0..sheet.notes.size {
-    invariant every earlier in 0..note { not leaves_no_ball_for(puzzle, work, ball, earlier) }
-
-    if not taken.has(note) and not open.any(it => it.notes.has(note)) { return note }
   }
 
   none

@@ -7,6 +7,7 @@ import ./model {
 }
 import ./samples { at, ball_a, ball_b, ball_c, decoy, sample }
 import ./setter
+import ./walkthrough { Rival }
 
 fn hint_after(balls: [Ball], marks: [Mark] = [], crossed_out: [Ball] = []) -> Hint? {
   var work = Coloring(sample(), marks, crossed_out)

@@ -5,16 +5,15 @@ import ./coloring { Color, Coloring, Mark, is_complete }
 import ./hints { Hint }
 import ./puzzle { Puzzle }
 import ./sheet { Sheet }
-import ./walkthrough { Rival, Step, is_accurate }
+import ./walkthrough { Step, is_accurate }
 
 // What each hint tells the player, set against the puzzle's answer.
 pub spec fn is_true(hint: Hint, puzzle: Puzzle, work: Coloring) -> Bool {
   match hint {
     :false_alignment(color, some(note)) => (any ball: Ball {
       follows_false(puzzle, work, color, ball)
-        and robs(puzzle, ball, note)
-        and leaves_no_ball_for(puzzle, work, ball, note)
-        and every earlier in 0..note { not leaves_no_ball_for(puzzle, work, ball, earlier) }
+        and really_strands(puzzle, work, [], ball, note)
+        and every earlier in 0..note { not really_strands(puzzle, work, [], ball, earlier) }
     }) and every earlier in Color.all[..Int(color)] { strands_nothing(puzzle, work, earlier) }
     :false_alignment(color, none) => is_false_color(puzzle, work, color)
       and (every earlier in Color.all[..Int(color)] { not is_false_color(puzzle, work, earlier) })
@@ -46,7 +45,7 @@ pub spec fn is_false_color(puzzle: Puzzle, work: Coloring, color: Color) -> Bool
 pub spec fn strands_nothing(puzzle: Puzzle, work: Coloring, color: Color) -> Bool {
   every ball: Ball {
     if follows_false(puzzle, work, color, ball) {
-      every note in 0..puzzle.sheet.notes.size { not leaves_no_ball_for(puzzle, work, ball, note) }
+      every note in 0..puzzle.sheet.notes.size { not really_strands(puzzle, work, [], ball, note) }
     }
   }
 }
@@ -58,30 +57,6 @@ pub spec fn follows_false(puzzle: Puzzle, work: Coloring, color: Color, ball: Ba
 // No one ball of the answer makes all of this ball's bounces.
 pub spec fn is_false(puzzle: Puzzle, ball: Ball) -> Bool {
   any spot in ball.bounces(puzzle.sheet.grid) { not one_ball_plays(puzzle, ball.start, spot) }
-}
-
-// This ball doesn't play the note, and takes another note from the ball that really does.
-pub spec fn robs(puzzle: Puzzle, ball: Ball, note: Int) -> Bool {
-  played = puzzle.sheet.played_by(ball)
-  0 <= note < puzzle.sheet.notes.size and not played.has(note) and every own in puzzle.balls {
-    if puzzle.sheet.played_by(own).has(note) {
-      any other in puzzle.sheet.played_by(own) { played.has(other) }
-    }
-  }
-}
-
-// Neither this ball nor a finished true ball plays the note, and every allowed ball that could
-// shares a note with one of them. Crossing out has no say.
-pub spec fn leaves_no_ball_for(puzzle: Puzzle, work: Coloring, ball: Ball, note: Int) -> Bool {
-  sheet = puzzle.sheet
-  0 <= note < sheet.notes.size
-    and not sheet.played_by(ball).has(note)
-    and not is_finished(puzzle, work, note)
-    and every other: Ball {
-      if sheet.allows(other) and sheet.played_by(other).has(note) {
-        share_a_note(sheet, other, ball) or crosses_a_finished_ball(puzzle, work, other)
-      }
-    }
 }
 
 pub spec fn are_marked(marks: [Mark], a: Spot, a_color: Color, b: Spot, b_color: Color) -> Bool {
@@ -96,25 +71,34 @@ pub spec fn are_found(puzzle: Puzzle, work: Coloring, found: [Ball]) -> Bool {
   }
 }
 
-// The rival doesn't play its note, and any ball that could is crossed out, or shares a note with
-// the rival or with a true ball that the player has finished.
-pub spec fn really_strands(puzzle: Puzzle, work: Coloring, rival: Rival) -> Bool {
+pub spec fn has_false_rivals(puzzle: Puzzle, work: Coloring, step: Step) -> Bool {
+  every rival in step.rivals {
+    really_strands(puzzle, work, work.crossed_out, rival.ball, rival.stranded)
+      and not puzzle.balls.has(rival.ball)
+  }
+}
+
+// Neither this ball nor a finished true ball plays the note, and every allowed ball that could is
+// in `crossed_out`, or shares a note with one of them. A step's rivals go by the player's list.
+// Crossing out has no say about a false alignment, so that goes by an empty one.
+pub spec fn really_strands(
+  puzzle: Puzzle,
+  work: Coloring,
+  crossed_out: [Ball],
+  ball: Ball,
+  note: Int,
+) -> Bool {
   sheet = puzzle.sheet
-  0 <= rival.stranded < sheet.notes.size
-    and not sheet.played_by(rival.ball).has(rival.stranded)
+  0 <= note < sheet.notes.size
+    and not sheet.played_by(ball).has(note)
+    and not is_finished(puzzle, work, note)
     and every other: Ball {
-      if sheet.allows(other) and sheet.played_by(other).has(rival.stranded) {
-        work.crossed_out.has(other)
-          or share_a_note(sheet, other, rival.ball)
+      if sheet.allows(other) and sheet.played_by(other).has(note) {
+        crossed_out.has(other)
+          or share_a_note(sheet, other, ball)
           or crosses_a_finished_ball(puzzle, work, other)
       }
     }
-}
-
-pub spec fn has_false_rivals(puzzle: Puzzle, work: Coloring, step: Step) -> Bool {
-  every rival in step.rivals {
-    really_strands(puzzle, work, rival) and not puzzle.balls.has(rival.ball)
-  }
 }
 
 pub spec fn is_finished(puzzle: Puzzle, work: Coloring, note: Int) -> Bool {
@@ -132,4 +116,3 @@ pub spec fn crosses_a_finished_ball(puzzle: Puzzle, work: Coloring, ball: Ball) 
 pub spec fn share_a_note(sheet: Sheet, a: Ball, b: Ball) -> Bool {
   any note in sheet.played_by(a) { sheet.played_by(b).has(note) }
 }
-

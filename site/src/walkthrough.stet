@@ -121,6 +121,28 @@ pub fn next_step(sheet: Sheet, found: [Ball], crossed_out: [Ball]) -> Step? {
   easiest_step(sheet, candidates.find(sheet), found, crossed_out)
 }
 
+// The first note that this ball would strand, for someone who has found these balls, and crossed
+// none out.
+pub fn first_stranded(sheet: Sheet, found: [Ball], ball: Ball) -> Int? {
+  claim if result is some(note) {
+    0 <= note < sheet.notes.size and not spares(sheet, found, [], ball, note)
+  }
+
+  claim every earlier in 0..(result else sheet.notes.size) {
+    spares(sheet, found, [], ball, earlier)
+  }
+
+  (_, open) = taken_and_open(sheet, candidates.find(sheet), found, [])
+  candidate = Candidate { ball, notes: sheet.played_by(ball) }
+  prove every note in 0..sheet.notes.size {
+    strands(candidate, note, open) != spares(sheet, found, [], ball, note)
+  } by {
+    strands_unless_spared(sheet, found, [], open, candidate, note)
+  }
+
+  stranded_by(candidate, sheet, open)
+}
+
 // How many false alignments have to be seen through by looking ahead. It's none if that isn't
 // enough to finish.
 pub fn effort(sheet: Sheet) -> Int? {
@@ -148,21 +170,10 @@ fn easiest_step(sheet: Sheet, all: [Candidate], found: [Ball], crossed_out: [Bal
     }
   }
 
-  taken = found.flat_map(ball => sheet.played_by(ball))
-  open = all.filter(it => {
-    not crossed_out.has(it.ball)
-      and (found.has(it.ball) or not it.notes.any(note => taken.has(note)))
-  })
-
+  (taken, open) = taken_and_open(sheet, all, found, crossed_out)
   survivors = deduction.narrow(sheet, open)
 
-  // The three lists hold just the notes that are taken, the open balls, and the safe ones.
-  prove every note: Int { taken.has(note) == is_taken(sheet, found, note) }
-  prove are_accurate(sheet, open)
-  prove every ball: Ball {
-    includes(open, ball) == is_open(sheet, found, crossed_out, ball)
-  }
-
+  // The survivors are just the safe balls.
   prove every candidate in open {
     every note in 0..sheet.notes.size {
       strands(candidate, note, open) != spares(sheet, found, crossed_out, candidate.ball, note)
@@ -194,6 +205,29 @@ fn easiest_step(sheet: Sheet, all: [Candidate], found: [Ball], crossed_out: [Bal
   rivals = rivals_for(note, sheet, open)
   proof rivals_are_the_others(sheet, found, crossed_out, open, Step { note, ball, rivals })
   Step { note, ball, rivals }
+}
+
+// The notes that the found balls play, and the candidates that are still open.
+fn taken_and_open(
+  sheet: Sheet,
+  all: [Candidate],
+  found: [Ball],
+  crossed_out: [Ball],
+) -> (List<Int>, List<Candidate>) {
+  proved require are_all(sheet, all)
+  claim every note: Int { result.0.has(note) == is_taken(sheet, found, note) }
+  claim are_accurate(sheet, result.1)
+  claim every ball: Ball {
+    includes(result.1, ball) == is_open(sheet, found, crossed_out, ball)
+  }
+
+  taken = found.flat_map(ball => sheet.played_by(ball))
+  open = all.filter(it => {
+    not crossed_out.has(it.ball)
+      and (found.has(it.ball) or not it.notes.any(note => taken.has(note)))
+  })
+
+  (taken, open)
 }
 
 // The open balls that play this note, and would strand another.

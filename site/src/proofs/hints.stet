@@ -1,37 +1,74 @@
 // Why a note that a hint calls stranded really is.
 part of hints
 
-proof fn refuted_rivals_strand(puzzle: Puzzle, work: Coloring, found: [Ball], rival: Rival) {
-  require are_found(puzzle, work, found)
-    and is_refuted(puzzle.sheet, found, work.crossed_out, rival)
-  claim really_strands(puzzle, work, rival)
+// The walkthrough goes by a list of found balls, and a hint's words by the player's coloring. They
+// agree about any ball that keeps clear of the found ones.
+proof fn really_strands_unless_spared(
+  puzzle: Puzzle,
+  work: Coloring,
+  found: [Ball],
+  crossed_out: [Ball],
+  ball: Ball,
+  note: Int,
+) {
+  require are_found(puzzle, work, found) and are_not_among(crossed_out, puzzle.balls)
+  require every own in found { not share_a_note(puzzle.sheet, own, ball) }
+  require 0 <= note < puzzle.sheet.notes.size
+  claim really_strands(puzzle, work, crossed_out, ball, note)
+    != spares(puzzle.sheet, found, crossed_out, ball, note)
 
-  // No open ball could play the note along with the rival. This is why the rest aren't open.
   sheet = puzzle.sheet
+  prove is_finished(puzzle, work, note) == is_taken(sheet, found, note)
   prove every other: Ball {
-    if sheet.allows(other)
-        and not work.crossed_out.has(other)
-        and not is_open(sheet, found, work.crossed_out, other) {
-      crosses_a_finished_ball(puzzle, work, other)
-    }
+    crosses_a_finished_ball(puzzle, work, other)
+      == any own in found { share_a_note(sheet, other, own) }
+  }
+
+  // A found ball is open, and spares its own notes.
+  prove every own in found { is_open(sheet, found, crossed_out, own) }
+}
+
+proof fn false_ball_strands_unless_spared(
+  puzzle: Puzzle,
+  work: Coloring,
+  found: [Ball],
+  color: Color,
+  ball: Ball,
+) {
+  require work.sheet == puzzle.sheet and found == found_balls(puzzle, work)
+  require follows_false(puzzle, work, color, ball)
+  claim every note in 0..puzzle.sheet.notes.size {
+    really_strands(puzzle, work, [], ball, note) != spares(puzzle.sheet, found, [], ball, note)
+  }
+
+  prove not puzzle.balls.has(ball)
+  prove every own in found { not share_a_note(puzzle.sheet, own, ball) } by {
+    steady_balls_are_apart(work, own, ball)
+  }
+
+  prove every note in 0..puzzle.sheet.notes.size {
+    really_strands(puzzle, work, [], ball, note) != spares(puzzle.sheet, found, [], ball, note)
   } by {
-    if found.first_where(own => share_a_note(sheet, other, own)) is some(own) {
-      prove puzzle.balls.has(own) and any color: Color { is_complete(work, own, color) }
-    }
+    really_strands_unless_spared(puzzle, work, found, [], ball, note)
   }
 }
 
-proof fn finished_notes_are_taken(puzzle: Puzzle, work: Coloring, found: [Ball], note: Int) {
-  require are_found(puzzle, work, found)
-  claim is_finished(puzzle, work, note) == is_taken(puzzle.sheet, found, note)
-}
+proof fn rivals_are_false(puzzle: Puzzle, work: Coloring, found: [Ball], step: Step) {
+  require are_found(puzzle, work, found) and are_not_among(work.crossed_out, puzzle.balls)
+  require puzzle.balls.has(step.ball) and is_accurate(puzzle.sheet, found, work.crossed_out, step)
+  claim has_false_rivals(puzzle, work, step)
 
-// The note's own ball is allowed, and shares no note with another true ball.
-proof fn stranding_robs(puzzle: Puzzle, work: Coloring, ball: Ball, note: Int) {
-  require leaves_no_ball_for(puzzle, work, ball, note)
-  claim robs(puzzle, ball, note)
+  // A rival plays the step's note, which is the true ball's.
+  prove every rival in step.rivals { not puzzle.balls.has(rival.ball) } by {
+    no_note_is_shared_or_left_out(puzzle.sheet, puzzle.balls)
+  }
 
-  no_note_is_shared_or_left_out(puzzle.sheet, puzzle.balls)
+  prove every rival in step.rivals {
+    really_strands(puzzle, work, work.crossed_out, rival.ball, rival.stranded)
+  } by {
+    prove is_open(puzzle.sheet, found, work.crossed_out, rival.ball) and not found.has(rival.ball)
+    really_strands_unless_spared(puzzle, work, found, work.crossed_out, rival.ball, rival.stranded)
+  }
 }
 
 // A note has just one color, so a steady ball shares none with the false one or a finished one.

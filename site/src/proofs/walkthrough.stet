@@ -9,7 +9,7 @@ proof fn strands_unless_spared(
   candidate: Candidate,
   note: Int,
 ) {
-  require are_accurate(sheet, open) and open.has(candidate)
+  require are_accurate(sheet, open) and candidate.notes == sheet.played_by(candidate.ball)
   require every ball: Ball {
     includes(open, ball) == is_open(sheet, found, crossed_out, ball)
   }
