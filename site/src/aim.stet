@@ -2,7 +2,7 @@
 import ./ball { Spot }
 import ./game
 import ./layout { Point }
-import ./trail { Trail }
+import ./verdict { Verdict }
 
 // A finger rolls a little as it taps. On a small phone, the next spot is about twice this far.
 const slip_pixels = 10.0
@@ -17,7 +17,7 @@ pub data Drag {
 }
 
 pub var drag: Drag? = none
-var refused: Trail? = none
+var refused: Verdict? = none
 
 // Whether the click that ends the latest press counts.
 var is_a_tap = true
@@ -31,11 +31,11 @@ task forget_after_a_move {
   drop_throw()
 }
 
-fn aimed_by(held: Drag) -> Trail? {
+fn aimed_by(held: Drag) -> Verdict? {
   to = try layout.nearest_spot(game.puzzle.sheet, try held.tip)
   if to == held.from { return none }
   ends = [held.from, to].sorted_by(spot => spot.beat)
-  trail.judge_throw(game.puzzle.sheet, ends[0], ends[1], game.work.crossed_out)
+  verdict.judge(game.puzzle.sheet, ends[0], ends[1], game.work.crossed_out)
 }
 
 pub fn press(from: Spot, event: PointerEvent) {
@@ -64,7 +64,7 @@ pub fn release(event: PointerEvent) {
   if held.pointer != event.id { return }
   aimed = aimed_by(held)
   @drag = none
-  if aimed is some(:unfinished(ball)) { game.throw(ball) } else { @refused = aimed }
+  if aimed is some(:accepted(ball)) { game.throw(ball) } else { @refused = aimed }
 }
 
 // A press that's under way is still followed, since it's a tap only if it stays on its note.

@@ -180,7 +180,7 @@ pub fn Coloring.spots_of(self, color: Color) -> List<Spot> {
 pub fn Coloring.trail(self, color: Color) -> Trail {
   // Notes that one ball could play are never out of step, in whatever order they were colored.
   claim every ball: Ball {
-    if could_play(self, ball, color) { result is not :faulty(_, _) }
+    if could_play(self, ball, color) { result is not :faulty(_) }
   }
 
   claim if result is :unfinished(ball) | :steady(ball) { could_play(self, ball, color) }
@@ -254,7 +254,7 @@ spec fn is_on_path(work: Coloring, color: Color, ball: Ball) -> Bool {
 
 // The color has no notes that could all be right along with this ball.
 pub spec fn is_spare(work: Coloring, color: Color, ball: Ball) -> Bool {
-  work.trail(color) is :empty | :faulty(_, _) or any mark in work.marks {
+  work.trail(color) is :empty | :faulty(_) or any mark in work.marks {
     mark.color == color and any spot in ball.bounces(work.sheet.grid) {
       work.sheet.note_at(spot) == work.sheet.note_at(mark.spot)
     }
@@ -297,7 +297,7 @@ pub fn Coloring.color_for(self, ball: Ball, colors: [Color], chosen: Color) -> C
 
 fn Coloring.is_ruled_out(self, color: Color, ball: Ball) -> Bool {
   played = @sheet.played_by(ball)
-  @trail(color) is :faulty(_, _)
+  @trail(color) is :faulty(_)
     or @marks.any(
       mark => mark.color == color and @sheet.note_at(mark.spot) is some(note) and played.has(note)
     )

@@ -23,8 +23,8 @@ pub view Desk() {
 view Prompter() {
   <div class="prompter" class.solved={game.is_solved}>
     <p id="advice" role="status">
-      if aim.preview is some(trail) {
-        {words.verdict(trail)}
+      if aim.preview is some(verdict) {
+        {words.verdict(verdict)}
       } else if coach.hint is some(hint) {
         {words.hint(hint, game.puzzle.sheet, coach.detail)}
       } else if game.is_solved {

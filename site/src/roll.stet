@@ -5,7 +5,7 @@ import ./coach
 import ./game
 import ./layout
 import ./playback
-import ./trail_view { AimView, CrossedOutLines, TrailView }
+import ./trail_view { AimView, BallLine, CrossedOutLines, TrailView }
 import ./words
 
 pub view Roll() {
@@ -30,13 +30,11 @@ pub view Roll() {
           />
         }
       }
-      for color in game.colors {
-        <TrailView trail={game.work.trail(color)} color={color}/>
-      }
+      for color in game.colors { <TrailView color={color}/> }
       <AimView/>
       if coach.hint is some(hint) {
         if coach.detail.drawn(hint) is some(ball) {
-          <TrailView trail={:unfinished(ball)} color={none}/>
+          <BallLine ball={ball} color={none}/>
         }
         for i, spots in coach.detail.circled(hint, game.puzzle.sheet) key i {
           <Patch spots={spots} class="circled"/>

@@ -1,11 +1,15 @@
 // Judges the spots that the player has given to one ball, by the rules and not by the answer.
-import ./ball { Ball, Spot, are_in_line, bounces_are_in_line, min_bounces }
+import ./ball { Ball, Spot, are_in_line, bounces_are_in_line }
+import ./flaw { Flaw }
 import ./sheet { Sheet }
 
-pub type Fault = same_beat | uneven | too_short | clean_paper(Spot) | same_smudge | crossed_out
+// Why no ball fits. The spots are on one beat, or are unevenly spaced, or point to a ball that the
+// sheet doesn't allow.
+pub type Fault = same_beat | uneven | flawed(Ball, Flaw)
 
-// A dead end is unfinished too, but every ball that fits it has been crossed out.
-pub type Trail = empty | started | unfinished(Ball) | dead_end | steady(Ball) | faulty(Fault, Ball?)
+// The state of one color. A dead end is unfinished too, but every ball that fits it has been
+// crossed out.
+pub type Trail = empty | started | unfinished(Ball) | dead_end | steady(Ball) | faulty(Fault)
 
 // The sheet allows this ball, and it lands on all of these spots, wherever else it may land.
 spec fn fits(sheet: Sheet, ball: Ball, spots: [Spot]) -> Bool {
@@ -24,7 +28,7 @@ pub fn judge(sheet: Sheet, spots: [Spot], crossed_out: [Ball] = []) -> Trail {
   }
 
   claim every ball: Ball {
-    if fits(sheet, ball, spots) { result is not :faulty(_, _) }
+    if fits(sheet, ball, spots) { result is not :faulty(_) }
   }
 
   claim every ball: Ball {
@@ -45,23 +49,10 @@ pub fn judge(sheet: Sheet, spots: [Spot], crossed_out: [Ball] = []) -> Trail {
   if spots.size == 1 { return :started }
   balls = fitting_balls(sheet, spots)
   if balls.first_where(it => it.bounces(sheet.grid) == spots) is some(ball) { return :steady(ball) }
-  if balls.is_empty() { return explain_misfit(sheet, spots) }
+  if balls.is_empty() { return :faulty(explain_misfit(sheet, spots)) }
   left = balls.filter(ball => not crossed_out.has(ball))
   shown = left.min_by(ball => (ball.bounces(sheet.grid).size, -ball.start.beat))
   if shown is some(ball) { :unfinished(ball) } else { :dead_end }
-}
-
-// A throw names a ball's first bounce and its second, so no other ball will do.
-pub fn judge_throw(sheet: Sheet, first: Spot, second: Spot, crossed_out: [Ball] = []) -> Trail {
-  claim every ball: Ball {
-    (result == :unfinished(ball))
-      == (sheet.allows(ball) and Ball.through(first, second) == ball and not crossed_out.has(ball))
-  }
-
-  ball = Ball.through(first, second) else return :faulty(:same_beat, none)
-  if crossed_out.has(ball) { return :faulty(:crossed_out, ball) }
-  if sheet.allows(ball) { return :unfinished(ball) }
-  :faulty(why_refused(sheet, ball.bounces(sheet.grid)), ball)
 }
 
 // A ball's first two bounces settle the rest, and are in line with any others. This runs on every
@@ -107,11 +98,11 @@ fn balls_through_pairs(spots: [Spot]) -> List<Ball> {
 }
 
 // When no ball fits, this says what's wrong with the one that would start on the earliest spot.
-fn explain_misfit(sheet: Sheet, spots: [Spot]) -> Trail {
-  ball = implied_ball(spots) else return :faulty(:same_beat, none)
+fn explain_misfit(sheet: Sheet, spots: [Spot]) -> Fault {
+  ball = implied_ball(spots) else return :same_beat
   bounces = ball.bounces(sheet.grid)
-  if not spots.all(spot => bounces.has(spot)) { return :faulty(:uneven, none) }
-  :faulty(why_refused(sheet, bounces), ball)
+  if not spots.all(spot => bounces.has(spot)) { return :uneven }
+  :flawed(ball, flaw.find(sheet, ball))
 }
 
 // The player may color the bounces in any order, so the step is the shortest gap between them.
@@ -120,26 +111,4 @@ fn implied_ball(spots: [Spot]) -> Ball? {
   for i in 1..spots.size { steps.push(try Ball.through(spots[i - 1], spots[i])) }
   shortest = try steps.min_by(step => step.wait)
   Ball { ..shortest, start: spots[0] }
-}
-
-fn why_refused(sheet: Sheet, bounces: [Spot]) -> Fault {
-  if bounces.size < min_bounces { return :too_short }
-  missed = bounces.first_where(spot => sheet.note_at(spot) is none) else return :same_smudge
-  :clean_paper(missed)
-}
-
-pub fn Trail.ball(self) -> Ball? {
-  match self {
-    :unfinished(ball) | :steady(ball) => ball
-    :faulty(_, ball) => ball
-    :empty | :started | :dead_end => none
-  }
-}
-
-// Where the ball would land, as far as its first miss.
-pub fn Trail.landings(self, sheet: Sheet) -> List<Spot> {
-  ball = @ball() else return []
-  bounces = ball.bounces(sheet.grid)
-  :faulty(:clean_paper(missed), _) = self else return bounces
-  bounces.filter(spot => spot.beat <= missed.beat)
 }

@@ -21,25 +21,19 @@ test "a false alignment isn't given away" {
 }
 
 test "each fault is named" {
-  expect judge(sample(), [at(1, 2), at(1, 6)]) is :faulty(:same_beat, _)
-  expect judge(sample(), [at(0, 0), at(1, 2), at(3, 4)]) is :faulty(:uneven, _)
-  expect judge(sample(), [at(0, 0), at(3, 4)]) is :faulty(:too_short, _)
+  expect judge(sample(), [at(1, 2), at(1, 6)]) is :faulty(:same_beat)
+  expect judge(sample(), [at(0, 0), at(1, 2), at(3, 4)]) is :faulty(:uneven)
+  expect judge(sample(), [at(0, 0), at(3, 4)]) is :faulty(:flawed(_, :too_short))
   notes: List<Note> = [Note.dot(at(0, 0)), Note { spots: [at(1, 1), at(2, 2)] }]
   smudged = Sheet { grid: Grid { beats: 3, keys: 3 }, notes }
-  expect judge(smudged, [at(0, 0), at(1, 1)]) is :faulty(:same_smudge, _)
-}
-
-test "a throw is judged as a ball's first two bounces, though another ball may fit them" {
-  expect judge_throw(sample(), at(0, 0), at(1, 2)) == :unfinished(ball_a)
-  expect judge_throw(sample(), at(2, 4), at(3, 6)) is :faulty(:too_short, _)
-  expect judge_throw(sample(), at(0, 0), at(2, 4)) is :faulty(:too_short, _)
-  expect judge_throw(sample(), at(1, 2), at(1, 6)) == :faulty(:same_beat, none)
+  expect judge(smudged, [at(0, 0), at(1, 1)]) is :faulty(:flawed(_, :same_smudge))
 }
 
 test "the landings stop at the first one on clean paper" {
   trail = judge(sample(), [at(2, 4), at(3, 4)])
-  expect trail is :faulty(:clean_paper(missed), _) and missed == at(4, 4)
-  expect trail.landings(sample()) == [at(2, 4), at(3, 4), at(4, 4)]
+  :faulty(:flawed(ball, found)) = trail else panic("the spots point to a ball that isn't allowed")
+  expect found == :clean_paper(at(4, 4))
+  expect found.landings(sample(), ball) == [at(2, 4), at(3, 4), at(4, 4)]
 }
 
 fn expect_the_verdict(sheet: Sheet, routes: [Route], spots: [Spot], crossed_out: [Ball]) {
@@ -52,7 +46,7 @@ fn expect_the_verdict(sheet: Sheet, routes: [Route], spots: [Spot], crossed_out:
 
   left = fitting.filter(route => not crossed_out.has(route.ball))
   fewest = left.map(route => route.landings.size).min() else {
-    expect if fitting.is_empty() { trail is :faulty(_, _) } else { trail is :dead_end }
+    expect if fitting.is_empty() { trail is :faulty(_) } else { trail is :dead_end }
     return
   }
 

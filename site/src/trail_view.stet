@@ -1,24 +1,59 @@
-// A ball's line across the roll, with a ring wherever it has yet to land.
+// The lines across the roll: of a color, a throw, a hint and the crossed-out balls.
 import ./aim
 import ./ball { Ball, Spot }
 import ./coloring { Color }
+import ./flaw { Flaw }
 import ./game
 import ./layout
-import ./trail { Trail }
 
-// A hint's ball has no color, and is drawn in ink.
-pub view TrailView(trail: Trail, color: Color?) {
-  landings = trail.landings(game.puzzle.sheet)
-  first = landings.first() else return
+pub view TrailView(color: Color) {
+  match game.work.trail(color) {
+    :unfinished(ball) => <BallLine ball={ball} color={color}/>
+    :steady(ball) => <BallLine ball={ball} color={color} is_steady={true}/>
+    :faulty(:flawed(ball, flaw)) => <BallLine ball={ball} color={color} flaw={flaw}/>
+    :empty | :started | :dead_end | :faulty(:same_beat | :uneven) => {}
+  }
+}
+
+pub view AimView() {
+  match aim.preview {
+    some(:accepted(ball) | :crossed_out(ball)) => <BallLine
+      ball={ball}
+      color={game.color_for(ball)}
+    />
+    some(:flawed(ball, flaw)) => <BallLine ball={ball} color={game.color_for(ball)} flaw={flaw}/>
+    some(:same_beat) | none => <LineToPointer/>
+  }
+}
+
+view LineToPointer() {
+  drag = aim.drag else return
+  tip = drag.tip else return
+
+  <svg class="trail color-{game.chosen.name}" aria-hidden="true">
+    <line
+      class="path"
+      x1="{layout.x(game.grid, drag.from.key)}%"
+      y1="{layout.y(game.grid, drag.from.beat)}%"
+      x2="{tip.x}%"
+      y2="{tip.y}%"
+    />
+  </svg>
+}
+
+// Until a ball is steady, it has a ring wherever it would land. A hint's ball has no color, and is
+// drawn in ink.
+pub view BallLine(ball: Ball, color: Color?, is_steady: Bool = false, flaw: Flaw? = none) {
+  landings = flaw?.landings(game.puzzle.sheet, ball) else ball.bounces(game.grid)
   last = landings.last() else return
   tint = if color is some(own) { own.name } else { "hint" }
 
-  <svg class="trail color-{tint}" class.steady={trail is :steady(_)} aria-hidden="true">
-    <Line class="path" from={first} to={last}/>
-    if trail.ball() is some(ball) and not game.grid.has(ball.after(last)) {
+  <svg class="trail color-{tint}" class.steady={is_steady} aria-hidden="true">
+    <Line class="path" from={ball.start} to={last}/>
+    if not game.grid.has(ball.after(last)) {
       <Line class="exit" from={last} to={ball.after(last)}/>
     }
-    if trail is not :steady(_) {
+    if not is_steady {
       for spot in landings key spot { <Landing spot={spot}/> }
     }
   </svg>
@@ -54,21 +89,5 @@ view Landing(spot: Spot) {
     <text class="miss" x="{x}%" y="{y}%">"×"</text>
   } else {
     <circle class="ring" cx="{x}%" cy="{y}%" r="15"/>
-  }
-}
-
-pub view AimView() {
-  if aim.preview is some(trail) and trail.ball() is some(ball) {
-    <TrailView trail={trail} color={game.color_for(ball)}/>
-  } else if aim.drag is some(drag) and drag.tip is some(tip) {
-    <svg class="trail color-{game.chosen.name}" aria-hidden="true">
-      <line
-        class="path"
-        x1="{layout.x(game.grid, drag.from.key)}%"
-        y1="{layout.y(game.grid, drag.from.beat)}%"
-        x2="{tip.x}%"
-        y2="{tip.y}%"
-      />
-    </svg>
   }
 }

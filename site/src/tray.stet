@@ -15,7 +15,7 @@ view BallRow(color: Color) {
   live trail = game.work.trail(color)
   live is_playing = playback.part == some(:solo(color))
 
-  <li class="color-{color.name}" class.faulty={@trail is :faulty(_, _)}>
+  <li class="color-{color.name}" class.faulty={@trail is :faulty(_)}>
     <button
       id="choose-{color.name}"
       class="plain choose"
@@ -28,7 +28,7 @@ view BallRow(color: Color) {
       <span id="summary-{color.name}" class="summary" class.muted={@trail is :empty}>
         {words.summary(game.work, color)}
       </span>
-      if @trail is :faulty(_, _) { <Icon name={icons.triangle_alert}/> }
+      if @trail is :faulty(_) { <Icon name={icons.triangle_alert}/> }
     </button>
     if @trail is :steady(_) and not game.work.is_crossed_out(color) {
       <button class="pill" aria-label="Cross out the {color.name} ball" on.click={cross_out(color)}>

@@ -1,12 +1,14 @@
 // Puts the game's facts into the words that the player reads.
 import ./ball { Ball, Spot }
 import ./coloring { Color, Coloring }
+import ./flaw { Flaw }
 import ./hand { Hand, could_be_longer }
 import ./hint_detail { Detail }
 import ./hints { Hint }
 import ./pitch
 import ./sheet { Note, Sheet }
-import ./trail { Fault, Trail }
+import ./trail { Fault }
+import ./verdict { Verdict }
 import ./walkthrough { Step }
 
 pub fn place(spot: Spot) -> Text { "{pitch.name(spot.key)} on beat {spot.beat + 1}" }
@@ -31,7 +33,7 @@ pub fn summary(work: Coloring, color: Color) -> Text {
     :unfinished(ball) => "{gait(ball)}…"
     :steady(ball) if not work.is_crossed_out(color) => gait(ball)
     :steady(_) | :dead_end => "Crossed out"
-    :faulty(_, _) => "Out of step"
+    :faulty(_) => "Out of step"
   }
 }
 
@@ -39,18 +41,24 @@ pub fn objection(fault: Fault) -> Text {
   match fault {
     :same_beat => "A ball can't land twice on one beat."
     :uneven => "Those notes aren't evenly spaced."
-    :too_short => "That ball would leave the grid after two bounces, and it needs three."
-    :clean_paper(spot) => "That ball would land on {place(spot)}, where there's no note."
-    :same_smudge => "That ball would land twice in a smudge, which hides just one note."
-    :crossed_out => "You crossed that ball out."
+    :flawed(_, flaw) => flaw_in_words(flaw)
   }
 }
 
-pub fn verdict(aimed: Trail) -> Text {
+fn flaw_in_words(flaw: Flaw) -> Text {
+  match flaw {
+    :too_short => "That ball would leave the grid after two bounces, and it needs three."
+    :clean_paper(spot) => "That ball would land on {place(spot)}, where there's no note."
+    :same_smudge => "That ball would land twice in a smudge, which hides just one note."
+  }
+}
+
+pub fn verdict(aimed: Verdict) -> Text {
   match aimed {
-    :faulty(fault, _) => objection(fault)
-    :unfinished(ball) | :steady(ball) => "{gait(ball)}. That fits, so let go to throw it."
-    :empty | :started | :dead_end => ""
+    :accepted(ball) => "{gait(ball)}. That fits, so let go to throw it."
+    :same_beat => objection(:same_beat)
+    :crossed_out(_) => "You crossed that ball out."
+    :flawed(_, flaw) => flaw_in_words(flaw)
   }
 }
 
@@ -97,7 +105,7 @@ fn next_move(work: Coloring, held: Hand, balls: Int) -> Text {
     :started => "Now tap the {chosen.name} ball's next bounce."
     :unfinished(_) => "That fits. Tap the rings to finish the {chosen.name} ball."
     :dead_end => "Restore one, or tap a note again to rub it out."
-    :faulty(fault, _) => "{objection(fault)} Tap a note again to rub it out."
+    :faulty(fault) => "{objection(fault)} Tap a note again to rub it out."
   }
 }
 

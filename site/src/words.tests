@@ -22,7 +22,7 @@ test "a hint counts the true ball along with its rivals" {
 
 expect objection(:same_beat) == "A ball can't land twice on one beat."
 expect objection(:uneven) == "Those notes aren't evenly spaced."
-expect objection(:same_smudge).starts_with("That ball would land twice in a smudge")
+expect flaw_in_words(:same_smudge).starts_with("That ball would land twice in a smudge")
 
 test "a hint names a smudge by its first spot, which gives nothing away" {
   smudge = Note { spots: [Spot { beat: 4, key: 3 }, Spot { beat: 4, key: 4 }] }
@@ -45,7 +45,7 @@ test "with every note colored and one of them wrongly, the advice is about a col
   held = Hand { color: colors[each(0..4)], is_lingering: each(false, true) }
   said = advice(work, held, colors.size)
   match work.trail(held.color) {
-    :faulty(fault, _) => expect said.starts_with(objection(fault))
+    :faulty(fault) => expect said.starts_with(objection(fault))
     :started | :unfinished(_) | :dead_end => expect said.contains("the {held.color.name} ball")
     :empty | :steady(_) => expect colors.any(color => {
       work.trail(color) is not :empty | :steady(_) and said.contains("the {color.name} ball")
