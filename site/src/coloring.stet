@@ -236,9 +236,7 @@ pub spec fn is_complete(work: Coloring, ball: Ball, color: Color) -> Bool {
 }
 
 pub spec fn could_play(work: Coloring, ball: Ball, color: Color) -> Bool {
-  work.sheet.allows(ball) and every mark in work.marks {
-    mark.color != color or ball.bounces(work.sheet.grid).has(mark.spot)
-  }
+  work.sheet.allows(ball) and is_on_path(work, color, ball)
 }
 
 pub spec fn is_unused(work: Coloring, color: Color) -> Bool {
@@ -246,71 +244,10 @@ pub spec fn is_unused(work: Coloring, color: Color) -> Bool {
 }
 
 // The ball lands on every note that the color has, if it has any.
-spec fn is_on_path(work: Coloring, color: Color, ball: Ball) -> Bool {
+pub spec fn is_on_path(work: Coloring, color: Color, ball: Ball) -> Bool {
   every mark in work.marks {
     mark.color != color or ball.bounces(work.sheet.grid).has(mark.spot)
   }
-}
-
-// The color has no notes that could all be right along with this ball.
-pub spec fn is_spare(work: Coloring, color: Color, ball: Ball) -> Bool {
-  work.trail(color) is :empty | :faulty(_) or any mark in work.marks {
-    mark.color == color and any spot in ball.bounces(work.sheet.grid) {
-      work.sheet.note_at(spot) == work.sheet.note_at(mark.spot)
-    }
-  }
-}
-
-// A throw completes the color that's already on its path, if there is one.
-pub fn Coloring.color_for(self, ball: Ball, colors: [Color], chosen: Color) -> Color {
-  claim result == chosen or colors.has(result)
-  claim if any color in colors { not is_unused(self, color) and is_on_path(self, color, ball) } {
-    not is_unused(self, result) and is_on_path(self, result, ball)
-  } else if is_unused(self, chosen) {
-    result == chosen
-  } else if colors.first_where(color => is_unused(self, color)) is some(first) {
-    result == first
-  }
-
-  // While a color is unused, no work is replaced, however wrong it may be.
-  claim if any color in colors { is_unused(self, color) } { is_on_path(self, result, ball) }
-
-  // Work that might be right is only replaced if it's the chosen color's, and no color is spare.
-  claim is_spare(self, result, ball)
-    or (result == chosen and every color in colors { not is_spare(self, color, ball) })
-
-  bounces = ball.bounces(@sheet.grid)
-  for i, color in colors {
-    invariant every earlier in colors[..i] {
-      is_unused(self, earlier) or not is_on_path(self, earlier, ball)
-    }
-
-    spots = @spots_of(color)
-    if not spots.is_empty() and spots.all(spot => bounces.has(spot)) { return color }
-  }
-
-  if @trail(chosen) is :empty { return chosen }
-  if colors.first_where(color => @trail(color) is :empty) is some(unused) { return unused }
-  if @is_ruled_out(chosen, ball) { return chosen }
-  colors.first_where(color => @is_ruled_out(color, ball)) else chosen
-}
-
-fn Coloring.is_ruled_out(self, color: Color, ball: Ball) -> Bool {
-  played = @sheet.played_by(ball)
-  @trail(color) is :faulty(_)
-    or @marks.any(
-      mark => mark.color == color and @sheet.note_at(mark.spot) is some(note) and played.has(note)
-    )
-}
-
-pub fn Coloring.free_color(self, colors: [Color]) -> Color? {
-  claim if colors.first_where(color => is_unused(self, color)) is some(first) { result == first }
-  claim (result is none) == every color in colors { @trail(color) is :steady(_) }
-  claim if result is some(color) { colors.has(color) and @trail(color) is not :steady(_) }
-
-  unused = colors.first_where(color => @trail(color) is :empty)
-  unsteady = colors.first_where(color => @trail(color) is not :steady(_))
-  unused else unsteady
 }
 
 pub fn Coloring.steady_balls(self) -> List<Ball> {

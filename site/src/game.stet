@@ -59,7 +59,7 @@ task begin_puzzle {
   restart on @id
 
   @history.clear()
-  @held = Hand { color: @work.free_color(@colors) else :red }
+  @held = hand.at_opening(@work, @colors)
 }
 
 // This follows the switch, and not its handler, since another tab can switch it too.
@@ -92,14 +92,10 @@ pub fn tap(spot: Spot) {
 
 pub fn throw(ball: Ball) {
   var changed = copy @work
-  color = color_for(ball)
+  color = @held.color_for_throw(@work, ball, @colors)
   changed.throw(ball, color)
   make_move(Position.of(changed, hand.pass_on(@chosen, changed, @colors)))
   show_off(color)
-}
-
-pub fn color_for(ball: Ball) -> Color {
-  @work.color_for(ball, @colors, @held.color_for_another_ball(@work, @colors))
 }
 
 pub fn cross_out_color(color: Color) {

@@ -17,14 +17,14 @@ pub view TrailView(color: Color) {
 
 pub view AimView() {
   match aim.preview {
-    some(:accepted(ball) | :crossed_out(ball)) => <BallLine
-      ball={ball}
-      color={game.color_for(ball)}
-    />
-    some(:flawed(ball, flaw)) => <BallLine ball={ball} color={game.color_for(ball)} flaw={flaw}/>
+    some(:accepted(ball) | :crossed_out(ball)) => <BallLine ball={ball} color={color_of(ball)}/>
+    some(:flawed(ball, flaw)) => <BallLine ball={ball} color={color_of(ball)} flaw={flaw}/>
     some(:same_beat) | none => <LineToPointer/>
   }
 }
+
+// A throw is drawn in the color that it would take.
+fn color_of(ball: Ball) -> Color { game.held.color_for_throw(game.work, ball, game.colors) }
 
 view LineToPointer() {
   drag = aim.drag else return
