@@ -27,7 +27,7 @@ task forget_after_a_move {
 }
 
 pub fn ask() {
-  aim.drop_throw()
+  aim.end_throw_but_not_tap()
   match @hint {
     some(:step(step)) => if @detail is :gait { game.throw(step.ball) } else { @presses += 1 }
     else => @hint = hints.find(game.puzzle, game.work)

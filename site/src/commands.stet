@@ -37,6 +37,6 @@ pub fn press(event: KeyEvent) {
     :hint => coach.ask()
     :undo => game.undo_move()
     :redo => game.redo_move()
-    :call_off => aim.call_off()
+    :call_off => aim.call_off_press()
   }
 }

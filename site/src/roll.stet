@@ -16,7 +16,7 @@ pub view Roll() {
       aria-label="Notes"
       on.pointermove={aim.move(event)}
       on.pointerup={aim.release(event)}
-      on.pointercancel={aim.call_off()}
+      on.pointercancel={aim.call_off_press()}
     >
       <Rulings/>
       <CrossedOutLines/>
@@ -105,7 +105,7 @@ view NoteButton(spot: Spot, is_smudged: Bool) {
       }
     }
     on.click={aim.click(spot, event)}
-    on.pointerdown={aim.press(spot, event)}
+    on.pointerdown={aim.begin(spot, event)}
     on.pointermove={}
   >
     if @color is some(color) {

@@ -27,14 +27,13 @@ pub view AimView() {
 fn color_of(ball: Ball) -> Color { game.held.color_for_throw(game.work, ball, game.colors) }
 
 view LineToPointer() {
-  drag = aim.drag else return
-  tip = drag.tip else return
+  :aiming(grip, tip) = aim.state else return
 
   <svg class="trail color-{game.chosen.name}" aria-hidden="true">
     <line
       class="path"
-      x1="{layout.x(game.grid, drag.from.key)}%"
-      y1="{layout.y(game.grid, drag.from.beat)}%"
+      x1="{layout.x(game.grid, grip.from.key)}%"
+      y1="{layout.y(game.grid, grip.from.beat)}%"
       x2="{tip.x}%"
       y2="{tip.y}%"
     />
