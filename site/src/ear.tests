@@ -15,14 +15,14 @@ pub Ear is Speaker {
 
   fn play(self, _tone: Tone, _start: F64) {}
 
-  fn take_back(self, _after: F64) {}
+  fn cancel(self, _after: F64) {}
 }
 
 pub data Sounding { tone: Tone, at: F64 }
 
 // The tones that have begun, and weren't taken back, in order of time.
 pub fn soundings() -> List<Sounding> {
-  (now, recalls) = (ear_time(), Speaker.take_back.calls)
+  (now, recalls) = (ear_time(), Speaker.cancel.calls)
   Speaker.play.calls
     .filter(sent => sent.args.start <= now)
     .filter(

@@ -1,24 +1,25 @@
-// Performs the tune, or one ball's part in it.
+// Performs the tune, or one ball's part in it. tune.stet says what's heard on each beat, and
+// performance.stet when that beat falls on the page's clock. This sends the tones ahead to
+// sound.stet, which puts them on the clock of speaker.stet.
 import browser
-import ./flight { flight_beats }
 import ./game
-import ./schedule { Schedule }
+import ./performance { Performance }
 import ./sound
 import ./tune { Part }
 
 // Tones are sent this far ahead with exact times, so that a slow page doesn't upset the rhythm.
 const lookahead = 1s
 
-pub var part: Part? = none
-pub var position = 0.0
+var current: Performance? = none
 pub var beats_a_minute = 200
-var timing: Schedule? = none
 
+pub live part = @current?.part
+pub live position = @current?.position
 live cues = if @part is some(playing) { tune.cues(game.work, playing) } else { [] }
 
 // A key stays down for the first part of its beat.
-pub live struck_beat = if @part is not none and @position - @position.floor() < 0.6 {
-  @position.floor().to_int()
+pub live struck_beat = if @position is some(beat) and beat - beat.floor() < 0.6 {
+  beat.floor().to_int()
 } else {
   none
 }
@@ -31,11 +32,13 @@ task stop_for_another_puzzle {
   stop()
 }
 
+// Mute lets no more notes begin, even one that's about to.
 task follow_changes {
   restart on @cues, @beats_a_minute, sound.is_muted
 
+  if sound.is_muted { sound.take_back_all() }
   now = Clock.monotonic()
-  take_back(now)
+  unsend_later_beats(now)
   send_ahead(now)
 }
 
@@ -43,15 +46,18 @@ task wait_while_hidden {
   loop {
     await Window.wait_for(["visibilitychange"])
     now = Clock.monotonic()
-    take_back(now)
+    unsend_later_beats(now)
     resume(now)
     send_ahead(now)
   }
 }
 
-// A page that's being unloaded is hidden too, but its speaker goes with it, and is left alone.
+// A page that's being unloaded is hidden too, so without this, wait_while_hidden would go on to
+// take its tones back. A real speaker wouldn't mind. But the tests' fake one can't be called by
+// then, and a test that reloads during a tune would panic. That's also why this doesn't call
+// `stop`.
 task end_with_the_page {
-  window.on_pagehide(event => if not event.persisted { @timing = none })
+  window.on_pagehide(event => if not event.persisted { perform.stop() })
 }
 
 pub fn set_tempo(tempo: Int) { @beats_a_minute = tempo }
@@ -62,62 +68,55 @@ pub fn toggle(wanted: Part) {
 
 pub fn stop() {
   perform.stop()
-  break_off()
-  @part = none
+  sound.take_back_all()
 }
 
+// There's a performance for just as long as this runs.
 pub action perform(wanted: Part) {
   restart if running
 
-  break_off()
-  @part = wanted
-  beats = @cues.map(cue => cue.beat)
-  if beats.min() is some(first) and beats.max() is some(last) { await play_beats(first, last) }
-  @timing = none
-  @part = none
-}
-
-fn break_off() {
-  sound.hush()
-  @timing = none
-}
-
-fn play_beats(first: Int, last: Int) {
-  @position = F64(first) - flight_beats
-  _ = await Window.next_frame()
+  sound.take_back_all()
   sound.reset_clock()
-  @timing = Schedule(first, last, @beats_a_minute, Clock.monotonic())
-  loop {
-    now = Clock.monotonic()
-    send_ahead(now)
-    schedule = @timing else return
-    @position = schedule.position(now)
-    if @position >= schedule.end { return }
-    _ = await Window.next_frame()
-  }
+  beats = tune.cues(game.work, wanted).map(cue => cue.beat)
+  (some(first), some(last)) = (beats.min(), beats.max()) else return
+  @current = Performance(wanted, first, last)
+  on_exit(() => { @current = none })
+
+  // Drawing the move that began it may be slow, and mustn't take up the time before the first note.
+  _ = await Window.next_frame()
+  if edit @current is some(playing) { playing.start(Clock.monotonic(), @beats_a_minute) }
+  while play_frame(Clock.monotonic()) { _ = await Window.next_frame() }
+}
+
+// Returns false once the performance is over.
+fn play_frame(now: MonotonicTime) -> Bool {
+  send_ahead(now)
+  edit playing = @current else return false
+  playing.advance(now)
+  not playing.is_over()
 }
 
 fn send_ahead(now: MonotonicTime) {
   if not Window.is_visible() { return }
 
   // If the page was held up for longer than the lookahead, the tune waits rather than rushes.
-  if @timing?.is_due(now) == true { resume(now) }
-  edit schedule = @timing else return
-  due = schedule.send(now + lookahead)
+  if @current?.is_due(now) == true { resume(now) }
+  edit playing = @current else return
+  due = playing.send(now + lookahead)
   for (beat, time) in due {
     for cue in @cues.filter(it => it.beat == beat) { sound.play_at(cue.tone, time) }
   }
 }
 
 // A beat that's about to sound is left alone, since there may be no time to send it again.
-fn take_back(now: MonotonicTime) {
-  edit schedule = @timing else return
-  schedule.take_back(now + sound.notice, @beats_a_minute)
-  sound.take_back(now + sound.notice)
+fn unsend_later_beats(now: MonotonicTime) {
+  edit playing = @current else return
+  playing.replan(now + sound.notice, @beats_a_minute)
+  sound.take_back_after(now + sound.notice)
 }
 
 fn resume(now: MonotonicTime) {
-  edit schedule = @timing else return
-  schedule.resume(@position, now)
+  edit playing = @current else return
+  playing.resume(now)
   sound.reset_clock()
 }

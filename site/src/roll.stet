@@ -20,7 +20,7 @@ pub view Roll() {
     >
       <Rulings/>
       <CrossedOutLines/>
-      if playback.part is not none { <Playhead/> }
+      <Playhead/>
       for index, note in game.puzzle.sheet.notes key (game.id, index) {
         if note.is_smudge() {
           <Patch
@@ -62,10 +62,9 @@ view Rulings() {
 }
 
 view Playhead() {
-  <div
-    class="playhead"
-    style.top="{(playback.position + 0.5) * layout.height(game.grid, 1)}%"
-  ></div>
+  position = playback.position else return
+
+  <div class="playhead" style.top="{(position + 0.5) * layout.height(game.grid, 1)}%"></div>
 }
 
 // Covers a block of spots, which are in reading order.

@@ -1,4 +1,5 @@
-// Every sound goes through here, so that the player can turn them all off.
+// Every sound goes through here, so that none is sent while the player has muted them. Callers give
+// times on the page's clock, and only this file turns those into the speaker's.
 import storage
 import ./speaker { Speaker }
 import ./voices { Tone }
@@ -19,12 +20,6 @@ fn Anchor.convert(self, time: MonotonicTime) -> F64 {
 
 var anchor: Anchor? = none
 
-task hush_when_muted {
-  run while @is_muted
-
-  hush()
-}
-
 pub fn toggle() { @saved.set(not @is_muted) }
 
 pub fn play(tone: Tone) {
@@ -41,13 +36,13 @@ pub fn play_at(tone: Tone, time: MonotonicTime) {
   Speaker.play(tone, fixed.convert(time))
 }
 
-pub fn take_back(after: MonotonicTime) {
-  if @anchor is some(fixed) { Speaker.take_back(fixed.convert(after)) }
+pub fn take_back_after(time: MonotonicTime) {
+  if @anchor is some(fixed) { Speaker.cancel(fixed.convert(time)) }
 }
 
 // Takes back every tone that hasn't begun.
-pub fn hush() {
-  if @anchor is not none { Speaker.take_back(Speaker.now()) }
+pub fn take_back_all() {
+  if @anchor is not none { Speaker.cancel(Speaker.now()) }
 }
 
 // The speaker's clock stops while a phone has suspended it, so it's read again after any pause.

@@ -14,7 +14,7 @@ pub port Speaker {
   play(tone: Tone, start: F64)
 
   // The tones that were to start after this time are never heard. The others ring on.
-  take_back(after: F64)
+  cancel(after: F64)
 }
 
 pub data Synthesizer {}
@@ -31,7 +31,7 @@ pub Synthesizer is Speaker {
     }
   }
 
-  fn take_back(self, after: F64) {
+  fn cancel(self, after: F64) {
     for it in speaker.waiting.filter(it => it.start > after) { it.oscillator.stop(0) }
     speaker.waiting.retain(it => it.start <= after)
   }

@@ -19,7 +19,7 @@ pub view Stage() {
 fn pose_of(color: Color) -> Pose? {
   if not (try playback.part).includes(color) { return none }
   steady = if game.work.trail(color) is :steady(ball) { some(ball) } else { none }
-  flight.pose(game.grid, game.work.spots_of(color), steady, playback.position)
+  flight.pose(game.grid, game.work.spots_of(color), steady, try playback.position)
 }
 
 view JuggledBall(color: Color) {

@@ -19,11 +19,11 @@ fn record() {
   recorder = await JsValue.any_import("/recorder.js")
   now = Speaker.now()
   Speaker.play(:bounce(e5, :blue), now + 0.25)
-  Speaker.take_back(now)
+  Speaker.cancel(now)
   Speaker.play(:bounce(a4, :red), now + 0.5)
 
   // The A4 doesn't start after this, so it's left alone.
-  Speaker.take_back(now + 0.5)
+  Speaker.cancel(now + 0.5)
   rendering = recorder.any_call("render", []) else panic("the recorder gave nothing")
   sound = (await rendering.any_result())?.as<AudioBuffer>() else panic("that isn't a sound")
   samples = sound.get_channel_data(0).list().map(sample => F64(sample))
