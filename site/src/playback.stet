@@ -32,14 +32,17 @@ task stop_for_another_puzzle {
   stop()
 }
 
-// Mute lets no more notes begin, even one that's about to.
 task follow_changes {
-  restart on @cues, @beats_a_minute, sound.is_muted
+  restart on @cues, @beats_a_minute
 
-  if sound.is_muted { sound.take_back_all() }
-  now = Clock.monotonic()
-  unsend_later_beats(now)
-  send_ahead(now)
+  send_again()
+}
+
+// Mute lets no more notes begin, even one that's about to. The tune goes on unheard.
+task follow_mute {
+  restart on sound.is_muted
+
+  if sound.is_muted { sound.take_back_all() } else { send_again() }
 }
 
 task wait_while_hidden {
@@ -106,6 +109,12 @@ fn send_ahead(now: MonotonicTime) {
   for (beat, time) in due {
     for cue in @cues.filter(it => it.beat == beat) { sound.play_at(cue.tone, time) }
   }
+}
+
+fn send_again() {
+  now = Clock.monotonic()
+  unsend_later_beats(now)
+  send_ahead(now)
 }
 
 // A beat that's about to sound is left alone, since there may be no time to send it again.

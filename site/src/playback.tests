@@ -109,6 +109,15 @@ test "muting and unmuting take hold by the next beat, from any tab" {
   expect heard() == [:piano(9), :piano(2), :thud]
 }
 
+test "a reload ends the tune, whether or not it's muted" {
+  tab = open_tab("/")
+  tab.click("Play all")
+  wait(600ms)
+  if each(false, true) { tab.click("Mute") }
+  tab.reload()
+  expect tab.is_visible("Play all") and tab.count(css(".playhead")) == 0
+}
+
 test "a hidden tab waits, and then goes on from where it was" {
   tab = open_tab("/")
   tab.click("Play all")
