@@ -16,9 +16,14 @@ pub view Stage() {
   </div>
 }
 
+// Each color's ball, if it's steady. Every frame of a tune needs these, and only a move changes
+// them.
+live steady_balls =
+  Color.all.map(color => if game.work.trail(color) is :steady(ball) { some(ball) } else { none })
+
 fn pose_of(color: Color) -> Pose? {
   if not (try playback.part).includes(color) { return none }
-  steady = if game.work.trail(color) is :steady(ball) { some(ball) } else { none }
+  steady = @steady_balls[Int(color)]
   flight.pose(game.grid, game.work.spots_of(color), steady, try playback.position)
 }
 

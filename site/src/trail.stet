@@ -55,8 +55,8 @@ pub fn judge(sheet: Sheet, spots: [Spot], crossed_out: [Ball] = []) -> Trail {
   if shown is some(ball) { :unfinished(ball) } else { :dead_end }
 }
 
-// A ball's first two bounces settle the rest, and are in line with any others. This runs on every
-// frame of a tune, so it tries only that line, where candidates.find would try the whole sheet.
+// A ball's first two bounces settle the rest, and are in line with any others. This runs many
+// times for each move, so it tries only that line, where candidates.find would try the whole sheet.
 fn fitting_balls(sheet: Sheet, spots: [Spot]) -> List<Ball> {
   require spots.size >= 2
   claim every ball: Ball { result.has(ball) == fits(sheet, ball, spots) }
