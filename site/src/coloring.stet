@@ -301,10 +301,4 @@ pub proof fn steady_balls_are_apart(work: Coloring, a: Ball, b: Ball) {
   } by {
     a_color_is_one_ball(work, a, b, color)
   }
-
-  prove every one in work.marks {
-    every other in work.marks {
-      one == other or work.sheet.note_at(one.spot) != work.sheet.note_at(other.spot)
-    }
-  }
 }

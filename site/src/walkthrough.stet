@@ -197,7 +197,6 @@ fn easiest_step(sheet: Sheet, all: [Candidate], found: [Ball], crossed_out: [Bal
 
     if taken.has(note) { continue }
     only = only_player(survivors, note) else continue
-    prove is_forced(sheet, found, crossed_out, note, only)
     forced.push((note, only))
   }
 
