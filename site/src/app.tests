@@ -1,8 +1,21 @@
 import test_tabs { css, open_tab }
 import ./ear { Ear }
-import ./playing { note, status }
+import ./playing { drag_notes, note, numbers, status, summaries, tap_notes }
 
 with test_tabs
+
+test "the first game in README.md goes as it's told" {
+  tab = open_tab("/?puzzle=trio-1")
+  drag_notes(tab, "E5@1 B4@3")
+  expect numbers(tab) == "11..1...1..." and summaries(tab)[0] == "3 keys left every 2 beats"
+  tap_notes(tab, "C5@3 G4@6 D4@9")
+  expect numbers(tab) == "112.1..21.2."
+  tab.click("Hint")
+  expect status(tab) == "Only one ball can still play E4 on beat 5. Can you find it?"
+  drag_notes(tab, "E4@5 A4@7")
+  expect numbers(tab) == "11231..21323" and tab.is_visible("Stop")
+  expect status(tab) == "Bravo! All 10 notes have found their ball."
+}
 
 test "the links lead to other puzzles, and Back returns" {
   tab = open_tab("/")
