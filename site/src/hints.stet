@@ -137,6 +137,11 @@ fn false_ball(puzzle: Puzzle, work: Coloring, color: Color) -> Ball? {
       }
     }
 
+    // So two marks of one color aren't one ball's.
+    prove any mark in work.marks {
+      mark.color == color and not one_ball_plays(puzzle, ball.start, mark.spot)
+    }
+
     return ball
   }
 
